@@ -1,0 +1,21 @@
+# Notes
+
+## Open questions
+- **Should a bad angle reject a stroke?** SPEC.md gives no target or tolerance. So the angle is
+  recorded, and never decides whether a stroke counts.
+- **Should a wrong stroke stop the part?** It may well have made scrap, but SPEC.md leaves scrapping
+  to supervisors. So the part goes on expecting the same bend until one of them scraps it.
+- **Who says which order and part number a serial has?** A report gives neither. So a serial is
+  added to an order before its first stroke, and strokes on any other serial are rejected.
+- **Who may scrap a part?** SPEC.md has no sign-in, so anyone who can reach the port may send any
+  request.
+- **May old records ever be dropped?** SPEC.md puts no time limit on a resend, so every stroke id
+  and part is kept for good.
+
+## Rules that must always hold
+1. A stroke counts only if its bend and orientation are the next ones in the part's program.
+2. A part's count rises by exactly one for each counted stroke, and never passes its program's end.
+3. A scrapped part counts no more strokes.
+4. No stroke counts twice, however often it's resent, before or after a restart.
+5. A stroke that was rejected never counts later, when a resend happens to fit.
+6. Whatever the server has confirmed is still there after a crash or a power cut.
