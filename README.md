@@ -1,0 +1,3 @@
+# Bend stroke tally server
+
+A TCP server that follows each sheet part through its bend program, as SPEC.md describes.

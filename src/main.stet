@@ -1,0 +1,40 @@
+// stroke_tally --listen HOST:PORT --programs FILE
+//
+// Tracks sheet parts through their bend programs. README.md describes the protocol.
+import cli
+import io
+import net
+import system
+import server/config
+import server/listener
+import ./programs { Programs }
+import ./talk
+
+data Options is cli.Cli {
+  listen: net.Address,  // where controllers and supervisors connect
+  programs: cli.File,   // the CSV file of bend programs
+}
+
+fn load_programs(file: Path) -> Programs {
+  programs.parse_file(io.read_text(file)) catch e {
+    fail config.exit_error(2, "can't load the bend programs: {e}")
+  }
+}
+
+fn serve(address: net.Address, loaded: Programs) {
+  has_listened = listener.serve(
+    address.host,
+    address.port,
+    talk.options,
+    port => Console.line("listening on {address.line_with_port(port)}"),
+    connection => talk.handle_connection(edit connection, loaded),
+    talk.send_goodbye,
+  )
+  if not has_listened { fail config.exit_error(1, "can't listen") }
+}
+
+fn main() {
+  system.private_file_modes()  // so that this machine's other users can't read what it saves
+  options = cli.read<Options>("stroke_tally")
+  serve(options.listen, load_programs(options.programs.path()))
+}

@@ -1,0 +1,26 @@
+// Helpers for tests that run the real main on a simulated network, disk and clock.
+import server/scenarios { write_bytes }
+import ./main
+
+pub const programs_file = """
+  part_number,step,bend,orientation
+  BRACKET,1,1,up/0
+  BRACKET,2,3,up/180
+  BRACKET,3,2,down/90
+  CLIP,1,1,up/0
+  """
+
+pub fn with_server(scene: fn()) {
+  scenarios.run(
+    main.main,
+    settings: ["--listen", "127.0.0.1:8090", "--programs", "programs.csv"],
+    files: [("programs.csv", programs_file)],
+    scene,
+  )
+}
+
+// Sends a request on the named connection, which stays open. Returns the reply, which is empty if
+// there wasn't one.
+pub fn send(connection: Str, request: Str) -> Text {
+  write_bytes(connection, "{request}\n", 10s).bytes().utf8_lossy().trim_end()
+}

@@ -1,0 +1,47 @@
+// Handles one connection: it reads each line, and sends the reply.
+import net
+import server/listener
+import ./programs { Programs }
+import ./protocol { Request }
+
+const max_line_size = 1_024
+
+// A brake can stand still for a while between parts, so an idle connection is kept for an hour.
+pub const options: listener.Options = listener.Options {
+  idle_timeout: 1h,
+  request_read_timeout: 30s,
+  shutdown_timeout: 4s,
+  files_per_connection: 0,
+  // A controller that loses power leaves its connection open, and mustn't keep others out.
+  evict_when_full: :any_idle,
+}
+
+pub fn handle_connection(edit connection: listener.Connection, programs: Programs) {
+  loop {
+    connection.mark_idle()  // A shutdown doesn't wait for a connection that is between requests.
+    line = connection.read_line(max_line_size)
+    request = protocol.parse(line) catch reason {
+      connection.send("ERR {reason.name}\n")
+
+      // The client may be speaking another protocol, so its later lines mustn't run as commands.
+      if reason is :unknown_command { return }
+      continue
+    }
+
+    connection.send("{respond(request, programs)}\n")
+  }
+}
+
+fn respond(request: Request, programs: Programs) -> Text {
+  match request {
+    :program(part_number) =>
+      protocol.program_reply(programs.get(part_number) else return "ERR unknown_part_number")
+  }
+}
+
+pub fn send_goodbye(socket: net.Conn, reason: listener.EndReason) {
+  match reason {
+    :too_long => _ = Net.write(socket, "ERR too_long\n")
+    :full | :draining | :idle | :stopped(_) | :closed | :aborted => {}
+  }
+}
