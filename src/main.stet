@@ -1,4 +1,4 @@
-// stroke_tally --listen HOST:PORT --programs FILE
+// stroke_tally --listen HOST:PORT --programs FILE [--data DIR]
 //
 // Tracks sheet parts through their bend programs. README.md describes the protocol.
 import cli
@@ -7,12 +7,15 @@ import net
 import system
 import server/config
 import server/listener
+import server/state_machine
+import ./engine { Engine }
 import ./programs { Programs }
 import ./talk
 
 data Options is cli.Cli {
   listen: net.Address,  // where controllers and supervisors connect
   programs: cli.File,   // the CSV file of bend programs
+  data: cli.File?,      // the folder that holds the tally (data by default)
 }
 
 fn load_programs(file: Path) -> Programs {
@@ -36,5 +39,10 @@ fn serve(address: net.Address, loaded: Programs) {
 fn main() {
   system.private_file_modes()  // so that this machine's other users can't read what it saves
   options = cli.read<Options>("stroke_tally")
-  serve(options.listen, load_programs(options.programs.path()))
+  loaded = load_programs(options.programs.path())
+  folder: Path = options.data?.path() else "data"
+
+  // Clients that connect while the tally loads will wait, and not be refused.
+  config.reserve_port(options.listen.host, options.listen.port)
+  with Engine = state_machine.new() { engine.run(folder, () => serve(options.listen, loaded)) }
 }

@@ -1,5 +1,7 @@
 // What clients see of the whole server. These run on a simulated network, disk and clock.
-import server/scenarios { checkpoint, run_command, send_sigterm, write_bytes }
+import server/scenarios {
+  checkpoint, power_loss, run_command, send_sigterm, start, write_bytes, write_file,
+}
 import ./scene { send, with_server }
 
 with scenarios
@@ -42,5 +44,36 @@ test "a shutdown doesn't wait for an idle client" {
     send_sigterm()
     expect since.exit_codes() == [0]
     expect checkpoint().at - since.at < 1000
+  })
+}
+
+test "ADD starts a part at its first bend, and can be repeated but not contradicted" {
+  with_server(() => {
+    expect send("office", "STATUS s1") == "ERR unknown_serial"
+    expect send("office", "ADD s1 WO-1 HINGE") == "ERR unknown_part_number"
+    for _ in 0..2 {
+      expect send("office", "ADD s1 WO-1 BRACKET") == "OK 0/3 next 1 up/0"
+    }
+
+    expect send("office", "ADD s1 WO-2 BRACKET") == "ERR serial_taken"
+    expect send("office", "ADD s1 WO-1 CLIP") == "ERR serial_taken"
+    expect send("brake", "STATUS s1") == "OK 0/3 next 1 up/0"
+  })
+}
+
+// A shutdown saves a snapshot, and after a power cut the log is run again.
+fn restart_either_way() {
+  if each(false, true) { send_sigterm() } else { power_loss() }
+  start([])
+}
+
+test "a part outlasts a restart, and keeps the program that it was added with" {
+  with_server(() => {
+    expect send("before", "ADD s1 WO-1 BRACKET") == "OK 0/3 next 1 up/0"
+    write_file("programs.csv", "part_number,step,bend,orientation\nBRACKET,1,9,down/0\n")
+    restart_either_way()
+    expect send("after", "STATUS s1") == "OK 0/3 next 1 up/0"
+    expect send("after", "ADD s1 WO-1 BRACKET") == "OK 0/3 next 1 up/0"
+    expect send("after", "ADD s2 WO-1 BRACKET") == "OK 0/1 next 9 down/0"
   })
 }

@@ -3,7 +3,9 @@
 
 pub type Name = Text where is_name(it), "must be 1 to 64 ASCII letters, digits or symbols"
 
-pub type PartNumber = distinct Name
+pub type OrderId = distinct Name
+pub type PartNumber = distinct Name  // A design, which has one bend program.
+pub type Serial = distinct Name      // One piece of sheet metal.
 
 // A name has no spaces or line breaks, so it's always one word of a request or a reply.
 fn is_name(text: Str) -> Bool { 1 <= text.size <= 64 and text.bytes.all(c => c is '!'..='~') }

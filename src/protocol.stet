@@ -1,8 +1,12 @@
 // Parses a line into a request, and words the replies. README.md describes the protocol.
-import ./names { Name, PartNumber }
+import ./engine { Answer, Query }
+import ./names { Name, OrderId, PartNumber, Serial }
+import ./parts { Progress }
 import ./programs { Program }
 
-pub type Request = program(PartNumber)
+// ## Requests
+
+pub type Request = add(Serial, OrderId, PartNumber) | program(PartNumber) | query(Query)
 
 // Why a line isn't a request. The client gets "ERR" and the case's name.
 pub type Malformed = unknown_command | wrong_argument_count | bad_name
@@ -11,12 +15,36 @@ pub fn parse(line: [u8]) -> Request {
   text = line.utf8() else fail Malformed.unknown_command
   match text.words().list() {
     ["PROGRAM", part_number] => :program(PartNumber(parse_name(part_number)))
-    ["PROGRAM", ..] => fail Malformed.wrong_argument_count
+    ["ADD", serial, order, part_number] => :add(
+      Serial(parse_name(serial)),
+      OrderId(parse_name(order)),
+      PartNumber(parse_name(part_number)),
+    )
+    ["STATUS", serial] => :query(:status(Serial(parse_name(serial))))
+    ["PROGRAM" | "ADD" | "STATUS", ..] => fail Malformed.wrong_argument_count
     else => fail Malformed.unknown_command
   }
 }
 
 fn parse_name(word: Str) -> Name { Name.of(word) else fail Malformed.bad_name }
+
+// ## Replies
+
+pub fn reply(answer: Answer) -> Text {
+  match answer {
+    :progress(progress) => "OK {progress_text(progress)}"
+    :refused(refusal) => "ERR {refusal.name}"
+  }
+}
+
+fn progress_text(progress: Progress) -> Text {
+  next = match progress.next {
+    :bend(bend) => "next {bend.text()}"
+    :finished => "finished"
+  }
+
+  "{progress.completed}/{progress.total} {next}"
+}
 
 pub fn program_reply(program: Program) -> Text { listing("", program.map(bend => bend.text())) }
 

@@ -1,8 +1,11 @@
 // Handles one connection: it reads each line, and sends the reply.
 import net
 import server/listener
+import server/state_machine
+import ./engine { Command, Engine }
 import ./programs { Programs }
 import ./protocol { Request }
+import ./tally { Refusal }
 
 const max_line_size = 1_024
 
@@ -28,7 +31,14 @@ pub fn handle_connection(edit connection: listener.Connection, programs: Program
       continue
     }
 
-    connection.send("{respond(request, programs)}\n")
+    // A command that fails may still have been saved. Each is safe to repeat, so the client needn't
+    // know which.
+    reply = respond(request, programs) catch e {
+      Log.line("can't answer a request: {e}")
+      "ERR try_again"
+    }
+
+    connection.send("{reply}\n")
   }
 }
 
@@ -36,7 +46,17 @@ fn respond(request: Request, programs: Programs) -> Text {
   match request {
     :program(part_number) =>
       protocol.program_reply(programs.get(part_number) else return "ERR unknown_part_number")
+    :add(serial, order, part_number) => {
+      program = programs.get(part_number) else return "ERR unknown_part_number"
+      execute(:add_part(serial, order, part_number, program))
+    }
+    :query(query) => protocol.reply(state_machine.look_up(Engine, query))
   }
+}
+
+fn execute(take command: Command) -> Text {
+  answer = state_machine.execute(Engine, command) catch Refusal(refusal) { :refused(refusal) }
+  protocol.reply(answer)
 }
 
 pub fn send_goodbye(socket: net.Conn, reason: listener.EndReason) {

@@ -1,0 +1,46 @@
+// Runs commands and queries on the tally, one at a time. A command is on disk before it's answered,
+// and a restart runs it again, so it has to carry everything that it depends on.
+import bytes { Bytes }
+import error
+import server/state_machine
+import ./names { OrderId, PartNumber, Serial }
+import ./parts { Progress }
+import ./programs { Program }
+import ./tally { Refusal, Tally }
+
+pub type Command = | add_part(
+  serial: Serial,
+  order: OrderId,
+  part_number: PartNumber,
+  program: Program,
+)
+
+pub Command is Bytes
+
+pub type Query = status(Serial)
+
+// A query can't fail, so its refusal is an answer.
+pub type Answer = progress(Progress) | refused(Refusal)
+
+pub shared port Engine = state_machine.Machine<Tally, Command, Query, Answer, Refusal, Answer>
+
+pub fn execute(edit tally: Tally, command: Command) -> Answer fails Refusal {
+  match command {
+    :add_part(serial, order, part_number, program) => {
+      tally.add_part(serial, order, part_number, program)
+      look_up(tally, :status(serial))
+    }
+  }
+}
+
+pub fn look_up(tally: Tally, query: Query) -> Answer {
+  match query {
+    :status(serial) =>
+      :progress(tally.parts.get(serial)?.progress() else return :refused(:unknown_serial))
+  }
+}
+
+// Loads the tally that's saved in `folder`, and keeps it there for as long as `serve` runs.
+pub fn run(folder: Path, serve: concurrent fn() fails error.Error) {
+  state_machine.run(Engine, folder, Tally.new, execute: execute, look_up: look_up, serve: serve)
+}
