@@ -3,24 +3,25 @@
 import bytes { Bytes }
 import error
 import server/state_machine
-import ./names { OrderId, PartNumber, Serial }
+import ./names { OrderId, PartNumber, Serial, StrokeId }
 import ./parts { Progress }
 import ./programs { Program }
+import ./strokes { Report, Verdict }
 import ./tally { Refusal, Tally }
 
-pub type Command = | add_part(
-  serial: Serial,
-  order: OrderId,
-  part_number: PartNumber,
-  program: Program,
-)
+pub type Command =
+  | add_part(serial: Serial, order: OrderId, part_number: PartNumber, program: Program)
+  | stroke(Report)
 
 pub Command is Bytes
 
 pub type Query = status(Serial)
 
 // A query can't fail, so its refusal is an answer.
-pub type Answer = progress(Progress) | refused(Refusal)
+pub type Answer =
+  | progress(Progress)
+  | stroke(id: StrokeId, verdict: Verdict, progress: Progress?)
+  | refused(Refusal)
 
 pub shared port Engine = state_machine.Machine<Tally, Command, Query, Answer, Refusal, Answer>
 
@@ -29,6 +30,10 @@ pub fn execute(edit tally: Tally, command: Command) -> Answer fails Refusal {
     :add_part(serial, order, part_number, program) => {
       tally.add_part(serial, order, part_number, program)
       look_up(tally, :status(serial))
+    }
+    :stroke(report) => {
+      verdict = tally.receive(report)
+      :stroke(report.id, verdict, tally.parts.get(report.serial)?.progress())
     }
   }
 }

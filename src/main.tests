@@ -1,8 +1,10 @@
 // What clients see of the whole server. These run on a simulated network, disk and clock.
+import tasks
 import server/scenarios {
-  checkpoint, power_loss, run_command, send_sigterm, start, write_bytes, write_file,
+  checkpoint, close, set_disk_fault, power_loss, run_command, send_sigterm, start, wait,
+  write_bytes, write_file,
 }
-import ./scene { send, with_server }
+import ./scene { add_bracket, send, with_server }
 
 with scenarios
 
@@ -75,5 +77,111 @@ test "a part outlasts a restart, and keeps the program that it was added with" {
     expect send("after", "STATUS s1") == "OK 0/3 next 1 up/0"
     expect send("after", "ADD s1 WO-1 BRACKET") == "OK 0/3 next 1 up/0"
     expect send("after", "ADD s2 WO-1 BRACKET") == "OK 0/1 next 9 down/0"
+  })
+}
+
+test "a stroke counts only if its bend and orientation are next" {
+  with_server(() => {
+    add_bracket("s1")
+    for (request, reply) in [
+      ("STROKE a s1 3 90 up/180", "REJECTED a wrong_bend 0/3 next 1 up/0"),
+      ("STROKE b s1 1 90 down/0", "REJECTED b wrong_orientation 0/3 next 1 up/0"),
+      ("STROKE c s1 1 89.75 up/0", "ACCEPTED c 1/3 next 3 up/180"),
+      ("STROKE d s1 1 90 up/0", "REJECTED d wrong_bend 1/3 next 3 up/180"),
+      ("STROKE e s1 3 90 up/0", "REJECTED e wrong_orientation 1/3 next 3 up/180"),
+      ("STROKE f s1 3 -360 up/180", "ACCEPTED f 2/3 next 2 down/90"),
+      ("STROKE g s1 2 360 down/90", "ACCEPTED g 3/3 finished"),
+      ("STROKE h s1 2 90 down/90", "REJECTED h part_finished 3/3 finished"),
+      ("STROKE i s2 1 90 up/0", "REJECTED i unknown_serial"),
+      ("ADD s1 WO-1 BRACKET", "OK 3/3 finished"),
+    ] {
+      expect send("brake", request) == reply
+    }
+  })
+}
+
+test "a malformed report isn't received, so its id stays free" {
+  with_server(() => {
+    add_bracket("s1")
+    for (arguments, refusal) in [
+      ("s1 1 90", "wrong_argument_count"),
+      ("s1 1 90 up/0 x", "wrong_argument_count"),
+      ("{"s".repeat(65)} 1 90 up/0", "bad_name"),
+      ("s1 -1 90 up/0", "bad_number"),
+      ("s1 4294967297 90 up/0", "bad_number"),
+      ("s1 1 360.01 up/0", "bad_angle"),
+      ("s1 1 90.001 up/0", "bad_angle"),
+      ("s1 1 NaN up/0", "bad_angle"),
+      ("s1 1 90 up/360", "bad_orientation"),
+    ] {
+      expect send("brake", "STROKE a {arguments}") == "ERR {refusal}"
+    }
+
+    expect send("brake", "STROKE a s1 1 90 up/0") == "ACCEPTED a 1/3 next 3 up/180"
+  })
+}
+
+test "a report that's cut off by a disconnect isn't received" {
+  with_server(() => {
+    add_bracket("s1")
+    expect write_bytes("brake", "STROKE a s1 1 90 up/0", 1s).bytes().is_empty()
+    close("brake")
+    expect send("office", "STATUS s1") == "OK 0/3 next 1 up/0"
+  })
+}
+
+test "a resent report gets its first verdict, before and after a restart" {
+  with_server(() => {
+    expect send("setup", "STROKE unknown s1 3 90 up/180") == "REJECTED unknown unknown_serial"
+    add_bracket("s1")
+    expect send("setup", "STROKE early s1 3 90 up/180").starts_with("REJECTED early wrong_bend")
+    expect send("setup", "STROKE good s1 1 90 up/0") == "ACCEPTED good 1/3 next 3 up/180"
+
+    // By now the two that were rejected would fit.
+    for connection in ["before", "after"] {
+      expect send(connection, "STROKE good s1 1 90.0 up/0") == "ACCEPTED good 1/3 next 3 up/180"
+      expect send(connection, "STROKE early s1 3 90 up/180")
+        == "REJECTED early wrong_bend 1/3 next 3 up/180"
+      expect send(connection, "STROKE unknown s1 3 90 up/180")
+        == "REJECTED unknown unknown_serial 1/3 next 3 up/180"
+      restart_either_way()
+    }
+  })
+}
+
+test "a different report with a used id is rejected, and the first one stands" {
+  with_server(() => {
+    for serial in ["s1", "s2"] { add_bracket(serial) }
+    expect send("brake", "STROKE a s1 1 90 up/0") == "ACCEPTED a 1/3 next 3 up/180"
+    expect send("brake", "STROKE a s1 3 90 up/180") == "REJECTED a id_reused 1/3 next 3 up/180"
+    expect send("brake", "STROKE a s1 1 91 up/0") == "REJECTED a id_reused 1/3 next 3 up/180"
+    expect send("brake", "STROKE a s2 1 90 up/0") == "REJECTED a id_reused 0/3 next 1 up/0"
+    expect send("brake", "STROKE a s1 1 90 up/0") == "ACCEPTED a 1/3 next 3 up/180"
+  })
+}
+
+test "when several brakes report the same bend at once, one stroke counts" {
+  with_server(() => {
+    add_bracket("s1")
+    replies = simulate(only: [], () => {
+      tasks.map_index(3, i => send("brake-{i}", "STROKE k{i} s1 1 90 up/0"))
+    })
+
+    expect replies.count(reply => reply.starts_with("ACCEPTED")) == 1
+    expect replies.count(reply => reply.contains("wrong_bend")) == 2
+    expect send("office", "STATUS s1") == "OK 1/3 next 3 up/180"
+  })
+}
+
+test "a stroke that can't be saved isn't counted until it's resent" {
+  with_server(() => {
+    add_bracket("s1")
+    set_disk_fault(:full)
+    expect send("brake", "STROKE a s1 1 90 up/0") == "ERR try_again"
+    expect send("office", "STATUS s1") == "OK 0/3 next 1 up/0"
+
+    set_disk_fault(:ok)
+    wait(10s)
+    expect send("brake", "STROKE a s1 1 90 up/0") == "ACCEPTED a 1/3 next 3 up/180"
   })
 }

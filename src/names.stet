@@ -9,3 +9,4 @@ pub type Serial = distinct Name      // One piece of sheet metal.
 
 // A name has no spaces or line breaks, so it's always one word of a request or a reply.
 fn is_name(text: Str) -> Bool { 1 <= text.size <= 64 and text.bytes.all(c => c is '!'..='~') }
+pub type StrokeId = distinct Name

@@ -2,6 +2,7 @@
 import bytes { Bytes }
 import ./names { OrderId, PartNumber }
 import ./programs { Bend, Program }
+import ./strokes { Verdict }
 
 // A part has its own copy of its program, so that editing the programs file can't change what's
 // expected of a part that's half bent.
@@ -27,4 +28,23 @@ pub fn Part.next(self) -> Next { :bend(@program.get(@completed) else return :fin
 
 pub fn Part.progress(self) -> Progress {
   Progress { completed: @completed, total: @program.size, next: @next() }
+}
+
+pub fn Part.count_stroke(edit self, made: Bend) -> Verdict {
+  // A stroke counts exactly when its bend number and orientation are the program's next ones.
+  claim (result is :accepted) == (old @program.get(old @completed) == made)
+
+  // A counted stroke adds one to the count, and nothing else changes.
+  claim @completed == old @completed + if result is :accepted { 1 } else { 0 }
+  claim self == Part { ..old self, completed: @completed }
+
+  match @next() {
+    :finished => :rejected(:part_finished)
+    :bend(expected) if made.number != expected.number => :rejected(:wrong_bend)
+    :bend(expected) if made.orientation != expected.orientation => :rejected(:wrong_orientation)
+    :bend(_) => {
+      @completed += 1
+      :accepted
+    }
+  }
 }

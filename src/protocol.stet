@@ -1,15 +1,26 @@
 // Parses a line into a request, and words the replies. README.md describes the protocol.
-import ./engine { Answer, Query }
-import ./names { Name, OrderId, PartNumber, Serial }
+import ./engine { Answer, Command, Query }
+import ./names { Name, OrderId, PartNumber, Serial, StrokeId }
 import ./parts { Progress }
-import ./programs { Program }
+import ./programs { Bend, Program }
+import ./strokes { Angle, Degrees, Report }
 
 // ## Requests
 
-pub type Request = add(Serial, OrderId, PartNumber) | program(PartNumber) | query(Query)
+pub type Request =
+  | add(Serial, OrderId, PartNumber)
+  | program(PartNumber)
+  | command(Command)
+  | query(Query)
 
 // Why a line isn't a request. The client gets "ERR" and the case's name.
-pub type Malformed = unknown_command | wrong_argument_count | bad_name
+pub type Malformed =
+  | unknown_command
+  | wrong_argument_count
+  | bad_name
+  | bad_number
+  | bad_angle
+  | bad_orientation
 
 pub fn parse(line: [u8]) -> Request {
   text = line.utf8() else fail Malformed.unknown_command
@@ -21,18 +32,46 @@ pub fn parse(line: [u8]) -> Request {
       PartNumber(parse_name(part_number)),
     )
     ["STATUS", serial] => :query(:status(Serial(parse_name(serial))))
-    ["PROGRAM" | "ADD" | "STATUS", ..] => fail Malformed.wrong_argument_count
+    ["STROKE", id, serial, bend, angle, orientation] => :command(:stroke(Report {
+      id: StrokeId(parse_name(id)),
+      serial: Serial(parse_name(serial)),
+      bend: parse_bend(bend, orientation),
+      angle: parse_angle(angle),
+    }))
+    ["PROGRAM" | "ADD" | "STATUS" | "STROKE", ..] => fail Malformed.wrong_argument_count
     else => fail Malformed.unknown_command
   }
 }
 
 fn parse_name(word: Str) -> Name { Name.of(word) else fail Malformed.bad_name }
 
+fn parse_number(word: Str) -> Int { word.parse_digits(10) else fail Malformed.bad_number }
+
+fn parse_bend(number: Str, orientation: Str) -> Bend {
+  Bend {
+    number: u32.of(parse_number(number)) else fail Malformed.bad_number,
+    orientation: programs.parse_orientation(orientation) else fail Malformed.bad_orientation,
+  }
+}
+
+fn parse_angle(word: Str) -> Angle {
+  degrees = Degrees.read(word) else fail Malformed.bad_angle
+  Angle.of(degrees) else fail Malformed.bad_angle
+}
+
 // ## Replies
 
 pub fn reply(answer: Answer) -> Text {
   match answer {
     :progress(progress) => "OK {progress_text(progress)}"
+    :stroke(id, verdict, progress) => {
+      outcome = match verdict {
+        :accepted => "ACCEPTED {id}"
+        :rejected(reason) => "REJECTED {id} {reason.name}"
+      }
+
+      if progress is some(known) { "{outcome} {progress_text(known)}" } else { outcome }
+    }
     :refused(refusal) => "ERR {refusal.name}"
   }
 }

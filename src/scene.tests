@@ -24,3 +24,7 @@ pub fn with_server(scene: fn()) {
 pub fn send(connection: Str, request: Str) -> Text {
   write_bytes(connection, "{request}\n", 10s).bytes().utf8_lossy().trim_end()
 }
+
+pub fn add_bracket(serial: Str) {
+  expect send("setup", "ADD {serial} WO-1 BRACKET") == "OK 0/3 next 1 up/0"
+}

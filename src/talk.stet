@@ -50,6 +50,7 @@ fn respond(request: Request, programs: Programs) -> Text {
       program = programs.get(part_number) else return "ERR unknown_part_number"
       execute(:add_part(serial, order, part_number, program))
     }
+    :command(command) => execute(command)
     :query(query) => protocol.reply(state_machine.look_up(Engine, query))
   }
 }

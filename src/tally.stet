@@ -1,11 +1,18 @@
 // All that the server remembers, and the rules for changing it. Nothing here waits or uses a port.
 import bytes { Bytes }
 import server/state_machine
-import ./names { OrderId, PartNumber, Serial }
+import ./names { OrderId, PartNumber, Serial, StrokeId }
 import ./parts { Part }
 import ./programs { Program }
+import ./strokes { Report, Verdict }
 
-pub type Tally { pub readonly parts: Map<Serial, Part> = Map() }
+// The first report that had a stroke id, and what became of it.
+pub data Receipt { report: Report, verdict: Verdict }
+
+pub type Tally {
+  pub readonly parts: Map<Serial, Part> = Map(),
+  pub readonly receipts: Map<StrokeId, Receipt> = Map(),
+}
 
 // The client gets "ERR" and the case's name.
 pub type Refusal = unknown_serial | serial_taken
@@ -28,9 +35,26 @@ pub fn Tally.add_part(
   @parts[serial] = Part(order, part_number, program)
 }
 
+// Rejected strokes get receipts too. Otherwise a stroke that was made too early would count if it
+// were resent once the part had reached its bend.
+pub fn Tally.receive(edit self, report: Report) -> Verdict {
+  if @receipts.get(report.id) is some(first) {
+    return if first.report == report { first.verdict } else { :rejected(:id_reused) }
+  }
+
+  verdict: Verdict = if edit @parts.get(report.serial) is some(part) {
+    part.count_stroke(report.bend)
+  } else {
+    :rejected(:unknown_serial)
+  }
+
+  @receipts[report.id] = Receipt { report, verdict }
+  verdict
+}
+
 // ## Snapshots
 
-pub type Row = part(Serial, Part)
+pub type Row = part(Serial, Part) | receipt(Receipt)
 pub Row is Bytes
 
 // The tally only grows, so it's saved in rows, which need little memory beside it.
@@ -39,11 +63,13 @@ pub Tally is state_machine.InRows {
 
   fn each_row(self, save: fn(take Row)) {
     for serial, part in @parts { save(:part(serial, part)) }
+    for _, receipt in @receipts { save(:receipt(receipt)) }
   }
 
   fn restore(edit self, row: Row) {
     match row {
       :part(serial, part) => @parts[serial] = part
+      :receipt(receipt) => @receipts[receipt.report.id] = receipt
     }
   }
 }
