@@ -12,6 +12,7 @@ import ./tally { Refusal, Tally }
 pub type Command =
   | add_part(serial: Serial, order: OrderId, part_number: PartNumber, program: Program)
   | stroke(Report)
+  | scrap(Serial)
 
 pub Command is Bytes
 
@@ -35,6 +36,10 @@ pub fn execute(edit tally: Tally, command: Command) -> Answer fails Refusal {
       verdict = tally.receive(report)
       :stroke(report.id, verdict, tally.parts.get(report.serial)?.progress())
     }
+    :scrap(serial) => {
+      tally.scrap(serial)
+      look_up(tally, :status(serial))
+    }
   }
 }
 
@@ -45,7 +50,11 @@ pub fn look_up(tally: Tally, query: Query) -> Answer {
   }
 }
 
+// When memory is nearly full, the commands that need more are refused, and the others go on.
+fn may_grow(command: Command) -> Bool { command is not :scrap(_) }
+
 // Loads the tally that's saved in `folder`, and keeps it there for as long as `serve` runs.
 pub fn run(folder: Path, serve: concurrent fn() fails error.Error) {
-  state_machine.run(Engine, folder, Tally.new, execute: execute, look_up: look_up, serve: serve)
+  config = state_machine.Config<Command> { may_grow }
+  state_machine.run(Engine, folder, Tally.new, config, execute, look_up, serve)
 }

@@ -38,7 +38,8 @@ pub fn parse(line: [u8]) -> Request {
       bend: parse_bend(bend, orientation),
       angle: parse_angle(angle),
     }))
-    ["PROGRAM" | "ADD" | "STATUS" | "STROKE", ..] => fail Malformed.wrong_argument_count
+    ["SCRAP", serial] => :command(:scrap(Serial(parse_name(serial))))
+    ["PROGRAM" | "ADD" | "STATUS" | "STROKE" | "SCRAP", ..] => fail Malformed.wrong_argument_count
     else => fail Malformed.unknown_command
   }
 }
@@ -80,6 +81,7 @@ fn progress_text(progress: Progress) -> Text {
   next = match progress.next {
     :bend(bend) => "next {bend.text()}"
     :finished => "finished"
+    :scrapped => "scrapped"
   }
 
   "{progress.completed}/{progress.total} {next}"

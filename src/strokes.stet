@@ -14,5 +14,6 @@ pub type Reason =
   | wrong_bend
   | wrong_orientation  // The bend is the right one.
   | part_finished
+  | part_scrapped
   | unknown_serial
   | id_reused  // An earlier report had this id, and said something else.

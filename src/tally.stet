@@ -52,6 +52,11 @@ pub fn Tally.receive(edit self, report: Report) -> Verdict {
   verdict
 }
 
+pub fn Tally.scrap(edit self, serial: Serial) {
+  edit part = @parts.get(serial) else fail Refusal.unknown_serial
+  part.scrap()
+}
+
 // ## Snapshots
 
 pub type Row = part(Serial, Part) | receipt(Receipt)
