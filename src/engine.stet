@@ -6,6 +6,7 @@ import server/state_machine
 import ./names { OrderId, PartNumber, Serial, StrokeId }
 import ./parts { Progress }
 import ./programs { Program }
+import ./queries { OrderProgress }
 import ./strokes { Report, Verdict }
 import ./tally { Refusal, Tally }
 
@@ -16,12 +17,13 @@ pub type Command =
 
 pub Command is Bytes
 
-pub type Query = status(Serial)
+pub type Query = status(Serial) | order(OrderId, skip: Int)
 
 // A query can't fail, so its refusal is an answer.
 pub type Answer =
   | progress(Progress)
   | stroke(id: StrokeId, verdict: Verdict, progress: Progress?)
+  | order(OrderProgress)
   | refused(Refusal)
 
 pub shared port Engine = state_machine.Machine<Tally, Command, Query, Answer, Refusal, Answer>
@@ -47,6 +49,8 @@ pub fn look_up(tally: Tally, query: Query) -> Answer {
   match query {
     :status(serial) =>
       :progress(tally.parts.get(serial)?.progress() else return :refused(:unknown_serial))
+    :order(order, skip) =>
+      :order(queries.order_progress(tally, order, skip) else return :refused(:unknown_order))
   }
 }
 

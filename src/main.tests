@@ -225,3 +225,34 @@ test "a stroke that races a scrap counts before it or not at all" {
     expect send("office", "STATUS s1") == replies.1
   })
 }
+
+test "ORDER counts an order's parts by stage, and lists them" {
+  with_server(() => {
+    expect send("office", "ORDER WO-1") == "ERR unknown_order"
+    for serial in ["s4", "s3", "s2", "s2"] { add_bracket(serial) }
+    for request in ["ADD c1 WO-1 CLIP", "ADD c2 WO-2 CLIP", "ADD c3 WO-1 CLIP", "SCRAP s2"] {
+      expect send("office", request).starts_with("OK")
+    }
+
+    for serial in ["s3", "c1", "c2", "c3"] {
+      expect send("brake", "STROKE {serial} {serial} 1 90 up/0").starts_with("ACCEPTED")
+    }
+
+    expect send("office", "SCRAP c3") == "OK 1/1 scrapped"
+    for connection in ["before", "after"] {
+      expect send(connection, "ORDER WO-1") == """
+        OK 5 of 5 waiting=1 started=1 finished=1 scrapped=2
+        s4 BRACKET 0/3 next 1 up/0
+        s3 BRACKET 1/3 next 3 up/180
+        s2 BRACKET 0/3 scrapped
+        c1 CLIP 1/1 finished
+        c3 CLIP 1/1 scrapped
+        """
+      expect send(connection, "ORDER WO-2 1")
+        == "OK 0 of 1 waiting=0 started=0 finished=1 scrapped=0"
+      restart_either_way()
+    }
+
+    expect send("later", "ORDER WO-1 -1") == "ERR bad_number"
+  })
+}

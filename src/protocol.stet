@@ -3,6 +3,7 @@ import ./engine { Answer, Command, Query }
 import ./names { Name, OrderId, PartNumber, Serial, StrokeId }
 import ./parts { Progress }
 import ./programs { Bend, Program }
+import ./queries { OrderProgress }
 import ./strokes { Angle, Degrees, Report }
 
 // ## Requests
@@ -39,7 +40,10 @@ pub fn parse(line: [u8]) -> Request {
       angle: parse_angle(angle),
     }))
     ["SCRAP", serial] => :command(:scrap(Serial(parse_name(serial))))
-    ["PROGRAM" | "ADD" | "STATUS" | "STROKE" | "SCRAP", ..] => fail Malformed.wrong_argument_count
+    ["ORDER", order] => :query(:order(OrderId(parse_name(order)), 0))
+    ["ORDER", order, skip] => :query(:order(OrderId(parse_name(order)), parse_number(skip)))
+    ["PROGRAM" | "ADD" | "STATUS" | "STROKE" | "SCRAP" | "ORDER", ..] =>
+      fail Malformed.wrong_argument_count
     else => fail Malformed.unknown_command
   }
 }
@@ -73,6 +77,7 @@ pub fn reply(answer: Answer) -> Text {
 
       if progress is some(known) { "{outcome} {progress_text(known)}" } else { outcome }
     }
+    :order(order) => order_reply(order)
     :refused(refusal) => "ERR {refusal.name}"
   }
 }
@@ -85,6 +90,15 @@ fn progress_text(progress: Progress) -> Text {
   }
 
   "{progress.completed}/{progress.total} {next}"
+}
+
+fn order_reply(order: OrderProgress) -> Text {
+  stages = order.stages
+  listing(
+    " of {order.total} waiting={stages.waiting} started={stages.started}"
+      + " finished={stages.finished} scrapped={stages.scrapped}",
+    order.lines.map(line => "{line.serial} {line.part_number} {progress_text(line.progress)}"),
+  )
 }
 
 pub fn program_reply(program: Program) -> Text { listing("", program.map(bend => bend.text())) }

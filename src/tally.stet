@@ -11,11 +11,12 @@ pub data Receipt { report: Report, verdict: Verdict }
 
 pub type Tally {
   pub readonly parts: Map<Serial, Part> = Map(),
+  pub readonly orders: Map<OrderId, List<Serial>> = Map(),  // In the order that they were added.
   pub readonly receipts: Map<StrokeId, Receipt> = Map(),
 }
 
 // The client gets "ERR" and the case's name.
-pub type Refusal = unknown_serial | serial_taken
+pub type Refusal = unknown_serial | unknown_order | serial_taken
 
 pub fn Tally.new() -> Tally { Tally {} }
 
@@ -33,6 +34,7 @@ pub fn Tally.add_part(
   }
 
   @parts[serial] = Part(order, part_number, program)
+  @orders.get_or_insert(order, []).push(serial)
 }
 
 // Rejected strokes get receipts too. Otherwise a stroke that was made too early would count if it
@@ -73,7 +75,10 @@ pub Tally is state_machine.InRows {
 
   fn restore(edit self, row: Row) {
     match row {
-      :part(serial, part) => @parts[serial] = part
+      :part(serial, part) => {
+        @parts[serial] = part
+        @orders.get_or_insert(part.order, []).push(serial)
+      }
       :receipt(receipt) => @receipts[receipt.report.id] = receipt
     }
   }

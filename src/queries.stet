@@ -1,0 +1,42 @@
+// What supervisors ask about. A long listing comes in pages, so that it doesn't hold up the brakes.
+import ./names { OrderId, PartNumber, Serial }
+import ./parts { Part, Progress }
+import ./tally { Tally }
+
+const page_size = 1_000
+
+// Listings only grow at the end, so a client that skips what it has seen misses nothing.
+fn page<T>(items: [T], skip: Int) -> [T] { items[min(skip, items.size)..].first_items(page_size) }
+
+// How many of an order's parts are at each stage. A part that's waiting has no bends yet.
+pub data Stages { waiting: Size = 0, started: Size = 0, finished: Size = 0, scrapped: Size = 0 }
+
+pub data OrderLine { serial: Serial, part_number: PartNumber, progress: Progress }
+
+// The counts cover the whole order, and the lines are one page of it.
+pub data OrderProgress { total: Size, stages: Stages, lines: List<OrderLine> }
+
+pub fn order_progress(tally: Tally, order: OrderId, skip: Int) -> OrderProgress? {
+  serials = try tally.orders.get(order)
+  var stages = Stages {}
+  for serial in serials {
+    part = listed_part(tally, serial)
+    match part.next() {
+      :bend(_) if part.completed == 0 => stages.waiting += 1
+      :bend(_) => stages.started += 1
+      :finished => stages.finished += 1
+      :scrapped => stages.scrapped += 1
+    }
+  }
+
+  lines = page(serials, skip).map(serial => {
+    part = listed_part(tally, serial)
+    OrderLine { serial, part_number: part.part_number, progress: part.progress() }
+  })
+
+  OrderProgress { total: serials.size, stages, lines }
+}
+
+fn listed_part(tally: Tally, serial: Serial) -> read Part {
+  tally.parts.get(serial) else panic("an order lists only parts that were added")
+}

@@ -1,0 +1,20 @@
+import ./names { Name }
+import ./programs { Bend, Orientation }
+
+const bend = Bend { number: 1, orientation: Orientation { face: :up, turn: 0 } }
+
+fn name(text: Str) -> Name { Name.of(text) else panic("that's a name") }
+
+test "a long order comes in pages, and each has the whole order's counts" {
+  order = OrderId(name("WO-1"))
+  serials = List.filled_by(1_001, i => Serial(name("s{i}")))
+  var tally = Tally.new()
+  for serial in serials {
+    tally.add_part(serial, order, PartNumber(name("CLIP")), [bend])
+  }
+
+  (skip, from, to) = each((0, 0, 1_000), (1_000, 1_000, 1_001), (1_001, 0, 0), (1 << 62, 0, 0))
+  progress = order_progress(tally, order, skip) else panic("the order has parts")
+  expect progress.total == 1_001 and progress.stages == Stages { waiting: 1_001 }
+  expect progress.lines.map(line => line.serial) == serials[from..to]
+}
