@@ -6,24 +6,25 @@ import server/state_machine
 import ./names { OrderId, PartNumber, Serial, StrokeId }
 import ./parts { Progress }
 import ./programs { Program }
-import ./queries { OrderProgress }
+import ./queries { OrderProgress, Rejections }
 import ./strokes { Report, Verdict }
 import ./tally { Refusal, Tally }
 
 pub type Command =
   | add_part(serial: Serial, order: OrderId, part_number: PartNumber, program: Program)
-  | stroke(Report)
+  | stroke(report: Report, received_at: Moment)
   | scrap(Serial)
 
 pub Command is Bytes
 
-pub type Query = status(Serial) | order(OrderId, skip: Int)
+pub type Query = status(Serial) | order(OrderId, skip: Int) | rejections(skip: Int)
 
 // A query can't fail, so its refusal is an answer.
 pub type Answer =
   | progress(Progress)
   | stroke(id: StrokeId, verdict: Verdict, progress: Progress?)
   | order(OrderProgress)
+  | rejections(Rejections)
   | refused(Refusal)
 
 pub shared port Engine = state_machine.Machine<Tally, Command, Query, Answer, Refusal, Answer>
@@ -34,8 +35,8 @@ pub fn execute(edit tally: Tally, command: Command) -> Answer fails Refusal {
       tally.add_part(serial, order, part_number, program)
       look_up(tally, :status(serial))
     }
-    :stroke(report) => {
-      verdict = tally.receive(report)
+    :stroke(report, received_at) => {
+      verdict = tally.receive(report, received_at)
       :stroke(report.id, verdict, tally.parts.get(report.serial)?.progress())
     }
     :scrap(serial) => {
@@ -51,6 +52,7 @@ pub fn look_up(tally: Tally, query: Query) -> Answer {
       :progress(tally.parts.get(serial)?.progress() else return :refused(:unknown_serial))
     :order(order, skip) =>
       :order(queries.order_progress(tally, order, skip) else return :refused(:unknown_order))
+    :rejections(skip) => :rejections(queries.rejections(tally, skip))
   }
 }
 

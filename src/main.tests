@@ -256,3 +256,28 @@ test "ORDER counts an order's parts by stage, and lists them" {
     expect send("later", "ORDER WO-1 -1") == "ERR bad_number"
   })
 }
+
+test "REJECTS lists each rejected stroke once, with its time and what was expected then" {
+  with_server(() => {
+    expect send("office", "REJECTS") == "OK 0 of 0"
+    add_bracket("s1")
+    reports = ["a s1 3 89.5 up/180", "b s1 1 90 up/0", "b s1 3 90 up/180", "c s9 1 -0.25 down/0"]
+
+    for connection in ["before", "after"] {
+      for report in reports { expect send(connection, "STROKE {report}").size > 0 }
+      restart_either_way()
+      wait(1m)
+    }
+
+    listing = send("later", "REJECTS")
+    lines = listing.lines()
+    expect lines[0] == "OK 3 of 3"
+    expect lines[1..].all(line => line.starts_with("2027-03-01T09:00:"))
+    expect lines[1..].map(line => line.cut(' ').1 else "") == [
+      "a s1 3 89.50 up/180 wrong_bend WO-1 0/3 next 1 up/0",
+      "b s1 3 90.00 up/180 id_reused WO-1 1/3 next 3 up/180",
+      "c s9 1 -0.25 down/0 unknown_serial",
+    ]
+    expect send("later", "REJECTS 2") == "OK 1 of 3\n{lines[3]}"
+  })
+}

@@ -22,7 +22,8 @@ pub fn parse_orientation(text: Str) -> Orientation? {
   Orientation { face: try Face.from_name(face), turn: try Turn.of(try (try turn).parse_digits(10)) }
 }
 
-pub fn Bend.text(self) -> Text { "{@number} {@orientation.face.name}/{@orientation.turn}" }
+pub fn Orientation.text(self) -> Text { "{@face.name}/{@turn}" }
+pub fn Bend.text(self) -> Text { "{@number} {@orientation.text()}" }
 
 data Row is csv.Csv { part_number: Name, step: Int, bend: u32, orientation: Text }
 

@@ -1,17 +1,19 @@
 // Parses a line into a request, and words the replies. README.md describes the protocol.
-import ./engine { Answer, Command, Query }
+import ./engine { Answer, Query }
 import ./names { Name, OrderId, PartNumber, Serial, StrokeId }
 import ./parts { Progress }
 import ./programs { Bend, Program }
 import ./queries { OrderProgress }
 import ./strokes { Angle, Degrees, Report }
+import ./tally { Rejection }
 
 // ## Requests
 
 pub type Request =
   | add(Serial, OrderId, PartNumber)
   | program(PartNumber)
-  | command(Command)
+  | stroke(Report)
+  | scrap(Serial)
   | query(Query)
 
 // Why a line isn't a request. The client gets "ERR" and the case's name.
@@ -33,16 +35,18 @@ pub fn parse(line: [u8]) -> Request {
       PartNumber(parse_name(part_number)),
     )
     ["STATUS", serial] => :query(:status(Serial(parse_name(serial))))
-    ["STROKE", id, serial, bend, angle, orientation] => :command(:stroke(Report {
+    ["STROKE", id, serial, bend, angle, orientation] => :stroke(Report {
       id: StrokeId(parse_name(id)),
       serial: Serial(parse_name(serial)),
       bend: parse_bend(bend, orientation),
       angle: parse_angle(angle),
-    }))
-    ["SCRAP", serial] => :command(:scrap(Serial(parse_name(serial))))
+    })
+    ["SCRAP", serial] => :scrap(Serial(parse_name(serial)))
     ["ORDER", order] => :query(:order(OrderId(parse_name(order)), 0))
     ["ORDER", order, skip] => :query(:order(OrderId(parse_name(order)), parse_number(skip)))
-    ["PROGRAM" | "ADD" | "STATUS" | "STROKE" | "SCRAP" | "ORDER", ..] =>
+    ["REJECTS"] => :query(:rejections(0))
+    ["REJECTS", skip] => :query(:rejections(parse_number(skip)))
+    ["PROGRAM" | "ADD" | "STATUS" | "STROKE" | "SCRAP" | "ORDER" | "REJECTS", ..] =>
       fail Malformed.wrong_argument_count
     else => fail Malformed.unknown_command
   }
@@ -78,6 +82,7 @@ pub fn reply(answer: Answer) -> Text {
       if progress is some(known) { "{outcome} {progress_text(known)}" } else { outcome }
     }
     :order(order) => order_reply(order)
+    :rejections(page) => listing(" of {page.total}", page.lines.map(rejection_line))
     :refused(refusal) => "ERR {refusal.name}"
   }
 }
@@ -99,6 +104,14 @@ fn order_reply(order: OrderProgress) -> Text {
       + " finished={stages.finished} scrapped={stages.scrapped}",
     order.lines.map(line => "{line.serial} {line.part_number} {progress_text(line.progress)}"),
   )
+}
+
+fn rejection_line(rejection: Rejection) -> Text {
+  report = rejection.report
+  line = "{rejection.at} {report.id} {report.serial} {report.bend.number} {report.angle}"
+    + " {report.bend.orientation.text()} {rejection.reason.name}"
+  context = rejection.context else return line
+  "{line} {context.order} {progress_text(context.progress)}"
 }
 
 pub fn program_reply(program: Program) -> Text { listing("", program.map(bend => bend.text())) }

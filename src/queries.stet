@@ -1,7 +1,7 @@
 // What supervisors ask about. A long listing comes in pages, so that it doesn't hold up the brakes.
 import ./names { OrderId, PartNumber, Serial }
 import ./parts { Part, Progress }
-import ./tally { Tally }
+import ./tally { Rejection, Tally }
 
 const page_size = 1_000
 
@@ -39,4 +39,10 @@ pub fn order_progress(tally: Tally, order: OrderId, skip: Int) -> OrderProgress?
 
 fn listed_part(tally: Tally, serial: Serial) -> read Part {
   tally.parts.get(serial) else panic("an order lists only parts that were added")
+}
+
+pub data Rejections { total: Size, lines: List<Rejection> }
+
+pub fn rejections(tally: Tally, skip: Int) -> Rejections {
+  Rejections { total: tally.rejections.size, lines: copy page(tally.rejections, skip) }
 }

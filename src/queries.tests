@@ -1,5 +1,6 @@
-import ./names { Name }
+import ./names { Name, StrokeId }
 import ./programs { Bend, Orientation }
+import ./strokes { Report }
 
 const bend = Bend { number: 1, orientation: Orientation { face: :up, turn: 0 } }
 
@@ -17,4 +18,18 @@ test "a long order comes in pages, and each has the whole order's counts" {
   progress = order_progress(tally, order, skip) else panic("the order has parts")
   expect progress.total == 1_001 and progress.stages == Stages { waiting: 1_001 }
   expect progress.lines.map(line => line.serial) == serials[from..to]
+}
+
+test "many rejections come in pages, oldest first" {
+  reports = List.filled_by(1_001, i => {
+    Report { id: StrokeId(name("k{i}")), serial: Serial(name("s1")), bend, angle: 90 }
+  })
+
+  var tally = Tally.new()
+  for report in reports { _ = tally.receive(report, Moment.epoch()) }
+
+  (skip, from, to) = each((0, 0, 1_000), (1_000, 1_000, 1_001), (1_002, 0, 0))
+  listed = rejections(tally, skip)
+  expect listed.total == 1_001
+  expect listed.lines.map(line => line.report) == reports[from..to]
 }

@@ -50,7 +50,8 @@ fn respond(request: Request, programs: Programs) -> Text {
       program = programs.get(part_number) else return "ERR unknown_part_number"
       execute(:add_part(serial, order, part_number, program))
     }
-    :command(command) => execute(command)
+    :stroke(report) => execute(:stroke(report, Clock.now()))
+    :scrap(serial) => execute(:scrap(serial))
     :query(query) => protocol.reply(state_machine.look_up(Engine, query))
   }
 }

@@ -2,17 +2,25 @@
 import bytes { Bytes }
 import server/state_machine
 import ./names { OrderId, PartNumber, Serial, StrokeId }
-import ./parts { Part }
+import ./parts { Part, Progress }
 import ./programs { Program }
-import ./strokes { Report, Verdict }
+import ./strokes { Reason, Report, Verdict }
 
 // The first report that had a stroke id, and what became of it.
 pub data Receipt { report: Report, verdict: Verdict }
+
+// A rejected stroke, as supervisors see it. It has no context if its serial was unknown.
+pub data Rejection { at: Moment, report: Report, reason: Reason, context: Context? }
+pub data Context { order: OrderId, progress: Progress }
 
 pub type Tally {
   pub readonly parts: Map<Serial, Part> = Map(),
   pub readonly orders: Map<OrderId, List<Serial>> = Map(),  // In the order that they were added.
   pub readonly receipts: Map<StrokeId, Receipt> = Map(),
+  pub readonly rejections: List<Rejection> = [],  // Oldest first.
+
+  // The reports that were rejected for reusing an id, so that each is listed only once.
+  reuses: Set<Report> = Set(),
 }
 
 // The client gets "ERR" and the case's name.
@@ -39,9 +47,13 @@ pub fn Tally.add_part(
 
 // Rejected strokes get receipts too. Otherwise a stroke that was made too early would count if it
 // were resent once the part had reached its bend.
-pub fn Tally.receive(edit self, report: Report) -> Verdict {
+pub fn Tally.receive(edit self, report: Report, now: Moment) -> Verdict {
   if @receipts.get(report.id) is some(first) {
-    return if first.report == report { first.verdict } else { :rejected(:id_reused) }
+    if first.report == report { return first.verdict }
+
+    // This may be a real stroke from a controller whose ids have started over.
+    if @reuses.add(report) { @rejections.push(@rejection(report, :id_reused, now)) }
+    return :rejected(:id_reused)
   }
 
   verdict: Verdict = if edit @parts.get(report.serial) is some(part) {
@@ -51,7 +63,18 @@ pub fn Tally.receive(edit self, report: Report) -> Verdict {
   }
 
   @receipts[report.id] = Receipt { report, verdict }
+  if verdict is :rejected(reason) { @rejections.push(@rejection(report, reason, now)) }
   verdict
+}
+
+fn Tally.rejection(self, report: Report, reason: Reason, at: Moment) -> Rejection {
+  part = @parts.get(report.serial) else return Rejection { at, report, reason, context: none }
+  Rejection {
+    at,
+    report,
+    reason,
+    context: Context { order: part.order, progress: part.progress() },
+  }
 }
 
 pub fn Tally.scrap(edit self, serial: Serial) {
@@ -61,7 +84,7 @@ pub fn Tally.scrap(edit self, serial: Serial) {
 
 // ## Snapshots
 
-pub type Row = part(Serial, Part) | receipt(Receipt)
+pub type Row = part(Serial, Part) | receipt(Receipt) | rejection(Rejection)
 pub Row is Bytes
 
 // The tally only grows, so it's saved in rows, which need little memory beside it.
@@ -71,6 +94,7 @@ pub Tally is state_machine.InRows {
   fn each_row(self, save: fn(take Row)) {
     for serial, part in @parts { save(:part(serial, part)) }
     for _, receipt in @receipts { save(:receipt(receipt)) }
+    for rejection in @rejections { save(:rejection(rejection)) }
   }
 
   fn restore(edit self, row: Row) {
@@ -80,6 +104,10 @@ pub Tally is state_machine.InRows {
         @orders.get_or_insert(part.order, []).push(serial)
       }
       :receipt(receipt) => @receipts[receipt.report.id] = receipt
+      :rejection(rejection) => {
+        @rejections.push(rejection)
+        if rejection.reason is :id_reused { @reuses.add(rejection.report) }
+      }
     }
   }
 }
