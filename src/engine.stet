@@ -8,7 +8,7 @@ import ./parts { Progress }
 import ./programs { Program }
 import ./queries { OrderProgress, Rejections }
 import ./strokes { Report, Verdict }
-import ./tally { Refusal, Tally }
+import ./tally { Refusal, Tally, is_fair_change }
 
 pub type Command =
   | add_part(serial: Serial, order: OrderId, part_number: PartNumber, program: Program)
@@ -30,6 +30,8 @@ pub type Answer =
 pub shared port Engine = state_machine.Machine<Tally, Command, Query, Answer, Refusal, Answer>
 
 pub fn execute(edit tally: Tally, command: Command) -> Answer fails Refusal {
+  claim is_fair_change(old tally, tally)
+
   match command {
     :add_part(serial, order, part_number, program) => {
       tally.add_part(serial, order, part_number, program)

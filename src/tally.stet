@@ -22,6 +22,34 @@ pub type Tally {
   // The reports that were rejected for reusing an id, so that each is listed only once.
   reuses: Set<Report> = Set(),
 }
+  claim every pub method except [restore] { is_fair_change(old self, self) }
+
+// What no command may ever do, including any that's added later.
+pub spec fn is_fair_change(before: Tally, after: Tally) -> Bool {
+  keeps_receipts(before, after)
+    and (every serial, was in before.parts {
+      after.parts.get(serial) is some(now)
+        and now.program == was.program
+        and (if was.is_scrapped { now == was })
+        and (now.completed == was.completed or has_new_stroke(before, after, serial, was, now))
+    })
+    and (every serial, now in after.parts { before.parts.has(serial) or now.completed == 0 })
+}
+
+// A stroke id is never forgotten, and its verdict never changes.
+spec fn keeps_receipts(before: Tally, after: Tally) -> Bool {
+  every id, receipt in before.receipts { after.receipts.get(id) == receipt }
+}
+
+// The count rose by one, for a stroke whose id is new and whose bend was next.
+spec fn has_new_stroke(before: Tally, after: Tally, serial: Serial, was: Part, now: Part) -> Bool {
+  now.completed == was.completed + 1 and any id, receipt in after.receipts {
+    not before.receipts.has(id)
+      and receipt.verdict is :accepted
+      and receipt.report.serial == serial
+      and was.program.get(was.completed) == receipt.report.bend
+  }
+}
 
 // The client gets "ERR" and the case's name.
 pub type Refusal = unknown_serial | unknown_order | serial_taken
@@ -48,6 +76,38 @@ pub fn Tally.add_part(
 // Rejected strokes get receipts too. Otherwise a stroke that was made too early would count if it
 // were resent once the part had reached its bend.
 pub fn Tally.receive(edit self, report: Report, now: Moment) -> Verdict {
+  spec is_new = not (old @receipts).has(report.id)
+
+  // A new stroke is accepted exactly when it's the next bend of a part that isn't scrapped.
+  claim if is_new {
+    (result is :accepted)
+      == ((old @parts).get(report.serial) is some(was)
+        and not was.is_scrapped
+        and was.program.get(was.completed) == report.bend)
+  }
+
+  // It adds one to its part's count, and no other report changes any part.
+  claim every serial, was in old @parts {
+    if is_new and result is :accepted and serial == report.serial {
+      @parts.get(serial) is some(part) and part.completed == was.completed + 1
+    } else {
+      @parts.get(serial) == was
+    }
+  }
+
+  // A new stroke's verdict is kept, and a resend gets that verdict and changes nothing.
+  claim if is_new {
+    @receipts.get(report.id) == Receipt { report, verdict: result }
+  }
+
+  claim if (old @receipts).get(report.id) is some(first) {
+    if first.report == report {
+      result == first.verdict and identical(self, old self)
+    } else {
+      result is :rejected(_)
+    }
+  }
+
   if @receipts.get(report.id) is some(first) {
     if first.report == report { return first.verdict }
 
@@ -78,6 +138,14 @@ fn Tally.rejection(self, report: Report, reason: Reason, at: Moment) -> Rejectio
 }
 
 pub fn Tally.scrap(edit self, serial: Serial) {
+  // Any part can be scrapped, and that leaves the others alone.
+  claim succeeds == (old @parts).has(serial)
+  claim if succeeds {
+    @parts.get(serial) is some(scrapped) and scrapped.is_scrapped
+  }
+
+  claim every other, was in old @parts { other == serial or @parts.get(other) == was }
+
   edit part = @parts.get(serial) else fail Refusal.unknown_serial
   part.scrap()
 }
