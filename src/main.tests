@@ -281,3 +281,28 @@ test "REJECTS lists each rejected stroke once, with its time and what was expect
     expect send("later", "REJECTS 2") == "OK 1 of 3\n{lines[3]}"
   })
 }
+
+// This runs many times, each with a different fault inside `simulate`: a crash, a power cut, a full
+// disk or a failed sync, at each write and sync in turn.
+test "whatever fails, what was confirmed is kept, and resends count each stroke once" {
+  with_server(() => {
+    for serial in ["s1", "s2"] { add_bracket(serial) }
+    (stroke, scrap) = simulate(() => {
+      replies =
+        tasks.all(() => send("brake", "STROKE a s1 1 90 up/0"), () => send("office", "SCRAP s2"))
+      start([])  // The faults can hit a snapshot too.
+      replies
+    })
+
+    power_loss()
+    start([])
+    if stroke.starts_with("ACCEPTED") {
+      expect send("check", "STATUS s1") == "OK 1/3 next 3 up/180"
+    }
+
+    if scrap.starts_with("OK") { expect send("check", "STATUS s2") == "OK 0/3 scrapped" }
+
+    expect send("check", "STROKE a s1 1 90 up/0") == "ACCEPTED a 1/3 next 3 up/180"
+    expect send("check", "REJECTS") == "OK 0 of 0"
+  })
+}
