@@ -1,0 +1,154 @@
+#!/usr/bin/env python3
+# Runs the built server, for what a simulation can't show: real sockets, a real kill, and size.
+# The test runner sets PROGRAM and PORT. For a longer run, pass a number of parts for each brake.
+import os
+import socket
+import subprocess
+import sys
+import time
+from concurrent.futures import ThreadPoolExecutor
+
+PORT = int(os.environ["PORT"])
+BRAKES = 100
+PARTS_PER_BRAKE = int(sys.argv[1]) if len(sys.argv) > 1 else 12
+BENDS = 5
+LONGEST = "L" * 64
+
+servers = []
+
+
+def start(port=PORT):
+    command = [os.environ["PROGRAM"], "--listen", f"127.0.0.1:{port}", "--programs", "programs.csv"]
+    servers.append(subprocess.Popen(command, stdout=subprocess.PIPE))
+    servers[-1].stdout.readline()  # It prints a line once it's listening.
+    return servers[-1]
+
+
+class Client:
+    def __init__(self):
+        self.socket = socket.create_connection(("127.0.0.1", PORT), timeout=60)
+        self.replies = self.socket.makefile()
+
+    def ask(self, request):
+        self.socket.sendall(request.encode() + b"\n")
+        line = self.replies.readline()
+        if not line.endswith("\n"):
+            raise ConnectionError("no reply")
+        return line[:-1]
+
+    def expect(self, request, wanted):
+        reply = self.ask(request)
+        assert reply == wanted, f"{request} gave {reply}, and not {wanted}"
+
+    def expect_listing(self, request, wanted):
+        self.expect(request, wanted)
+        return [self.replies.readline()[:-1] for _ in range(int(wanted.split()[1]))]
+
+
+def progress(count, total):
+    return f"{count}/{total} " + ("finished" if count == total else f"next {count + 1} up/0")
+
+
+# Each part gets one wrong stroke, and then all of its bends.
+def brake_script(brake):
+    for part in range(PARTS_PER_BRAKE):
+        serial = f"s{brake}-{part}"
+        yield f"ADD {serial} WO-1 PANEL", f"OK {progress(0, BENDS)}"
+        yield (f"STROKE {serial}-0 {serial} 1 90 down/0",
+               f"REJECTED {serial}-0 wrong_orientation {progress(0, BENDS)}")
+        for bend in range(1, BENDS + 1):
+            yield (f"STROKE {serial}-{bend} {serial} {bend} 90 up/0",
+                   f"ACCEPTED {serial}-{bend} {progress(bend, BENDS)}")
+
+
+def run_brake(brake, answered):
+    client = None
+    for request, wanted in brake_script(brake):
+        deadline = time.monotonic() + 60
+        while True:
+            try:
+                client = client or Client()
+                client.expect(request, wanted)
+                break
+            except ConnectionError:
+                assert time.monotonic() < deadline, "the server didn't come back"
+                client = None
+                time.sleep(0.1)
+        answered.append(request)
+
+
+def run_brakes_through_a_kill(server):
+    answered = []
+    half = BRAKES * PARTS_PER_BRAKE * (BENDS + 2) // 2
+    with ThreadPoolExecutor(BRAKES) as pool:
+        brakes = [pool.submit(run_brake, brake, answered) for brake in range(BRAKES)]
+        while len(answered) < half and not all(brake.done() for brake in brakes):
+            time.sleep(0.005)
+        server.kill()
+        server.wait()
+        server = start()
+        for brake in brakes:
+            brake.result()
+    return server
+
+
+def check_totals():
+    parts = BRAKES * PARTS_PER_BRAKE
+    office = Client()
+    serials, rejects = set(), set()
+    for skip in range(0, parts, 1000):
+        heading = f"OK {min(1000, parts - skip)} of {parts}"
+        stages = f"waiting=0 started=0 finished={parts} scrapped=0"
+        serials.update(office.expect_listing(f"ORDER WO-1 {skip}", f"{heading} {stages}"))
+        rejects.update(office.expect_listing(f"REJECTS {skip}", heading))
+    assert len(serials) == parts and len(rejects) == parts
+
+
+def bend_the_longest_program():
+    client = Client()
+    assert len(client.expect_listing(f"PROGRAM {LONGEST}", "OK 1000")) == 1000
+    client.expect(f"ADD {LONGEST} {LONGEST} {LONGEST}", f"OK {progress(0, 1000)}")
+    for bend in range(1, 1001):
+        stroke = f"{bend:064}"
+        client.expect(f"STROKE {stroke} {LONGEST} {bend} -360.00 up/0".ljust(1024),
+                      f"ACCEPTED {stroke} {progress(bend, 1000)}")
+
+
+# A web page can make a browser post to a local port.
+def post_a_scrap():
+    browser = Client()
+    try:
+        browser.ask(f"POST / HTTP/1.1\r\nHost: a\r\n\r\nSCRAP {LONGEST}")
+    except ConnectionError:
+        pass
+
+
+def stop(server):
+    server.terminate()
+    assert server.wait(30) == 0, "the server didn't stop cleanly"
+
+
+def main():
+    with open("programs.csv", "w") as file:
+        file.write("part_number,step,bend,orientation\n")
+        for name, bends in [("PANEL", BENDS), (LONGEST, 1000)]:
+            file.writelines(f"{name},{step},{step},up/0\n" for step in range(1, bends + 1))
+
+    server = run_brakes_through_a_kill(start())
+    check_totals()
+    bend_the_longest_program()
+    post_a_scrap()
+    assert start(PORT + 1).wait(30) == 3, "a second server on the same data should exit with 3"
+    stop(server)
+
+    server = start()
+    check_totals()
+    Client().expect(f"STATUS {LONGEST}", "OK 1000/1000 finished")
+    stop(server)
+
+
+try:
+    main()
+finally:
+    for server in servers:
+        server.kill()
