@@ -17,7 +17,7 @@ pub type Command =
 
 pub Command is Bytes
 
-pub type Query = status(Serial) | order(OrderId, skip: Int) | rejections(skip: Int)
+pub type Query = status(Serial) | order(OrderId, skip: Size) | rejections(skip: Size)
 
 // A query can't fail, so its refusal is an answer.
 pub type Answer =

@@ -1,6 +1,10 @@
 // stroke_tally --listen HOST:PORT --programs FILE [--data DIR]
 //
 // Tracks sheet parts through their bend programs. README.md describes the protocol.
+
+// A panic in a command would end the server, and again at each restart that runs the command.
+must only panic explicitly
+
 import cli
 import io
 import net

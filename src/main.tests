@@ -253,7 +253,9 @@ test "ORDER counts an order's parts by stage, and lists them" {
       restart_either_way()
     }
 
-    expect send("later", "ORDER WO-1 -1") == "ERR bad_number"
+    for skip in [-1, 1 << 62] {
+      expect send("later", "ORDER WO-1 {skip}") == "ERR bad_number"
+    }
   })
 }
 

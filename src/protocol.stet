@@ -54,7 +54,10 @@ pub fn parse(line: [u8]) -> Request {
 
 fn parse_name(word: Str) -> Name { Name.of(word) else fail Malformed.bad_name }
 
-fn parse_number(word: Str) -> Int { word.parse_digits(10) else fail Malformed.bad_number }
+fn parse_number(word: Str) -> Size {
+  number = word.parse_digits(10) else fail Malformed.bad_number
+  Size.of(number) else fail Malformed.bad_number
+}
 
 fn parse_bend(number: Str, orientation: Str) -> Bend {
   Bend {

@@ -6,7 +6,7 @@ import ./tally { Rejection, Tally }
 const page_size = 1_000
 
 // Listings only grow at the end, so a client that skips what it has seen misses nothing.
-fn page<T>(items: [T], skip: Int) -> [T] { items[min(skip, items.size)..].first_items(page_size) }
+fn page<T>(items: [T], skip: Size) -> [T] { items[min(skip, items.size)..].first_items(page_size) }
 
 // How many of an order's parts are at each stage. A part that's waiting has no bends yet.
 pub data Stages { waiting: Size = 0, started: Size = 0, finished: Size = 0, scrapped: Size = 0 }
@@ -16,7 +16,7 @@ pub data OrderLine { serial: Serial, part_number: PartNumber, progress: Progress
 // The counts cover the whole order, and the lines are one page of it.
 pub data OrderProgress { total: Size, stages: Stages, lines: List<OrderLine> }
 
-pub fn order_progress(tally: Tally, order: OrderId, skip: Int) -> OrderProgress? {
+pub fn order_progress(tally: Tally, order: OrderId, skip: Size) -> OrderProgress? {
   serials = try tally.orders.get(order)
   var stages = Stages {}
   for serial in serials {
@@ -43,6 +43,6 @@ fn listed_part(tally: Tally, serial: Serial) -> read Part {
 
 pub data Rejections { total: Size, lines: List<Rejection> }
 
-pub fn rejections(tally: Tally, skip: Int) -> Rejections {
+pub fn rejections(tally: Tally, skip: Size) -> Rejections {
   Rejections { total: tally.rejections.size, lines: copy page(tally.rejections, skip) }
 }

@@ -14,7 +14,7 @@ test "a long order comes in pages, and each has the whole order's counts" {
     tally.add_part(serial, order, PartNumber(name("CLIP")), [bend])
   }
 
-  (skip, from, to) = each((0, 0, 1_000), (1_000, 1_000, 1_001), (1_001, 0, 0), (1 << 62, 0, 0))
+  (skip, from, to) = each((0, 0, 1_000), (1_000, 1_000, 1_001), (1_001, 0, 0), (1 << 56, 0, 0))
   progress = order_progress(tally, order, skip) else panic("the order has parts")
   expect progress.total == 1_001 and progress.stages == Stages { waiting: 1_001 }
   expect progress.lines.map(line => line.serial) == serials[from..to]
