@@ -19,3 +19,14 @@
 4. No stroke counts twice, however often it's resent, before or after a restart.
 5. A stroke that was rejected never counts later, when a resend happens to fit.
 6. Whatever the server has confirmed is still there after a crash or a power cut.
+
+## Other rules
+- A finished part can be scrapped, and then counts as scrapped in its order. A scrap can't be undone.
+- An order exists from its first part, and may mix part numbers. A part never leaves its order.
+- A stroke on an unknown serial stays rejected after that serial is added. To count it, report it
+  again with a new id.
+- A program may repeat a bend number, as for a hem.
+- `REJECTS` lists each rejected report once, however often it's resent.
+- `ADD` needs its part number to be in the programs file, even when it's a repeat.
+- A connection is closed after an hour of silence, or sooner if the server needs room for another.
+  A line that's unfinished when its connection ends is ignored.

@@ -1,3 +1,95 @@
 # Bend stroke tally server
 
-A TCP server that follows each sheet part through its bend program, as SPEC.md describes.
+A TCP server that follows each sheet part through its bend program. Press brake controllers report
+their strokes, and it counts one only if its bend and orientation are the next ones. Supervisors ask
+for an order's progress and for rejected strokes, and can scrap a part. The tally survives restarts.
+
+## Running it
+
+    stet build
+    tmp/main --listen 127.0.0.1:7400 --programs programs.example.csv --data data
+
+Then connect, as with `nc 127.0.0.1 7400`, and type the lines that are marked `>`:
+
+    > ADD s1 WO-1 BRACKET
+    OK 0/3 next 1 up/0
+    > STROKE brake1-1 s1 1 89.8 up/0
+    ACCEPTED brake1-1 1/3 next 3 up/180
+    > STROKE brake1-1 s1 1 89.8 up/0
+    ACCEPTED brake1-1 1/3 next 3 up/180
+    > STROKE brake1-2 s1 3 90.1 up/0
+    REJECTED brake1-2 wrong_orientation 1/3 next 3 up/180
+    > REJECTS
+    OK 1 of 1
+    2027-01-07T09:30:00.123456Z brake1-2 s1 3 90.10 up/0 wrong_orientation WO-1 1/3 next 3 up/180
+    > SCRAP s1
+    OK 1/3 scrapped
+    > ORDER WO-1
+    OK 1 of 1 waiting=0 started=0 finished=0 scrapped=1
+    s1 BRACKET 1/3 scrapped
+
+- There's no sign-in or encryption, so listen only on a network that you trust.
+- The whole tally is kept in memory, and only grows. A million strokes took about 260 MB of memory
+  and 90 MB of disk. When either runs short, requests that add data get `ERR try_again`.
+- Stop it with SIGTERM before you upgrade. After a crash, start the same build again first.
+- Once it has data, set `DATA_THERE=1`, and it will refuse to start on an empty folder.
+
+## Bend programs
+
+They're read at startup from a CSV file like [programs.example.csv](programs.example.csv), and a bad
+row stops the start. Each part number's `step` counts up from 1, to at most 1,000. `bend` is the
+number that the controller reports. An orientation is the sheet's face, `up` or `down`, and its turn,
+from 0 to 359 degrees. A part keeps the program that it was added with, even if the file changes.
+
+## The protocol
+
+A request is a line of up to 1,024 bytes, ending in LF or CR LF. Replies come in the same order, and
+only once what they report is on disk. Ids, serials, orders and part numbers are 1 to 64 printable
+ASCII characters, with no spaces, and case matters. An angle is from -360 to 360, with at most two
+decimal places.
+
+| Request | Reply |
+|-|-|
+| `ADD serial order part-number` | `OK progress`. A part has to be added before its first stroke. |
+| `STROKE id serial bend angle orientation` | `ACCEPTED id progress` or `REJECTED id reason progress` |
+| `STATUS serial` | `OK progress` |
+| `SCRAP serial` | `OK progress` |
+| `PROGRAM part-number` | `OK n`, and n lines of `bend orientation` |
+| `ORDER order [skip]` | `OK n of total waiting=… started=… finished=… scrapped=…`, and n lines of `serial part-number progress` |
+| `REJECTS [skip]` | `OK n of total`, and n lines of `time id serial bend angle orientation reason order progress` |
+
+- **Progress** is `completed/total` and then `next bend orientation`, `finished` or `scrapped`. In
+  `REJECTS` it's as it was at the time. Progress and order are left out for an unknown serial.
+- **A reason** is the first that applies of `id_reused`, `unknown_serial`, `part_scrapped`,
+  `part_finished`, `wrong_bend` and `wrong_orientation`.
+- **Listings** are oldest first, with at most 1,000 lines. For more, pass how many to skip.
+- **Stroke ids** are shared by all brakes and never expire, so begin each with the brake's name. A
+  resent report gets its first verdict, with the part's progress as it is now. A different report
+  with the same id is rejected as `id_reused`.
+- **After `ERR try_again` or no reply,** the request may or may not have been saved. Send it again
+  before the next one. Every request is safe to repeat.
+- **Any other `ERR` changes nothing.** They are `unknown_serial`, `unknown_order`,
+  `unknown_part_number`, `serial_taken` (by another order or part number), `wrong_argument_count`,
+  `bad_name`, `bad_number`, `bad_angle`, `bad_orientation`, `unknown_command` and `too_long`. The
+  last two close the connection.
+
+## What's proved, and what's tested
+
+These are proved of the tally's rules, in src/parts.stet, src/tally.stet and src/engine.stet:
+
+- A stroke with a new id is accepted exactly when its part is known and isn't scrapped, and its bend
+  and orientation are the next ones in the part's program.
+- That adds one to that part's count. A count starts at 0, changes in no other way, and never passes
+  the program's length.
+- No command changes a scrapped part, or any part's program.
+- No command forgets a stroke id or changes its verdict. A resent report gets that verdict, and
+  changes nothing.
+
+It's also proved that none of the server's own indexes or sums goes out of range. That an order
+lists only known parts is checked at run time.
+
+The rest is only tested: reading the programs file, giving each part the right program, parsing
+requests, wording replies (including the next bend and the reason), the listings, and that the tally
+is the same after a restart. The tests compare the server with a plain model, and simulate crashes,
+power cuts, bad disks and controllers that disconnect and resend. test/run.py kills the built server
+while 100 brakes are reporting.
