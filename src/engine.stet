@@ -7,6 +7,7 @@ import ./names { OrderId, PartNumber, Serial, StrokeId }
 import ./parts { Progress }
 import ./programs { Program }
 import ./queries { OrderProgress, Rejections }
+import ./rules { is_due, is_progress_of, keeps_other_parts, records_stroke }
 import ./strokes { Report, Verdict }
 import ./tally { Refusal, Tally, is_fair_change }
 
@@ -32,6 +33,52 @@ pub shared port Engine = state_machine.Machine<Tally, Command, Query, Answer, Re
 pub fn execute(edit tally: Tally, command: Command) -> Answer fails Refusal {
   claim is_fair_change(old tally, tally)
 
+  // Every report is judged by the rules, and is answered with its verdict and its part's progress.
+  claim if command is :stroke(report, _) {
+    succeeds
+      and result is :stroke(id, verdict, progress)
+      and id == report.id
+      and is_due(verdict, old tally, report)
+      and records_stroke(old tally, tally, report, verdict)
+      and is_progress_of(progress, tally.parts.get(report.serial))
+  }
+
+  // Any known part can be scrapped, and the others are left alone.
+  claim if command is :scrap(serial) {
+    if (old tally).parts.has(serial) {
+      succeeds
+        and tally.parts.get(serial) is some(part)
+        and part.is_scrapped
+        and is_status(result, tally, serial)
+        and keeps_other_parts(old tally, tally, serial)
+    } else {
+      fails Refusal.unknown_serial
+    }
+  }
+
+  // A new serial is added as asked. A known one is left as it is, and refused if it's contradicted.
+  claim if command is :add_part(serial, order, part_number, program) {
+    if (old tally).parts.get(serial) is some(was) {
+      identical(tally, old tally)
+        and if was.order == order and was.part_number == part_number {
+          succeeds and is_status(result, tally, serial)
+        } else {
+          fails Refusal.serial_taken
+        }
+    } else {
+      succeeds
+        and tally.parts.get(serial) is some(part)
+        and (part.order, part.part_number, part.program) == (order, part_number, program)
+        and not part.is_scrapped
+        and is_status(result, tally, serial)
+        and keeps_other_parts(old tally, tally, serial)
+    }
+  }
+
+  // Only a stroke uses up a stroke id, and a refusal changes nothing.
+  claim command is :stroke(_, _) or tally.receipts == (old tally).receipts
+  claim if fails { identical(tally, old tally) }
+
   match command {
     :add_part(serial, order, part_number, program) => {
       tally.add_part(serial, order, part_number, program)
@@ -49,12 +96,22 @@ pub fn execute(edit tally: Tally, command: Command) -> Answer fails Refusal {
 }
 
 pub fn look_up(tally: Tally, query: Query) -> Answer {
+  claim if query is :status(serial) { is_status(result, tally, serial) }
+
   match query {
     :status(serial) =>
       :progress(tally.parts.get(serial)?.progress() else return :refused(:unknown_serial))
     :order(order, skip) =>
       :order(queries.order_progress(tally, order, skip) else return :refused(:unknown_order))
     :rejections(skip) => :rejections(queries.rejections(tally, skip))
+  }
+}
+
+spec fn is_status(answer: Answer, tally: Tally, serial: Serial) -> Bool {
+  if tally.parts.has(serial) {
+    answer is :progress(progress) and is_progress_of(progress, tally.parts.get(serial))
+  } else {
+    answer is :refused(:unknown_serial)
   }
 }
 
