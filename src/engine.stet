@@ -7,9 +7,9 @@ import ./names { OrderId, PartNumber, Serial, StrokeId }
 import ./parts { Progress }
 import ./programs { Program }
 import ./queries { OrderProgress, Rejections }
-import ./rules { is_due, is_progress_of, keeps_other_parts, records_stroke }
+import ./rules { is_due, is_progress_of, keeps_other_parts, lists_if_rejected, records_stroke }
 import ./strokes { Report, Verdict }
-import ./tally { Refusal, Tally, is_fair_change }
+import ./tally { Refusal, Tally, is_fair_change, is_sound }
 
 pub type Command =
   | add_part(serial: Serial, order: OrderId, part_number: PartNumber, program: Program)
@@ -32,6 +32,7 @@ pub shared port Engine = state_machine.Machine<Tally, Command, Query, Answer, Re
 
 pub fn execute(edit tally: Tally, command: Command) -> Answer fails Refusal {
   claim is_fair_change(old tally, tally)
+  claim if is_sound(old tally) { is_sound(tally) }
 
   // Every report is judged by the rules, and is answered with its verdict and its part's progress.
   claim if command is :stroke(report, _) {
@@ -41,6 +42,12 @@ pub fn execute(edit tally: Tally, command: Command) -> Answer fails Refusal {
       and is_due(verdict, old tally, report)
       and records_stroke(old tally, tally, report, verdict)
       and is_progress_of(progress, tally.parts.get(report.serial))
+  }
+
+  claim if is_sound(old tally) and command is :stroke(report, received_at) {
+    succeeds
+      and result is :stroke(_, verdict, _)
+      and lists_if_rejected(old tally, tally, report, verdict, received_at)
   }
 
   // Any known part can be scrapped, and the others are left alone.
@@ -75,8 +82,11 @@ pub fn execute(edit tally: Tally, command: Command) -> Answer fails Refusal {
     }
   }
 
-  // Only a stroke uses up a stroke id, and a refusal changes nothing.
-  claim command is :stroke(_, _) or tally.receipts == (old tally).receipts
+  // Only a stroke uses up a stroke id or is listed as rejected, and a refusal changes nothing.
+  claim if command is not :stroke(_, _) {
+    tally.receipts == (old tally).receipts and tally.rejections == (old tally).rejections
+  }
+
   claim if fails { identical(tally, old tally) }
 
   match command {

@@ -42,6 +42,28 @@ pub spec fn records_stroke(before: Tally, after: Tally, report: Report, verdict:
     }
 }
 
+// A rejected report is listed the first time that it comes, with its part's order and progress
+// then.
+pub spec fn lists_if_rejected(
+  before: Tally,
+  after: Tally,
+  report: Report,
+  verdict: Verdict,
+  at: Moment,
+) -> Bool {
+  :rejected(reason) = verdict else return after.rejections == before.rejections
+  if before.rejections.any(listed => listed.report == report) {
+    return after.rejections == before.rejections
+  }
+
+  part = before.parts.get(report.serial)
+  after.rejections.size == before.rejections.size + 1
+    and after.rejections.last() is some(added)
+    and (added.at, added.report, added.reason) == (at, report, reason)
+    and added.context?.order == part?.order
+    and is_progress_of(added.context?.progress, part)
+}
+
 pub spec fn keeps_other_parts(before: Tally, after: Tally, serial: Serial) -> Bool {
   every other: Serial {
     other == serial or after.parts.get(other) == before.parts.get(other)

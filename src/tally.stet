@@ -1,4 +1,6 @@
 // All that the server remembers, and the rules for changing it. Nothing here waits or uses a port.
+part soundness
+
 import bytes { Bytes }
 import server/state_machine
 import ./names { OrderId, PartNumber, Serial, StrokeId }
@@ -23,13 +25,17 @@ pub type Tally {
   reuses: Set<Report> = Set(),
 }
   claim every pub method except [restore] { is_fair_change(old self, self) }
+  claim every pub method except [restore] {
+    if is_sound(old self) { is_sound(self) }
+  }
 
 // What no command may ever do, including any that's added later.
 pub spec fn is_fair_change(before: Tally, after: Tally) -> Bool {
   keeps_receipts(before, after)
+    and only_extends_listings(before, after)
     and (every serial, was in before.parts {
       after.parts.get(serial) is some(now)
-        and now.program == was.program
+        and (now.order, now.part_number, now.program) == (was.order, was.part_number, was.program)
         and (if was.is_scrapped { now == was })
         and (now.completed == was.completed or has_new_stroke(before, after, serial, was, now))
     })
@@ -39,6 +45,13 @@ pub spec fn is_fair_change(before: Tally, after: Tally) -> Bool {
 // A stroke id is never forgotten, and its verdict never changes.
 spec fn keeps_receipts(before: Tally, after: Tally) -> Bool {
   every id, receipt in before.receipts { after.receipts.get(id) == receipt }
+}
+
+// Listings only grow at the end, so a client that skips what it has seen misses nothing.
+spec fn only_extends_listings(before: Tally, after: Tally) -> Bool {
+  before.rejections.is_prefix_of(after.rejections) and every order, was in before.orders {
+    after.orders.get(order) is some(now) and was.is_prefix_of(now)
+  }
 }
 
 // The count rose by one, for a stroke whose id is new and whose bend was next.
@@ -54,7 +67,12 @@ spec fn has_new_stroke(before: Tally, after: Tally, serial: Serial, was: Part, n
 // The client gets "ERR" and the case's name.
 pub type Refusal = unknown_serial | unknown_order | serial_taken
 
-pub fn Tally.new() -> Tally { Tally {} }
+pub fn Tally.new() -> Tally {
+  claim is_sound(result)
+  claim result.parts.is_empty() and result.receipts.is_empty()
+
+  Tally {}
+}
 
 // Adding a part again changes nothing, so a client that got no reply can resend.
 pub fn Tally.add_part(
@@ -122,6 +140,7 @@ pub fn Tally.receive(edit self, report: Report, now: Moment) -> Verdict {
     :rejected(:unknown_serial)
   }
 
+  proof same_listings((old @parts).entry_list(), @parts.entry_list())
   @receipts[report.id] = Receipt { report, verdict }
   if verdict is :rejected(reason) { @rejections.push(@rejection(report, reason, now)) }
   verdict
@@ -148,6 +167,7 @@ pub fn Tally.scrap(edit self, serial: Serial) {
 
   edit part = @parts.get(serial) else fail Refusal.unknown_serial
   part.scrap()
+  proof same_listings((old @parts).entry_list(), @parts.entry_list())
 }
 
 // ## Snapshots
