@@ -1,5 +1,5 @@
 // All that the server remembers, and the rules for changing it. Nothing here waits or uses a port.
-part soundness
+part soundness, restart
 
 import bytes { Bytes }
 import server/state_machine
@@ -186,6 +186,12 @@ pub Tally is state_machine.InRows {
   }
 
   fn restore(edit self, row: Row) {
+    // The orders aren't saved, since they can be worked out from the parts.
+    claim if lists_each_part_once(old self)
+        and not (row is :part(serial, _) and (old @parts).has(serial)) {
+      lists_each_part_once(self)
+    }
+
     match row {
       :part(serial, part) => {
         @parts[serial] = part
