@@ -7,9 +7,12 @@ import ./names { OrderId, PartNumber, Serial, StrokeId }
 import ./parts { Progress }
 import ./programs { Program }
 import ./queries { OrderProgress, Rejections }
-import ./rules { is_due, is_progress_of, keeps_other_parts, lists_if_rejected, records_stroke }
+import ./rules {
+  is_due, is_order_page, is_progress_of, keeps_other_parts, lists_if_rejected, page_of,
+  records_stroke,
+}
 import ./strokes { Report, Verdict }
-import ./tally { Refusal, Tally, is_fair_change, is_sound }
+import ./tally { Refusal, Tally, is_fair_change, is_sound, serials_of }
 
 pub type Command =
   | add_part(serial: Serial, order: OrderId, part_number: PartNumber, program: Program)
@@ -107,6 +110,22 @@ pub fn execute(edit tally: Tally, command: Command) -> Answer fails Refusal {
 
 pub fn look_up(tally: Tally, query: Query) -> Answer {
   claim if query is :status(serial) { is_status(result, tally, serial) }
+
+  // An order exists if any part has it, and its answer is about just those parts.
+  claim if is_sound(tally) and query is :order(order, skip) {
+    if any _, part in tally.parts { part.order == order } {
+      result is :order(shown)
+        and is_order_page(shown, tally, serials_of(tally.parts.entry_list(), order), skip)
+    } else {
+      result is :refused(:unknown_order)
+    }
+  }
+
+  claim if query is :rejections(skip) {
+    result is :rejections(shown)
+      and shown.total == tally.rejections.size
+      and shown.lines == page_of(tally.rejections, skip)
+  }
 
   match query {
     :status(serial) =>

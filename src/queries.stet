@@ -1,6 +1,7 @@
 // What supervisors ask about. A long listing comes in pages, so that it doesn't hold up the brakes.
 import ./names { OrderId, PartNumber, Serial }
 import ./parts { Part, Progress }
+import ./rules { count_at, is_order_page }
 import ./tally { Rejection, Tally }
 
 const page_size = 1_000
@@ -17,9 +18,20 @@ pub data OrderLine { serial: Serial, part_number: PartNumber, progress: Progress
 pub data OrderProgress { total: Size, stages: Stages, lines: List<OrderLine> }
 
 pub fn order_progress(tally: Tally, order: OrderId, skip: Size) -> OrderProgress? {
+  claim if tally.orders.get(order) is some(listed) {
+    result is some(shown) and is_order_page(shown, tally, listed, skip)
+  } else {
+    result is none
+  }
+
   serials = try tally.orders.get(order)
   var stages = Stages {}
-  for serial in serials {
+  for at, serial in serials {
+    invariant stages.waiting == count_at(:waiting, tally, serials[..at])
+    invariant stages.started == count_at(:started, tally, serials[..at])
+    invariant stages.finished == count_at(:finished, tally, serials[..at])
+    invariant stages.scrapped == count_at(:scrapped, tally, serials[..at])
+
     part = listed_part(tally, serial)
     match part.next() {
       :bend(_) if part.completed == 0 => stages.waiting += 1

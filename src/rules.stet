@@ -2,6 +2,7 @@
 // built, and it calls none of the code that it judges.
 import ./names { Serial }
 import ./parts { Part, Progress }
+import ./queries { OrderProgress }
 import ./strokes { Report, Verdict }
 import ./tally { Receipt, Tally }
 
@@ -81,4 +82,42 @@ pub spec fn is_progress_of(shown: Progress?, known: Part?) -> Bool {
       :finished => not part.is_scrapped and part.completed == part.program.size
       :bend(bend) => not part.is_scrapped and part.program.get(part.completed) == bend
     }
+}
+
+// A listing gives up to 1,000 lines, after those that the client skips.
+pub spec fn page_of<T: Exact>(items: [T], skip: Size) -> [T] {
+  items[min(skip, items.size)..min(skip + 1_000, items.size)]
+}
+
+// The counts cover all of `serials`, and there's a line for each one on the page.
+pub spec fn is_order_page(
+  shown: OrderProgress,
+  tally: Tally,
+  serials: [Serial],
+  skip: Size,
+) -> Bool {
+  stages = shown.stages
+  shown.total == serials.size
+    and stages.waiting == count_at(:waiting, tally, serials)
+    and stages.started == count_at(:started, tally, serials)
+    and stages.finished == count_at(:finished, tally, serials)
+    and stages.scrapped == count_at(:scrapped, tally, serials)
+    and shown.lines.map(line => line.serial) == page_of(serials, skip)
+    and every line in shown.lines {
+      tally.parts.get(line.serial) is some(part)
+        and line.part_number == part.part_number
+        and is_progress_of(line.progress, part)
+    }
+}
+
+pub spec type Stage = waiting | started | finished | scrapped
+
+pub spec fn count_at(stage: Stage, tally: Tally, serials: [Serial]) -> Int {
+  serials.count(serial => tally.parts.get(serial) is some(part) and stage_of(part) == stage)
+}
+
+spec fn stage_of(part: Part) -> Stage {
+  if part.is_scrapped { return :scrapped }
+  if part.completed == 0 { return :waiting }
+  if part.completed < part.program.size { :started } else { :finished }
 }
