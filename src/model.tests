@@ -1,116 +1,250 @@
 // Compares the whole server with a slow, plain model, which is written from SPEC.md and README.md.
 // The model keeps only a history, and works everything out from that.
-import server/scenarios { power_loss, send_sigterm, start }
+import time
+import server/scenarios { power_loss, send_sigterm, start, write_file }
 import ./scene { send, with_server }
 
 with scenarios
 
-// With so few values, steps often meet at the same part or id.
-type Piece = bracket | clip
+// With so few values, steps often meet at the same part, order or id. Names that differ only in
+// case are different names.
+table Serial | text: Str {
+  first      | "s1"
+  second     | "S1"
+  third      | "s3"
+}
+
+table Order | text: Str {
+  usual     | "WO-1"
+  other     | "wo-1"
+}
+
+table Design | text: Str {
+  bracket    | "BRACKET"
+  clip       | "CLIP"
+  hem        | "HEM"
+}
+
+table Angle | sent: Str | listed: Str {
+  square    | "90"      | "90.00"
+  padded    | "90.0"    | "90.00"
+  over      | "90.01"   | "90.01"
+  back      | "-0.5"    | "-0.50"
+}
+
 type Id = Int where 0 <= it <= 7
-type Stroke { id: Id, piece: Piece, bend: Text, orientation: Text }
+type Skip = Int where 0 <= it <= 3
 
 type Step =
-  | add(Piece)
-  | scrap(Piece)
-  | right_stroke(Id, Piece)
-  | any_stroke(Id, Piece, bend: u8, orientation: u8)
-  | resend(earlier: u8)
-  | restart(is_clean: Bool)
+  | add(Serial, Order, Design)
+  | scrap(Serial)
+  | next_stroke(Serial, Angle)  // The right bend, with a new id.
+  | right_stroke(Id, Serial, Angle)
+  | any_stroke(Id, Serial, Angle, bend: u8, orientation: u8)
+  | resend(earlier: u8, Angle?)
+  | ask(Skip)
+  | restart(is_clean: Bool, edits_programs: Bool)
 
-table program(piece: Piece) -> List<(Text, Text)> {
-  :bracket => [("1", "up/0"), ("3", "up/180"), ("2", "down/90")]
-  :clip    => [("1", "up/0")]
+// The programs file has two editions. The first is scene.programs_file, and an empty list means
+// that the file leaves the design out.
+table program_in_file(design: Design, is_edited: Bool) -> List<(Text, Text)> {
+  :bracket | false => [("1", "up/0"), ("3", "up/180"), ("2", "down/90")]
+  :bracket | true  => [("3", "down/0"), ("1", "up/0")]
+  :clip    | false => [("1", "up/0")]
+  :clip    | true  => []
+  :hem     | false => []
+  :hem     | true  => [("2", "up/0"), ("2", "up/0")]
 }
+
+fn programs_file(is_edited: Bool) -> Text {
+  var file = "part_number,step,bend,orientation\n"
+  for design in Design.all {
+    for at, (bend, orientation) in program_in_file(design, is_edited) {
+      file.add("{design.text},{at + 1},{bend},{orientation}\n")
+    }
+  }
+
+  file
+}
+
+type Piece { serial: Serial, order: Order, design: Design, program: List<(Text, Text)> }
+type Stroke { id: Text, serial: Serial, bend: Text, angle: Text, orientation: Text }
+
+// A report as it first came. Its reason is "" if it was accepted.
+type Entry { stroke: Stroke, reason: Text, context: Text, sent_at: Moment, answered_at: Moment }
 
 type Model {
+  is_edited: Bool = false,
   added: List<Piece> = [],
-  scrapped: List<Piece> = [],
-  history: List<(Stroke, Text)> = [],  // Each different report, and why it was rejected, or "".
+  scrapped: List<Serial> = [],
+  history: List<Entry> = [],
 }
 
-fn Model.count(self, piece: Piece) -> Int {
-  @history.count(((stroke, reason)) => stroke.piece == piece and reason == "")
+fn Model.piece(self, serial: Serial) -> read Piece? {
+  @added.first_where(piece => piece.serial == serial)
+}
+
+fn Model.count(self, serial: Serial) -> Int {
+  @history.count(entry => entry.stroke.serial == serial and entry.reason == "")
+}
+
+fn Model.next_bend(self, serial: Serial) -> (Text, Text)? {
+  (try @piece(serial)).program.get(@count(serial))
 }
 
 // It starts with a space, or is empty for an unknown part.
-fn Model.progress(self, piece: Piece) -> Text {
-  if not @added.has(piece) { return "" }
-  count = " {@count(piece)}/{program(piece).size}"
-  if @scrapped.has(piece) { return "{count} scrapped" }
-  (bend, orientation) = program(piece).get(@count(piece)) else return "{count} finished"
+fn Model.progress(self, serial: Serial) -> Text {
+  piece = @piece(serial) else return ""
+  count = " {@count(serial)}/{piece.program.size}"
+  if @scrapped.has(serial) { return "{count} scrapped" }
+  (bend, orientation) = @next_bend(serial) else return "{count} finished"
   "{count} next {bend} {orientation}"
 }
 
-fn Model.status(self, piece: Piece) -> Text {
-  if @added.has(piece) { "OK{@progress(piece)}" } else { "ERR unknown_serial" }
+fn Model.status(self, serial: Serial) -> Text {
+  if @piece(serial) is none { "ERR unknown_serial" } else { "OK{@progress(serial)}" }
+}
+
+fn Model.stage(self, serial: Serial) -> Text {
+  if @scrapped.has(serial) { return "scrapped" }
+  if @next_bend(serial) is none { return "finished" }
+  if @count(serial) == 0 { "waiting" } else { "started" }
+}
+
+fn Model.order(self, order: Order, skip: Skip) -> Text {
+  pieces = @added.filter(piece => piece.order == order)
+  if pieces.is_empty() { return "ERR unknown_order" }
+  shown = pieces[min(skip, pieces.size)..]
+  var reply = "OK {shown.size} of {pieces.size}"
+  for stage in ["waiting", "started", "finished", "scrapped"] {
+    reply.add(" {stage}={pieces.count(piece => @stage(piece.serial) == stage)}")
+  }
+
+  for piece in shown {
+    reply.add("\n{piece.serial.text} {piece.design.text}{@progress(piece.serial)}")
+  }
+
+  reply
 }
 
 fn Model.reason(self, stroke: Stroke) -> Text {
-  if @history.first_where(entry => entry.0 == stroke) is some(entry) { return entry.1 }
-  if @history.any(entry => entry.0.id == stroke.id) { return "id_reused" }
-  if not @added.has(stroke.piece) { return "unknown_serial" }
-  if @scrapped.has(stroke.piece) { return "part_scrapped" }
-  (bend, orientation) = program(stroke.piece).get(@count(stroke.piece)) else return "part_finished"
+  if @history.first_where(entry => entry.stroke == stroke) is some(entry) { return entry.reason }
+  if @history.any(entry => entry.stroke.id == stroke.id) { return "id_reused" }
+  if @piece(stroke.serial) is none { return "unknown_serial" }
+  if @scrapped.has(stroke.serial) { return "part_scrapped" }
+  (bend, orientation) = @next_bend(stroke.serial) else return "part_finished"
   if stroke.bend != bend { return "wrong_bend" }
   if stroke.orientation != orientation { "wrong_orientation" } else { "" }
 }
 
-fn check_stroke(edit model: Model, client: Str, stroke: Stroke) {
+fn Model.add(edit self, serial: Serial, order: Order, design: Design) -> Text {
+  program = program_in_file(design, @is_edited)
+  if program.is_empty() { return "ERR unknown_part_number" }
+  if @piece(serial) is some(piece) {
+    if piece.order != order or piece.design != design { return "ERR serial_taken" }
+  } else {
+    @added.push(Piece { serial, order, design, program })
+  }
+
+  @status(serial)
+}
+
+fn Model.right_stroke(self, id: Text, serial: Serial, angle: Angle) -> Stroke {
+  (bend, orientation) = @next_bend(serial) else ("1", "up/0")
+  Stroke { id, serial, bend, angle: angle.listed, orientation }
+}
+
+// The stroke holds its angle as REJECTS lists it, and `angle` is how it's spelled in this request.
+fn check_stroke(edit model: Model, client: Str, stroke: Stroke, angle: Str) {
+  serial = stroke.serial
+  sent_at = Clock.now()
+  reply =
+    send(client, "STROKE {stroke.id} {serial.text} {stroke.bend} {angle} {stroke.orientation}")
+
   reason = model.reason(stroke)
-  model.history.push_unique((stroke, reason))
+  if not model.history.any(entry => entry.stroke == stroke) {
+    context =
+      model.piece(serial).map(piece => " {piece.order.text}{model.progress(serial)}") else ""
+    model.history.push(Entry { stroke, reason, context, sent_at, answered_at: Clock.now() })
+  }
+
   verdict = if reason == "" { "ACCEPTED {stroke.id}" } else { "REJECTED {stroke.id} {reason}" }
-  request = "STROKE {stroke.id} {stroke.piece.name} {stroke.bend} 90 {stroke.orientation}"
-  expect send(client, request) == verdict + model.progress(stroke.piece)
+  expect reply == verdict + model.progress(serial)
+}
+
+fn check_rejects(model: Model, client: Str, skip: Skip) {
+  rejected = model.history.filter(entry => entry.reason != "")
+  shown = rejected[min(skip, rejected.size)..]
+  listing = send(client, "REJECTS {skip}")
+  lines = listing.lines()
+  expect lines[0] == "OK {shown.size} of {rejected.size}" and lines.size == shown.size + 1
+  for at, entry in shown {
+    (when, rest) = lines[at + 1].cut(' ')
+    stroke = entry.stroke
+    expect time.parse(when) is some(moment) and entry.sent_at <= moment <= entry.answered_at
+    expect rest
+      == "{stroke.id} {stroke.serial.text} {stroke.bend} {stroke.angle}"
+        + " {stroke.orientation} {entry.reason}{entry.context}"
+  }
+}
+
+fn check_queries(model: Model, client: Str, skip: Skip) {
+  for serial in Serial.all {
+    expect send(client, "STATUS {serial.text}") == model.status(serial)
+  }
+
+  for order in Order.all {
+    expect send(client, "ORDER {order.text} {skip}") == model.order(order, skip)
+  }
+
+  check_rejects(model, client, skip)
 }
 
 fn check_step(edit model: Model, client: Str, step: Step) {
   match step {
-    :add(piece) => {
-      model.added.push_unique(piece)
-      expect send(client, "ADD {piece.name} WO-1 {piece.name.upper_ascii()}") == model.status(piece)
+    :add(serial, order, design) => {
+      reply = model.add(serial, order, design)
+      expect send(client, "ADD {serial.text} {order.text} {design.text}") == reply
     }
-    :scrap(piece) => {
-      if model.added.has(piece) { model.scrapped.push(piece) }
-      expect send(client, "SCRAP {piece.name}") == model.status(piece)
+    :scrap(serial) => {
+      if model.piece(serial) is not none { model.scrapped.push(serial) }
+      expect send(client, "SCRAP {serial.text}") == model.status(serial)
     }
-    :right_stroke(id, piece) => {
-      (bend, orientation) = program(piece)[model.count(piece) % program(piece).size]
-      check_stroke(edit model, client, Stroke { id, piece, bend, orientation })
+    :next_stroke(serial, angle) => {
+      stroke = model.right_stroke("new-{model.history.size}", serial, angle)
+      check_stroke(edit model, client, stroke, angle.sent)
     }
-    :any_stroke(id, piece, bend, way) => {
+    :right_stroke(id, serial, angle) =>
+      check_stroke(edit model, client, model.right_stroke("{id}", serial, angle), angle.sent)
+    :any_stroke(id, serial, angle, bend, way) => {
       orientation = ["up/0", "up/180", "down/0", "down/90"][way % 4]
-      check_stroke(edit model, client, Stroke { id, piece, bend: "{bend % 4}", orientation })
+      stroke = Stroke { id: "{id}", serial, bend: "{bend % 4}", angle: angle.listed, orientation }
+      check_stroke(edit model, client, stroke, angle.sent)
     }
-    :resend(earlier) => if not model.history.is_empty() {
-      check_stroke(edit model, client, model.history[earlier % model.history.size].0)
+    :resend(earlier, new_angle) => if not model.history.is_empty() {
+      first = model.history[earlier % model.history.size].stroke
+      stroke = Stroke { ..first, angle: new_angle?.listed else first.angle }
+      check_stroke(edit model, client, stroke, new_angle?.sent else first.angle)
     }
-    :restart(is_clean) => {
+    :ask(skip) => check_queries(model, client, skip)
+    :restart(is_clean, edits_programs) => {
+      if edits_programs {
+        model.is_edited = not model.is_edited
+        write_file("programs.csv", programs_file(model.is_edited))
+      }
+
       if is_clean { send_sigterm() } else { power_loss() }
       start([])
     }
   }
 }
 
-fn check_rejects(model: Model) {
-  listing = send("office", "REJECTS")
-  listed = listing.lines()[1..].map(line => line.words().list()[1..7].join(" "))
-  expect listed == model.history.filter(entry => entry.1 != "").map(((stroke, reason)) => {
-    "{stroke.id} {stroke.piece.name} {stroke.bend} 90.00 {stroke.orientation} {reason}"
-  })
-}
-
 test "the server agrees with a plain model" (steps: List<Step>) {
   set_time_limit(120s)
   with_server(() => {
     var model = Model {}
-    check_step(edit model, "setup", :add(:bracket))
+    check_step(edit model, "setup", :add(:first, :usual, :bracket))
     for i, step in steps { check_step(edit model, "client-{i}", step) }
-
-    for piece in Piece.all {
-      expect send("office", "STATUS {piece.name}") == model.status(piece)
-    }
-
-    check_rejects(model)
+    check_queries(model, "office", 0)
   })
 }
