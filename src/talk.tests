@@ -5,9 +5,10 @@ import system { FakeDisk }
 import tasks
 import test_peers { Client, Step, with_peers }
 import server/fakes
+import ./names { Name, Serial }
 
 const port = 8090
-const names: List<Text> = ["left", "right"]
+const brakes: List<Text> = ["left", "right"]
 
 // The same bend three times over, so that only its id stops a resent stroke from counting again.
 const programs_file =
@@ -29,9 +30,25 @@ type Controller {
   has_hung_up: Bool = false,  // Whether it has abandoned a try at the current line yet.
 }
 
-type ShopFloor { controllers: Map<Text, Controller> = Map() }
+// What the server's own tally held of one controller's work, when it was last read.
+type Reading {
+  confirmed: Size,  // How many lines of the script had been answered before the reading began.
+  is_added: Bool,
+  completed: Size,
+  rejected: Size,
+}
 
-shared port Floor = ShopFloor { hear, counts_are_in_bounds, replies, is_done }
+type ShopFloor { controllers: Map<Text, Controller> = Map(), readings: Map<Text, Reading> = Map() }
+
+shared port Floor = ShopFloor {
+  hear,
+  counts_are_in_bounds,
+  replies,
+  is_done,
+  note,
+  tally_is_in_bounds,
+  has_read_the_end,
+}
 
 fn redial(after_ms: Int) -> Step { Step { after_ms, action: :dial(port) } }
 
@@ -64,7 +81,7 @@ fn ShopFloor.hear(edit self, name: Text, kind: test_peers.EventKind, reply: Text
 
 fn ShopFloor.replies(self, name: Text) -> List<Text> { @controllers.get(name)?.replies else [] }
 
-fn ShopFloor.is_done(self) -> Bool { names.all(name => @replies(name).size == script.size) }
+fn ShopFloor.is_done(self) -> Bool { brakes.all(name => @replies(name).size == script.size) }
 
 // Each count that a controller has been told is the number of its strokes that were accepted by
 // then, and is within the program.
@@ -80,17 +97,70 @@ fn ShopFloor.counts_are_in_bounds(self) -> Bool {
   true
 }
 
+fn ShopFloor.note(edit self, name: Text, take reading: Reading) { @readings[name] = reading }
+
+fn replies_starting(word: Str, lines: Int) -> Int {
+  script.first_items(lines).count(line => line.1.starts_with(word))
+}
+
+// The tally holds all that a controller has had confirmed, and at most the one line that it's still
+// sending. So a stroke that's lost or counted twice shows at once, before any reply gives it away.
+fn ShopFloor.tally_is_in_bounds(self) -> Bool {
+  @readings.all((name, reading) => {
+    sent = @replies(name).size + 1
+    (reading.is_added or reading.confirmed == 0)
+      and replies_starting("ACCEPTED", reading.confirmed)
+        <= reading.completed
+        <= replies_starting("ACCEPTED", sent)
+      and replies_starting("REJECTED", reading.confirmed)
+        <= reading.rejected
+        <= replies_starting("REJECTED", sent)
+  })
+}
+
+fn ShopFloor.has_read_the_end(self) -> Bool {
+  brakes.all(name => @readings.get(name)?.confirmed == script.size)
+}
+
+// Only the engine can reach the tally, so this asks it directly, with no connection in between.
+fn read_tally() {
+  for name in brakes {
+    confirmed = Floor.replies(name).size
+    serial = Serial(Name.of(name) else panic("that's a name"))
+    status = state_machine.look_up(Engine, :status(serial))
+    :rejections(listed) =
+      state_machine.look_up(Engine, :rejections(0)) else panic("that's a listing")
+    Floor.note(name, Reading {
+      confirmed,
+      is_added: status is :progress(_),
+      completed: if status is :progress(progress) { progress.completed } else { 0 },
+      rejected: listed.lines.count(line => line.report.serial == serial),
+    })
+  }
+}
+
+// Reads the tally as soon as it's loaded, after commands, and at least once a second.
+fn watch_tally() {
+  while not tasks.is_canceled() {
+    read_tally() catch _ {}  // An engine whose disk has failed may not answer.
+    _ = state_machine.on_change().wait(1s)
+  }
+}
+
 fn run_server() {
   loaded = programs.parse_file(programs_file)
   with Engine = state_machine.new() {
     engine.run("data", () => {
-      _ = listener.serve(
-        "127.0.0.1",
-        port,
-        options,
-        _ => {},
-        connection => handle_connection(edit connection, loaded),
-        send_goodbye,
+      _ = tasks.cancel_when(
+        () => listener.serve(
+          "127.0.0.1",
+          port,
+          options,
+          _ => {},
+          connection => handle_connection(edit connection, loaded),
+          send_goodbye,
+        ),
+        watch_tally,
       )
     })
   }
@@ -105,7 +175,7 @@ fn run_until_done() {
       }
     },
     () => {
-      while not Floor.is_done() and tasks.sleep(1s) is :woke {}
+      while not (Floor.is_done() and Floor.has_read_the_end()) and tasks.sleep(1s) is :woke {}
     },
   )
 }
@@ -114,7 +184,7 @@ fn work_a_shift() {
   _ = with_peers(
     30s,
     [],
-    names.map(name => Client { name, steps: [redial(10)] }),
+    brakes.map(name => Client { name, steps: [redial(10)] }),
     (event, received) => {
       if event.kind is :opened { received.clear() }  // The last reply may have been cut off.
       Floor.hear(event.peer, event.kind, test_peers.read_line(edit received)?.utf8_lossy())
@@ -129,7 +199,7 @@ test "controllers that disconnect and resend have each stroke counted once"
       Signal = fakes.FakeSignal { at_ms: 1h.ms() },
       Floor = ShopFloor {} {
   always(
-    () => Floor.counts_are_in_bounds(),
+    () => Floor.counts_are_in_bounds() and Floor.tally_is_in_bounds(),
     () => {
       simulate(work_a_shift)
 
@@ -138,7 +208,8 @@ test "controllers that disconnect and resend have each stroke counted once"
     },
   )
 
-  for name in names {
+  expect Floor.has_read_the_end()
+  for name in brakes {
     expect Floor.replies(name) == script.map(line => line.1.replace("#", name))
   }
 }
