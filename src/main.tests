@@ -49,6 +49,33 @@ test "a shutdown doesn't wait for an idle client" {
   })
 }
 
+fn is_closed(connection: Str) -> Bool { write_bytes(connection, "", 1s).is_closed() }
+
+test "a connection is closed after an hour of silence, and no sooner" {
+  with_server(() => {
+    // The hour starts again with each request.
+    for _ in 0..2 {
+      expect send("brake", "PROGRAM CLIP") == "OK 1\n1 up/0"
+      wait(1h - 10s)
+      expect not is_closed("brake")
+    }
+
+    wait(20s)
+    expect is_closed("brake")
+  })
+}
+
+test "a report that stalls is dropped after 30 seconds, with its connection" {
+  with_server(() => {
+    add_bracket("s1")
+    expect write_bytes("brake", "STROKE a s1 1 90 up/0", 25s).bytes().is_empty()
+    expect not is_closed("brake")
+    wait(10s)
+    expect is_closed("brake")
+    expect send("office", "STATUS s1") == "OK 0/3 next 1 up/0"
+  })
+}
+
 test "ADD starts a part at its first bend, and can be repeated but not contradicted" {
   with_server(() => {
     expect send("office", "STATUS s1") == "ERR unknown_serial"
