@@ -1,7 +1,9 @@
 #!/usr/bin/env python3
-# Runs the built server, for what a simulation can't show: real sockets, a real kill, and size.
+# Runs the built server, for what a simulation can't show: real sockets, a real kill, size, file
+# modes, and running short of memory or connections.
 # The test runner sets PROGRAM and PORT. For a longer run, pass a number of parts for each brake.
 import os
+import resource
 import socket
 import subprocess
 import sys
@@ -17,9 +19,9 @@ LONGEST = "L" * 64
 servers = []
 
 
-def start(port=PORT):
+def start(port=PORT, arguments=(), **options):
     command = [os.environ["PROGRAM"], "--listen", f"127.0.0.1:{port}", "--programs", "programs.csv"]
-    servers.append(subprocess.Popen(command, stdout=subprocess.PIPE))
+    servers.append(subprocess.Popen([*command, *arguments], stdout=subprocess.PIPE, **options))
     servers[-1].stdout.readline()  # It prints a line once it's listening.
     return servers[-1]
 
@@ -84,8 +86,7 @@ def run_brakes_through_a_kill(server):
         brakes = [pool.submit(run_brake, brake, answered) for brake in range(BRAKES)]
         while len(answered) < half and not all(brake.done() for brake in brakes):
             time.sleep(0.005)
-        server.kill()
-        server.wait()
+        kill(server)
         server = start()
         for brake in brakes:
             brake.result()
@@ -123,12 +124,69 @@ def post_a_scrap():
         pass
 
 
+def kill(server):
+    server.kill()
+    server.wait()
+
+
 def stop(server):
     server.terminate()
     assert server.wait(30) == 0, "the server didn't stop cleanly"
 
 
+def check_data_is_private():
+    paths = ["data"] + [f"data/{name}" for name in os.listdir("data")]
+    assert len(paths) > 1, "nothing was saved"
+    for path in paths:
+        assert os.stat(path).st_mode & 0o077 == 0, f"other users have access to {path}"
+
+
+# Each part has its own copy of its program, so the longest one fills the memory quickly.
+def run_short_of_memory():
+    def start_small():
+        return start(arguments=["--data", "small"], env={**os.environ, "STET_MEMORY": "32M"})
+
+    server, client = start_small(), Client()
+    for added in range(10_000):
+        reply = client.ask(f"ADD p{added} WO-1 {LONGEST}")
+        if reply != f"OK {progress(0, 1000)}":
+            break
+    assert reply == "ERR try_again" and added > 500, f"part {added} got {reply}"
+
+    # Only what would add data is refused.
+    client.expect("STROKE a p0 1 90 up/0", "ERR try_again")
+    client.expect("SCRAP p1", "OK 0/1000 scrapped")
+    stages = f"OK 0 of {added} waiting={added - 1} started=0 finished=0 scrapped=1"
+    client.expect(f"ORDER WO-1 {added}", stages)
+
+    # A full tally still loads under the same limit, after a kill and after a shutdown.
+    for end in [kill, stop]:
+        end(server)
+        server = start_small()
+        Client().expect(f"ORDER WO-1 {added}", stages)
+    stop(server)
+
+
+# Controllers that lose power leave their connections open. Here there are more of those than the
+# server has file descriptors, so the last ones get in only if it closes idle ones.
+def run_short_of_connections():
+    files = 128
+    server = start(preexec_fn=lambda: resource.setrlimit(resource.RLIMIT_NOFILE, (files, files)))
+    deadline = time.monotonic() + 45
+    silent = []
+    while len(silent) <= files:
+        assert time.monotonic() < deadline, f"{len(silent)} idle connections keep a brake out"
+        try:
+            client = Client()
+            client.expect(f"STATUS {LONGEST}", "OK 1000/1000 finished")
+            silent.append(client)
+        except ConnectionError:
+            time.sleep(0.5)
+    stop(server)
+
+
 def main():
+    os.umask(0o022)  # A stricter one would keep the data private with no help from the server.
     with open("programs.csv", "w") as file:
         file.write("part_number,step,bend,orientation\n")
         for name, bends in [("PANEL", BENDS), (LONGEST, 1000)]:
@@ -145,6 +203,10 @@ def main():
     check_totals()
     Client().expect(f"STATUS {LONGEST}", "OK 1000/1000 finished")
     stop(server)
+
+    check_data_is_private()
+    run_short_of_memory()
+    run_short_of_connections()
 
 
 try:
