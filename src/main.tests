@@ -1,8 +1,8 @@
 // What clients see of the whole server. These run on a simulated network, disk and clock.
 import tasks
 import server/scenarios {
-  checkpoint, close, set_disk_fault, power_loss, run_command, send_sigterm, start, wait,
-  write_bytes, write_file,
+  checkpoint, close, set_disk_fault, power_loss, run_command, send_sigterm, start, start_build,
+  kill, wait, write_bytes, write_file,
 }
 import ./scene { add_bracket, send, with_server }
 
@@ -36,6 +36,14 @@ test "a line that isn't a command closes the connection, and the lines after it 
     reply = write_bytes("stranger", "{line}\nPROGRAM CLIP\n", 1s)
     expect reply.bytes() == "ERR {refusal}\n"
     expect reply.is_closed()
+  })
+}
+
+test "a request can be 1,024 bytes long, with either line ending" {
+  ending = each("", "\r")
+  with_server(() => {
+    expect send("office", "PROGRAM CLIP".pad_end(1_024) + ending) == "OK 1\n1 up/0"
+    expect send("office", "PROGRAM CLIP".pad_end(1_025) + ending) == "ERR too_long"
   })
 }
 
@@ -107,6 +115,34 @@ test "a part outlasts a restart, and keeps the program that it was added with" {
   })
 }
 
+test "with DATA_THERE=1, the server starts on its own data and not on an empty folder" {
+  with_server(() => {
+    add_bracket("s1")
+    start(["DATA_THERE=1"])
+    expect send("office", "STATUS s1") == "OK 0/3 next 1 up/0"
+
+    send_sigterm()
+    result = run_command("--listen 127.0.0.1:8090 --programs programs.csv --data elsewhere")
+    expect result.exit_code == 2 and result.stderr.contains("DATA_THERE")
+  })
+}
+
+test "a new build takes over after a shutdown, but won't run a crashed build's commands" {
+  with_server(() => {
+    add_bracket("s1")
+    expect send("brake", "STROKE a s1 1 90 up/0") == "ACCEPTED a 1/3 next 3 up/180"
+    kill()
+    since = checkpoint()
+    start_build(1, [])
+    expect since.exit_codes() == [2]
+
+    start_build(0, [])
+    send_sigterm()
+    start_build(1, [])
+    expect send("after", "STROKE a s1 1 90 up/0") == "ACCEPTED a 1/3 next 3 up/180"
+  })
+}
+
 test "a stroke counts only if its bend and orientation are next" {
   with_server(() => {
     add_bracket("s1")
@@ -145,6 +181,19 @@ test "a malformed report isn't received, so its id stays free" {
     }
 
     expect send("brake", "STROKE a s1 1 90 up/0") == "ACCEPTED a 1/3 next 3 up/180"
+  })
+}
+
+test "requests that are sent together are run and answered in order" {
+  with_server(() => {
+    requests = ["STATUS s1", "ADD s1 WO-1 CLIP", "STROKE a s1 1 90 up/0", "STATUS s1", "SCRAP s1"]
+    expect send("brake", requests.join("\n")) == """
+      ERR unknown_serial
+      OK 0/1 next 1 up/0
+      ACCEPTED a 1/1 finished
+      OK 1/1 finished
+      OK 1/1 scrapped
+      """
   })
 }
 
@@ -197,6 +246,22 @@ test "when several brakes report the same bend at once, one stroke counts" {
     expect replies.count(reply => reply.starts_with("ACCEPTED")) == 1
     expect replies.count(reply => reply.contains("wrong_bend")) == 2
     expect send("office", "STATUS s1") == "OK 1/3 next 3 up/180"
+  })
+}
+
+test "a report that arrives on several connections at once counts once" {
+  with_server(() => {
+    // The second bend is the same as the first, so only the id stops the report from counting
+    // again.
+    write_file("programs.csv", "part_number,step,bend,orientation\nHEM,1,1,up/0\nHEM,2,1,up/0\n")
+    start([])
+    expect send("office", "ADD s1 WO-1 HEM") == "OK 0/2 next 1 up/0"
+    replies = simulate(only: [], () => {
+      tasks.map_index(3, i => send("brake-{i}", "STROKE a s1 1 90 up/0"))
+    })
+
+    expect replies.all(reply => reply == "ACCEPTED a 1/2 next 1 up/0")
+    expect send("office", "STATUS s1") == "OK 1/2 next 1 up/0"
   })
 }
 
