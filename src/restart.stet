@@ -70,20 +70,10 @@ spec fn knows_reuses(tally: Tally) -> Bool {
 proof fn sound_knows_reuses(tally: Tally) {
   require lists_each_rejection_once(tally)
   claim knows_reuses(tally)
-
-  prove every report in tally.reuses {
-    tally.rejections.count(rejection => rejection.report == report) == 1
-  }
-
-  prove every report in tally.reuses {
-    tally.rejections.any(rejection => rejection.report == report)
-  }
 }
 
 proof fn equal_is_sound(saved: Tally, loaded: Tally) {
   require is_sound(saved), lists_each_part_once(loaded), loaded == saved
   require identical(loaded.parts, saved.parts), identical(loaded.receipts, saved.receipts)
   claim is_sound(loaded)
-
-  prove every report: Report { rejected_for(loaded, report) == rejected_for(saved, report) }
 }
