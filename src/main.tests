@@ -1,10 +1,12 @@
 // What clients see of the whole server. These run on a simulated network, disk and clock.
+import io
 import tasks
+import unix
 import server/scenarios {
   checkpoint, close, set_disk_fault, power_loss, run_command, send_sigterm, start, start_build,
   kill, wait, write_bytes, write_file,
 }
-import ./scene { add_bracket, send, with_server }
+import ./scene { add_bracket, programs_file, send, with_server }
 
 with scenarios
 
@@ -125,6 +127,26 @@ test "with DATA_THERE=1, the server starts on its own data and not on an empty f
     result = run_command("--listen 127.0.0.1:8090 --programs programs.csv --data elsewhere")
     expect result.exit_code == 2 and result.stderr.contains("DATA_THERE")
   })
+}
+
+// The state machine's own files are private whatever main does, so this saves one in the usual way.
+fn serve_and_save_a_file() -> u8 {
+  exit_code = main()
+  io.save("data/other", "") catch e { panic("can't save a file: {e}") }
+  exit_code
+}
+
+test "any file that the server's process saves is private to its user" {
+  settings = ["--listen", "127.0.0.1:8090", "--programs", "programs.csv"]
+  scenarios.run(
+    serve_and_save_a_file,
+    settings: settings,
+    files: [("programs.csv", programs_file)],
+    () => {
+      send_sigterm()
+      expect unix.FileInfo.stat(:path("data/other"), true) is :ok(file) and file.mode == 0o600
+    },
+  )
 }
 
 test "a new build takes over after a shutdown, but won't run a crashed build's commands" {
