@@ -29,4 +29,8 @@
 - `REJECTS` lists each rejected report once, however often it's resent.
 - `ADD` needs its part number to be in the programs file, even when it's a repeat.
 - A connection is closed after an hour of silence, or sooner if the server needs room for another.
-  A line that's unfinished when its connection ends is ignored.
+  It's also closed if a line takes over 30 seconds to arrive. A line that's unfinished when its
+  connection ends is ignored.
+- When memory is short, `SCRAP` and queries go on. Every `ADD` and `STROKE` gets `ERR try_again`,
+  even a repeat.
+- Only the server's own user can read the files that it saves.

@@ -75,21 +75,40 @@ decimal places.
 
 ## What's proved, and what's tested
 
-These are proved of the tally's rules, in src/parts.stet, src/tally.stet and src/engine.stet:
+These are proved of `execute` and `look_up` in src/engine.stet, which run every command and every
+query on the tally. The claims' terms are in src/rules.stet, src/soundness.stet and src/tally.stet.
 
 - A stroke with a new id is accepted exactly when its part is known and isn't scrapped, and its bend
-  and orientation are the next ones in the part's program.
-- That adds one to that part's count. A count starts at 0, changes in no other way, and never passes
-  the program's length.
-- No command changes a scrapped part, or any part's program.
+  and orientation are the next ones in the part's program. Otherwise it gets the first reason that
+  applies.
+- An accepted stroke adds one to that part's count. A count changes in no other way, always equals
+  the number of different stroke ids that were accepted for the part, and never passes the program's
+  length.
 - No command forgets a stroke id or changes its verdict. A resent report gets that verdict, and
   changes nothing.
+- Any known part can be scrapped, and no command changes a scrapped part.
+- A new serial is added as asked, and a known one is left as it is. No command removes a part, or
+  changes its order, part number or program. A refused command changes nothing.
+- An answer has the part's own count, and the bend that would be accepted next.
+- `ORDER` counts and lists exactly that order's parts, oldest first. `REJECTS` lists each rejected
+  report once, with its reason, and its part's order and progress at the time. Both listings grow
+  only at the end, and a page has the next 1,000 lines, or all that are left.
 
-It's also proved that none of the server's own indexes or sums goes out of range. That an order
-lists only known parts is checked at run time.
+src/restart.stet proves that restoring a snapshot's rows, in order, gives back the same tally. It's
+also proved that none of the server's own indexes or sums goes out of range.
 
-The rest is only tested: reading the programs file, giving each part the right program, parsing
-requests, wording replies (including the next bend and the reason), the listings, and that the tally
-is the same after a restart. The tests compare the server with a plain model, and simulate crashes,
-power cuts, bad disks and controllers that disconnect and resend. test/run.py kills the built server
-while 100 brakes are reporting.
+**The proofs stop** at a parsed command and an answer that isn't yet worded, and at the rows that
+are handed to Stet's state machine. They assume that memory doesn't run out, and that a start loads
+the rows that were saved. Each row's own limits are checked at run time as it's loaded, and `ORDER`
+checks that each part that it lists is known.
+
+**The rest is only tested:**
+
+- Reading the programs file, giving each part the right program, parsing requests, timing strokes
+  and wording replies. The tests compare the whole server with a plain model, through restarts and
+  edits to the programs file.
+- That what was confirmed reaches the disk and comes back. The tests simulate crashes, power cuts,
+  bad disks, and controllers that disconnect and resend, while they watch the server's own tally.
+  test/run.py kills the built server while 100 brakes are reporting.
+- The timeouts, making room for a new connection, running short of memory, keeping the data private,
+  and refusing to start on missing data or after another build's crash.

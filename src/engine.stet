@@ -47,6 +47,7 @@ pub fn execute(edit tally: Tally, command: Command) -> Answer fails Refusal {
       and is_progress_of(progress, tally.parts.get(report.serial))
   }
 
+  // A rejected report is listed for supervisors, once.
   claim if is_sound(old tally) and command is :stroke(report, received_at) {
     succeeds
       and result is :stroke(_, verdict, _)
