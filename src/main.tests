@@ -300,6 +300,22 @@ test "a stroke that can't be saved isn't counted until it's resent" {
   })
 }
 
+test "a stroke isn't judged ahead of an earlier one that couldn't be saved" {
+  with_server(() => {
+    add_bracket("s1")
+    backlog = "STROKE a s1 1 90 up/0\nSTROKE b s1 3 90 up/180"
+
+    // The disk has room again by the time that the second report's last byte arrives.
+    set_disk_fault(:full)
+    expect write_bytes("brake", backlog, 10s).bytes() == "ERR try_again\n"
+    set_disk_fault(:ok)
+    wait(10s)
+    _ = write_bytes("brake", "\n", 1s)
+
+    expect send("again", backlog) == "ACCEPTED a 1/3 next 3 up/180\nACCEPTED b 2/3 next 2 down/90"
+  })
+}
+
 test "a scrapped part counts no more strokes, before or after a restart" {
   with_server(() => {
     expect send("office", "SCRAP s1") == "ERR unknown_serial"
