@@ -438,3 +438,20 @@ test "whatever fails, what was confirmed is kept, and resends count each stroke 
     expect send("check", "REJECTS") == "OK 0 of 0"
   })
 }
+
+// A controller that reconnects may send all that it has at once, without waiting for each reply.
+test "whatever fails, resending a backlog ends as if nothing had failed" {
+  backlog = """
+    ADD s1 WO-1 BRACKET
+    STROKE a s1 1 90 up/0
+    STROKE b s1 3 90 up/180
+    STROKE c s1 2 90 down/90
+    """
+  with_server(() => {
+    _ = simulate(() => send("brake", backlog))
+    start([])
+    _ = send("again", backlog)
+    expect send("office", "STATUS s1") == "OK 3/3 finished"
+    expect send("office", "REJECTS") == "OK 0 of 0"
+  })
+}

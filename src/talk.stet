@@ -20,6 +20,9 @@ pub const options: listener.Options = listener.Options {
 }
 
 pub fn handle_connection(edit connection: listener.Connection, programs: Programs) {
+  // No request is run ahead of an earlier one on its connection that may not have been saved.
+  claim before respond(_, _) { respond never failed }
+
   loop {
     connection.mark_idle()  // A shutdown doesn't wait for a connection that is between requests.
     line = connection.read_line(max_line_size)
