@@ -19,6 +19,7 @@
 4. No stroke counts twice, however often it's resent, before or after a restart.
 5. A stroke that was rejected never counts later, when a resend happens to fit.
 6. Whatever the server has confirmed is still there after a crash or a power cut.
+7. A request is never run ahead of an earlier one on its connection that may not have been saved.
 
 ## Other rules
 - A finished part can be scrapped, and then counts as scrapped in its order. A scrap can't be undone.

@@ -66,8 +66,9 @@ decimal places.
 - **Stroke ids** are shared by all brakes and never expire, so begin each with the brake's name. A
   resent report gets its first verdict, with the part's progress as it is now. A different report
   with the same id is rejected as `id_reused`.
-- **After `ERR try_again` or no reply,** the request may or may not have been saved. Send it again
-  before the next one. Every request is safe to repeat.
+- **After `ERR try_again` or no reply,** the request may or may not have been saved. `ERR try_again`
+  closes the connection, and the requests behind it aren't run. Reconnect, and send again from that
+  request on, in the same order. Every request is safe to repeat.
 - **Any other `ERR` changes nothing.** They are `unknown_serial`, `unknown_order`,
   `unknown_part_number`, `serial_taken` (by another order or part number), `wrong_argument_count`,
   `bad_name`, `bad_number`, `bad_angle`, `bad_orientation`, `unknown_command` and `too_long`. The
@@ -94,8 +95,9 @@ query on the tally. The claims' terms are in src/rules.stet, src/soundness.stet 
   report once, with its reason, and its part's order and progress at the time. Both listings grow
   only at the end, and a page has the next 1,000 lines, or all that are left.
 
-src/restart.stet proves that restoring a snapshot's rows, in order, gives back the same tally. It's
-also proved that none of the server's own indexes or sums goes out of range.
+src/restart.stet proves that restoring a snapshot's rows, in order, gives back the same tally.
+src/talk.stet proves that once a request can't be saved or answered, no later one on its connection
+is run. It's also proved that none of the server's own indexes or sums goes out of range.
 
 **The proofs stop** at a parsed command and an answer that isn't yet worded, and at the rows that
 are handed to Stet's state machine. They assume that memory doesn't run out, and that a start loads

@@ -291,12 +291,13 @@ test "a stroke that can't be saved isn't counted until it's resent" {
   with_server(() => {
     add_bracket("s1")
     set_disk_fault(:full)
-    expect send("brake", "STROKE a s1 1 90 up/0") == "ERR try_again"
+    reply = write_bytes("brake", "STROKE a s1 1 90 up/0\n", 10s)
+    expect reply.bytes() == "ERR try_again\n" and reply.is_closed()
     expect send("office", "STATUS s1") == "OK 0/3 next 1 up/0"
 
     set_disk_fault(:ok)
     wait(10s)
-    expect send("brake", "STROKE a s1 1 90 up/0") == "ACCEPTED a 1/3 next 3 up/180"
+    expect send("again", "STROKE a s1 1 90 up/0") == "ACCEPTED a 1/3 next 3 up/180"
   })
 }
 

@@ -38,7 +38,10 @@ pub fn handle_connection(edit connection: listener.Connection, programs: Program
     // know which.
     reply = respond(request, programs) catch e {
       Log.line("can't answer a request: {e}")
-      "ERR try_again"
+      connection.send("ERR try_again\n")
+
+      // More reports may be on their way, and without this one they'd be rejected for good.
+      return
     }
 
     connection.send("{reply}\n")

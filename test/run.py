@@ -154,7 +154,8 @@ def run_short_of_memory():
     assert reply == "ERR try_again" and added > 500, f"part {added} got {reply}"
 
     # Only what would add data is refused.
-    client.expect("STROKE a p0 1 90 up/0", "ERR try_again")
+    Client().expect("STROKE a p0 1 90 up/0", "ERR try_again")
+    client = Client()
     client.expect("SCRAP p1", "OK 0/1000 scrapped")
     stages = f"OK 0 of {added} waiting={added - 1} started=0 finished=0 scrapped=1"
     client.expect(f"ORDER WO-1 {added}", stages)
