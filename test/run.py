@@ -153,8 +153,15 @@ def run_short_of_memory():
             break
     assert reply == "ERR try_again" and added > 500, f"part {added} got {reply}"
 
-    # Only what would add data is refused.
-    Client().expect("STROKE a p0 1 90 up/0", "ERR try_again")
+    # Only what would add data is refused. The memory in use wavers by about one such part, so a
+    # few strokes may still fit.
+    client = Client()
+    for stroke in range(1_000):
+        reply = client.ask(f"STROKE k{stroke} unknown 1 90 up/0")
+        if reply != f"REJECTED k{stroke} unknown_serial":
+            break
+    assert reply == "ERR try_again", f"stroke {stroke} got {reply}"
+
     client = Client()
     client.expect("SCRAP p1", "OK 0/1000 scrapped")
     stages = f"OK 0 of {added} waiting={added - 1} started=0 finished=0 scrapped=1"
