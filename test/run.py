@@ -141,12 +141,13 @@ def check_data_is_private():
         assert os.stat(path).st_mode & 0o077 == 0, f"other users have access to {path}"
 
 
+def start_small(folder):
+    return start(arguments=["--data", folder], env={**os.environ, "STET_MEMORY": "32M"})
+
+
 # Each part has its own copy of its program, so the longest one fills the memory quickly.
 def run_short_of_memory():
-    def start_small():
-        return start(arguments=["--data", "small"], env={**os.environ, "STET_MEMORY": "32M"})
-
-    server, client = start_small(), Client()
+    server, client = start_small("small"), Client()
     for added in range(10_000):
         reply = client.ask(f"ADD p{added} WO-1 {LONGEST}")
         if reply != f"OK {progress(0, 1000)}":
@@ -170,8 +171,26 @@ def run_short_of_memory():
     # A full tally still loads under the same limit, after a kill and after a shutdown.
     for end in [kill, stop]:
         end(server)
-        server = start_small()
+        server = start_small("small")
         Client().expect(f"ORDER WO-1 {added}", stages)
+    stop(server)
+
+
+# Rejected strokes are small, so they leave the server with less memory to spare than parts do.
+def list_while_short_of_memory():
+    def report_until_full(brake):
+        client = Client()
+        for stroke in range(10_000):
+            if client.ask(f"STROKE {brake}-{stroke:040} s{stroke} 1 90 up/0") == "ERR try_again":
+                return
+        raise AssertionError("the memory didn't fill")
+
+    server = start_small("rejected")
+    with ThreadPoolExecutor(20) as pool:
+        list(pool.map(report_until_full, range(20)))
+
+    client = Client()
+    assert client.ask("REJECTS").startswith("OK 1000 of ")
     stop(server)
 
 
@@ -214,6 +233,7 @@ def main():
 
     check_data_is_private()
     run_short_of_memory()
+    list_while_short_of_memory()
     run_short_of_connections()
 
 
