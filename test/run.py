@@ -15,6 +15,7 @@ BRAKES = 100
 PARTS_PER_BRAKE = int(sys.argv[1]) if len(sys.argv) > 1 else 12
 BENDS = 5
 LONGEST = "L" * 64
+WIDEST, WIDEST_BEND = "W" * 64, 2**32 - 1  # A program of one bend, which makes the longest lines.
 
 servers = []
 
@@ -42,9 +43,15 @@ class Client:
         reply = self.ask(request)
         assert reply == wanted, f"{request} gave {reply}, and not {wanted}"
 
+    def listing(self, request):
+        return self.lines_after(self.ask(request))
+
+    def lines_after(self, heading):
+        return [self.replies.readline()[:-1] for _ in range(int(heading.split()[1]))]
+
     def expect_listing(self, request, wanted):
         self.expect(request, wanted)
-        return [self.replies.readline()[:-1] for _ in range(int(wanted.split()[1]))]
+        return self.lines_after(wanted)
 
 
 def progress(count, total):
@@ -185,12 +192,28 @@ def list_while_short_of_memory():
                 return
         raise AssertionError("the memory didn't fill")
 
-    server = start_small("rejected")
+    # The first page of each listing is as long as a page can be.
+    server, client = start_small("rejected"), Client()
+    names = [f"{part:064}" for part in range(1000)]
+    for name in names:
+        client.expect(f"ADD {name} {LONGEST} {WIDEST}", f"OK 0/1 next {WIDEST_BEND} down/359")
+        client.ask(f"STROKE {name} {name} {WIDEST_BEND} -359.99 down/358")
+
+    def listings():
+        client = Client()
+        requests = ["REJECTS", f"ORDER {LONGEST}", f"PROGRAM {LONGEST}"]
+        return [client.listing(request) for request in requests]
+
+    pages = listings()
+    assert [len(page) for page in pages] == [1000] * 3
     with ThreadPoolExecutor(20) as pool:
         list(pool.map(report_until_full, range(20)))
 
-    client = Client()
-    assert client.ask("REJECTS").startswith("OK 1000 of ")
+    assert listings() == pages, "a full server gave other listings"
+    for end in [kill, stop]:
+        end(server)
+        server = start_small("rejected")
+        assert listings() == pages, "a full server gave other listings after a restart"
     stop(server)
 
 
@@ -218,6 +241,7 @@ def main():
         file.write("part_number,step,bend,orientation\n")
         for name, bends in [("PANEL", BENDS), (LONGEST, 1000)]:
             file.writelines(f"{name},{step},{step},up/0\n" for step in range(1, bends + 1))
+        file.write(f"{WIDEST},1,{WIDEST_BEND},down/359\n")
 
     server = run_brakes_through_a_kill(start())
     check_totals()
