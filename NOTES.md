@@ -33,5 +33,6 @@
   It's also closed if a line takes over 30 seconds to arrive. A line that's unfinished when its
   connection ends is ignored.
 - When memory is short, `SCRAP` and queries go on. Every `ADD` and `STROKE` gets `ERR try_again`,
-  even a repeat.
+  even a repeat. Under a limit as small as 32 MB, a long page of `ORDER` may be cut off while a
+  snapshot is being written, and has to be asked for again.
 - Only the server's own user can read the files that it saves.

@@ -73,20 +73,43 @@ fn parse_angle(word: Str) -> Angle {
 
 // ## Replies
 
-pub fn reply(answer: Answer) -> Text {
+pub type Reply = answer(Answer) | program(Program) | unknown_part_number
+
+// A listing is worded a line at a time, since a full server has no room for all of its text. Its
+// first line says how many more follow, so a client knows where it ends.
+pub fn write_reply<E>(reply: Reply, write_line: fn(Str) fails E) {
+  match reply {
+    :answer(answer) => write_answer(answer, write_line)
+    :program(program) => {
+      write_line("OK {program.size}")
+      for bend in program { write_line(bend.text()) }
+    }
+    :unknown_part_number => write_line("ERR unknown_part_number")
+  }
+}
+
+fn write_answer<E>(answer: Answer, write_line: fn(Str) fails E) {
   match answer {
-    :progress(progress) => "OK {progress_text(progress)}"
+    :progress(progress) => write_line("OK {progress_text(progress)}")
     :stroke(id, verdict, progress) => {
       outcome = match verdict {
         :accepted => "ACCEPTED {id}"
         :rejected(reason) => "REJECTED {id} {reason.name}"
       }
 
-      if progress is some(known) { "{outcome} {progress_text(known)}" } else { outcome }
+      write_line(if progress is some(known) { "{outcome} {progress_text(known)}" } else { outcome })
     }
-    :order(order) => order_reply(order)
-    :rejections(page) => listing(" of {page.total}", page.lines.map(rejection_line))
-    :refused(refusal) => "ERR {refusal.name}"
+    :order(order) => {
+      write_line(order_heading(order))
+      for line in order.lines {
+        write_line("{line.serial} {line.part_number} {progress_text(line.progress)}")
+      }
+    }
+    :rejections(page) => {
+      write_line("OK {page.lines.size} of {page.total}")
+      for rejection in page.lines { write_line(rejection_line(rejection)) }
+    }
+    :refused(refusal) => write_line("ERR {refusal.name}")
   }
 }
 
@@ -100,13 +123,10 @@ fn progress_text(progress: Progress) -> Text {
   "{progress.completed}/{progress.total} {next}"
 }
 
-fn order_reply(order: OrderProgress) -> Text {
+fn order_heading(order: OrderProgress) -> Text {
   stages = order.stages
-  listing(
-    " of {order.total} waiting={stages.waiting} started={stages.started}"
-      + " finished={stages.finished} scrapped={stages.scrapped}",
-    order.lines.map(line => "{line.serial} {line.part_number} {progress_text(line.progress)}"),
-  )
+  "OK {order.lines.size} of {order.total} waiting={stages.waiting} started={stages.started}"
+    + " finished={stages.finished} scrapped={stages.scrapped}"
 }
 
 fn rejection_line(rejection: Rejection) -> Text {
@@ -115,13 +135,4 @@ fn rejection_line(rejection: Rejection) -> Text {
     + " {report.bend.orientation.text()} {rejection.reason.name}"
   context = rejection.context else return line
   "{line} {context.order} {progress_text(context.progress)}"
-}
-
-pub fn program_reply(program: Program) -> Text { listing("", program.map(bend => bend.text())) }
-
-// The first line says how many more follow, so a client knows where the reply ends.
-fn listing(summary: Str, lines: [Text]) -> Text {
-  var reply = "OK {lines.size}{summary}"
-  for line in lines { reply.add("\n{line}") }
-  reply
 }

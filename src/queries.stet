@@ -53,7 +53,7 @@ fn listed_part(tally: Tally, serial: Serial) -> read Part {
   tally.parts.get(serial) else panic("an order lists only parts that were added")
 }
 
-pub data Rejections { total: Size, lines: List<Rejection> }
+pub data Rejections { total: Size, lines: List<Frozen<Rejection>> }
 
 pub fn rejections(tally: Tally, skip: Size) -> Rejections {
   Rejections { total: tally.rejections.size, lines: copy page(tally.rejections, skip) }

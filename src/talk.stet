@@ -4,10 +4,11 @@ import server/listener
 import server/state_machine
 import ./engine { Command, Engine }
 import ./programs { Programs }
-import ./protocol { Request }
+import ./protocol { Reply, Request }
 import ./tally { Refusal }
 
 const max_line_size = 1_024
+const chunk_size = 4_096  // About how much of a listing is worded before it's sent.
 
 // A brake can stand still for a while between parts, so an idle connection is kept for an hour.
 pub const options: listener.Options = listener.Options {
@@ -44,27 +45,39 @@ pub fn handle_connection(edit connection: listener.Connection, programs: Program
       return
     }
 
-    connection.send("{reply}\n")
+    send_reply(edit connection, reply)
   }
 }
 
-fn respond(request: Request, programs: Programs) -> Text {
+fn respond(request: Request, programs: Programs) -> Reply {
   match request {
-    :program(part_number) =>
-      protocol.program_reply(programs.get(part_number) else return "ERR unknown_part_number")
+    :program(part_number) => :program(programs.get(part_number) else return :unknown_part_number)
     :add(serial, order, part_number) => {
-      program = programs.get(part_number) else return "ERR unknown_part_number"
+      program = programs.get(part_number) else return :unknown_part_number
       execute(:add_part(serial, order, part_number, program))
     }
     :stroke(report) => execute(:stroke(report, Clock.now()))
     :scrap(serial) => execute(:scrap(serial))
-    :query(query) => protocol.reply(state_machine.look_up(Engine, query))
+    :query(query) => :answer(state_machine.look_up(Engine, query))
   }
 }
 
-fn execute(take command: Command) -> Text {
-  answer = state_machine.execute(Engine, command) catch Refusal(refusal) { :refused(refusal) }
-  protocol.reply(answer)
+fn execute(take command: Command) -> Reply {
+  :answer(state_machine.execute(Engine, command) catch Refusal(refusal) { :refused(refusal) })
+}
+
+fn send_reply(edit connection: listener.Connection, reply: Reply) {
+  var unsent = ""
+  protocol.write_reply(reply, line => {
+    if unsent.size >= chunk_size {
+      connection.send(unsent)
+      unsent.clear()
+    }
+
+    unsent.add("{line}\n")
+  })
+
+  connection.send(unsent)
 }
 
 pub fn send_goodbye(socket: net.Conn, reason: listener.EndReason) {

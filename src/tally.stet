@@ -19,7 +19,9 @@ pub type Tally {
   pub readonly parts: Map<Serial, Part> = Map(),
   pub readonly orders: Map<OrderId, List<Serial>> = Map(),  // In the order that they were added.
   pub readonly receipts: Map<StrokeId, Receipt> = Map(),
-  pub readonly rejections: List<Rejection> = [],  // Oldest first.
+
+  // Oldest first. A listing shares them, since a full server has no room to copy a page.
+  pub readonly rejections: List<Frozen<Rejection>> = [],
 
   // The reports that were rejected for reusing an id, so that each is listed only once.
   reuses: Set<Report> = Set(),
@@ -130,7 +132,10 @@ pub fn Tally.receive(edit self, report: Report, now: Moment) -> Verdict {
     if first.report == report { return first.verdict }
 
     // This may be a real stroke from a controller whose ids have started over.
-    if @reuses.add(report) { @rejections.push(@rejection(report, :id_reused, now)) }
+    if @reuses.add(report) {
+      @rejections.push(Frozen.of(@rejection(report, :id_reused, now)))
+    }
+
     return :rejected(:id_reused)
   }
 
@@ -142,7 +147,7 @@ pub fn Tally.receive(edit self, report: Report, now: Moment) -> Verdict {
 
   proof same_listings((old @parts).entry_list(), @parts.entry_list())
   @receipts[report.id] = Receipt { report, verdict }
-  if verdict is :rejected(reason) { @rejections.push(@rejection(report, reason, now)) }
+  if verdict is :rejected(reason) { @rejections.push(Frozen.of(@rejection(report, reason, now))) }
   verdict
 }
 
@@ -199,7 +204,7 @@ pub Tally is state_machine.InRows {
       }
       :receipt(receipt) => @receipts[receipt.report.id] = receipt
       :rejection(rejection) => {
-        @rejections.push(rejection)
+        @rejections.push(Frozen.of(rejection))
         if rejection.reason is :id_reused { @reuses.add(rejection.report) }
       }
     }

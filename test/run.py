@@ -34,6 +34,9 @@ class Client:
 
     def ask(self, request):
         self.socket.sendall(request.encode() + b"\n")
+        return self.read_line()
+
+    def read_line(self):
         line = self.replies.readline()
         if not line.endswith("\n"):
             raise ConnectionError("no reply")
@@ -47,7 +50,7 @@ class Client:
         return self.lines_after(self.ask(request))
 
     def lines_after(self, heading):
-        return [self.replies.readline()[:-1] for _ in range(int(heading.split()[1]))]
+        return [self.read_line() for _ in range(int(heading.split()[1]))]
 
     def expect_listing(self, request, wanted):
         self.expect(request, wanted)
@@ -199,21 +202,29 @@ def list_while_short_of_memory():
         client.expect(f"ADD {name} {LONGEST} {WIDEST}", f"OK 0/1 next {WIDEST_BEND} down/359")
         client.ask(f"STROKE {name} {name} {WIDEST_BEND} -359.99 down/358")
 
-    def listings():
-        client = Client()
-        requests = ["REJECTS", f"ORDER {LONGEST}", f"PROGRAM {LONGEST}"]
-        return [client.listing(request) for request in requests]
-
-    pages = listings()
+    requests = ["REJECTS", f"ORDER {LONGEST}", f"PROGRAM {LONGEST}"]
+    pages = [client.listing(request) for request in requests]
     assert [len(page) for page in pages] == [1000] * 3
     with ThreadPoolExecutor(20) as pool:
         list(pool.map(report_until_full, range(20)))
 
-    assert listings() == pages, "a full server gave other listings"
+    # While a snapshot is being written, there may be no room for ORDER's page.
+    def check_listings():
+        for request, page in zip(requests, pages):
+            deadline = time.monotonic() + (20 if request.startswith("ORDER") else 0)
+            while True:
+                try:
+                    assert Client().listing(request) == page, f"{request} gave another page"
+                    break
+                except ConnectionError:
+                    assert time.monotonic() < deadline, f"a full server doesn't answer {request}"
+                    time.sleep(0.1)
+
+    check_listings()
     for end in [kill, stop]:
         end(server)
         server = start_small("rejected")
-        assert listings() == pages, "a full server gave other listings after a restart"
+        check_listings()
     stop(server)
 
 
