@@ -117,6 +117,17 @@ test "a part outlasts a restart, and keeps the program that it was added with" {
   })
 }
 
+test "ADD can be repeated after its part number has left the programs file" {
+  with_server(() => {
+    add_bracket("s1")
+    write_file("programs.csv", "part_number,step,bend,orientation\nCLIP,1,1,up/0\n")
+    restart_either_way()
+    expect send("after", "ADD s1 WO-1 BRACKET") == "OK 0/3 next 1 up/0"
+    expect send("after", "ADD s1 WO-2 BRACKET") == "ERR unknown_part_number"
+    expect send("after", "ADD s2 WO-1 BRACKET") == "ERR unknown_part_number"
+  })
+}
+
 test "with DATA_THERE=1, the server starts on its own data and not on an empty folder" {
   with_server(() => {
     add_bracket("s1")
