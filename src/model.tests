@@ -138,14 +138,14 @@ fn Model.reason(self, stroke: Stroke) -> Text {
 }
 
 fn Model.add(edit self, serial: Serial, order: Order, design: Design) -> Text {
-  program = program_in_file(design, @is_edited)
-  if program.is_empty() { return "ERR unknown_part_number" }
-  if @piece(serial) is some(piece) {
-    if piece.order != order or piece.design != design { return "ERR serial_taken" }
-  } else {
-    @added.push(Piece { serial, order, design, program })
+  if @piece(serial) is some(piece) and piece.order == order and piece.design == design {
+    return @status(serial)
   }
 
+  program = program_in_file(design, @is_edited)
+  if program.is_empty() { return "ERR unknown_part_number" }
+  if @piece(serial) is not none { return "ERR serial_taken" }
+  @added.push(Piece { serial, order, design, program })
   @status(serial)
 }
 
@@ -235,6 +235,12 @@ fn check_step(edit model: Model, client: Str, step: Step) {
 
       if is_clean { send_sigterm() } else { power_loss() }
       start([])
+
+      // A client may have missed any reply, and whatever was added can be added again.
+      for piece in model.added {
+        request = "ADD {piece.serial.text} {piece.order.text} {piece.design.text}"
+        expect send(client, request) == model.status(piece.serial)
+      }
     }
   }
 }
