@@ -28,7 +28,7 @@
   again with a new id.
 - A program may repeat a bend number, as for a hem.
 - `REJECTS` lists each rejected report once, however often it's resent.
-- `ADD` needs its part number to be in the programs file, even when it's a repeat.
+- `ADD` needs its part number to be in the programs file, unless it's a repeat.
 - A connection is closed after an hour of silence, or sooner if the server needs room for another.
   It's also closed if a line takes over 30 seconds to arrive. A line that's unfinished when its
   connection ends is ignored.

@@ -21,7 +21,11 @@ pub type Command =
 
 pub Command is Bytes
 
-pub type Query = status(Serial) | order(OrderId, skip: Size) | rejections(skip: Size)
+pub type Query =
+  | status(Serial)
+  | order(OrderId, skip: Size)
+  | rejections(skip: Size)
+  | add_without_program(Serial, OrderId, PartNumber)  // This can only succeed as a repeat.
 
 // A query can't fail, so its refusal is an answer.
 pub type Answer =
@@ -128,12 +132,28 @@ pub fn look_up(tally: Tally, query: Query) -> Answer {
       and shown.lines == page_of(tally.rejections, skip)
   }
 
+  // A part that was added can be added again, even if its part number has left the programs file.
+  claim if query is :add_without_program(serial, order, part_number) {
+    if tally.parts.get(serial) is some(was)
+        and (was.order, was.part_number) == (order, part_number) {
+      is_status(result, tally, serial)
+    } else {
+      result is :refused(:unknown_part_number)
+    }
+  }
+
   match query {
     :status(serial) =>
       :progress(tally.parts.get(serial)?.progress() else return :refused(:unknown_serial))
     :order(order, skip) =>
       :order(queries.order_progress(tally, order, skip) else return :refused(:unknown_order))
     :rejections(skip) => :rejections(queries.rejections(tally, skip))
+    :add_without_program(serial, order, part_number) => if tally.parts.get(serial) is some(part)
+        and part.was_added_as(order, part_number) {
+      :progress(part.progress())
+    } else {
+      :refused(:unknown_part_number)
+    }
   }
 }
 

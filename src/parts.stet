@@ -25,6 +25,10 @@ pub fn Part.new(take order: OrderId, take part_number: PartNumber, take program:
   Part { order, part_number, program }
 }
 
+pub fn Part.was_added_as(self, order: OrderId, part_number: PartNumber) -> Bool {
+  @order == order and @part_number == part_number
+}
+
 pub fn Part.next(self) -> Next {
   if @is_scrapped { return :scrapped }
   :bend(@program.get(@completed) else return :finished)

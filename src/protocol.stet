@@ -73,7 +73,7 @@ fn parse_angle(word: Str) -> Angle {
 
 // ## Replies
 
-pub type Reply = answer(Answer) | program(Program) | unknown_part_number
+pub type Reply = answer(Answer) | program(Program)
 
 // A listing is worded a line at a time, since a full server has no room for all of its text. Its
 // first line says how many more follow, so a client knows where it ends.
@@ -84,7 +84,6 @@ pub fn write_reply<E>(reply: Reply, write_line: fn(Str) fails E) {
       write_line("OK {program.size}")
       for bend in program { write_line(bend.text()) }
     }
-    :unknown_part_number => write_line("ERR unknown_part_number")
   }
 }
 

@@ -2,7 +2,7 @@
 import net
 import server/listener
 import server/state_machine
-import ./engine { Command, Engine }
+import ./engine { Command, Engine, Query }
 import ./programs { Programs }
 import ./protocol { Reply, Request }
 import ./tally { Refusal }
@@ -51,16 +51,20 @@ pub fn handle_connection(edit connection: listener.Connection, programs: Program
 
 fn respond(request: Request, programs: Programs) -> Reply {
   match request {
-    :program(part_number) => :program(programs.get(part_number) else return :unknown_part_number)
+    :program(part_number) =>
+      :program(programs.get(part_number) else return :answer(:refused(:unknown_part_number)))
     :add(serial, order, part_number) => {
-      program = programs.get(part_number) else return :unknown_part_number
+      program = programs.get(part_number)
+        else return look_up(:add_without_program(serial, order, part_number))
       execute(:add_part(serial, order, part_number, program))
     }
     :stroke(report) => execute(:stroke(report, Clock.now()))
     :scrap(serial) => execute(:scrap(serial))
-    :query(query) => :answer(state_machine.look_up(Engine, query))
+    :query(query) => look_up(query)
   }
 }
+
+fn look_up(take query: Query) -> Reply { :answer(state_machine.look_up(Engine, query)) }
 
 fn execute(take command: Command) -> Reply {
   :answer(state_machine.execute(Engine, command) catch Refusal(refusal) { :refused(refusal) })

@@ -67,7 +67,7 @@ spec fn has_new_stroke(before: Tally, after: Tally, serial: Serial, was: Part, n
 }
 
 // The client gets "ERR" and the case's name.
-pub type Refusal = unknown_serial | unknown_order | serial_taken
+pub type Refusal = unknown_serial | unknown_order | unknown_part_number | serial_taken
 
 pub fn Tally.new() -> Tally {
   claim is_sound(result)
@@ -85,7 +85,7 @@ pub fn Tally.add_part(
   program: Program,
 ) {
   if @parts.get(serial) is some(part) {
-    if part.order != order or part.part_number != part_number { fail Refusal.serial_taken }
+    if not part.was_added_as(order, part_number) { fail Refusal.serial_taken }
     return
   }
 
