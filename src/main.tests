@@ -217,6 +217,18 @@ test "a malformed report isn't received, so its id stays free" {
   })
 }
 
+test "a word that isn't UTF-8 is refused like any other bad word, and later requests go on" {
+  // In Latin-1, 0xB0 is the degree sign.
+  (before, after, refusal) =
+    each(("s1 1 90", " up/0", "bad_angle"), ("s", " 1 90 up/0", "bad_name"))
+  with_server(() => {
+    add_bracket("s1")
+    requests = concat(["STROKE a {before}", [0xB0], "{after}\nSTROKE b s1 1 90 up/0\n"])
+    expect write_bytes("brake", requests, 10s).bytes().utf8_lossy()
+      == "ERR {refusal}\nACCEPTED b 1/3 next 3 up/180\n"
+  })
+}
+
 test "requests that are sent together are run and answered in order" {
   with_server(() => {
     requests = ["STATUS s1", "ADD s1 WO-1 CLIP", "STROKE a s1 1 90 up/0", "STATUS s1", "SCRAP s1"]
