@@ -26,7 +26,7 @@ pub type Malformed =
   | bad_orientation
 
 pub fn parse(line: [u8]) -> Request {
-  text = line.utf8() else fail Malformed.unknown_command
+  text = line.utf8_lossy()  // A stray byte spoils only the word that it's in.
   match text.words().list() {
     ["PROGRAM", part_number] => :program(PartNumber(parse_name(part_number)))
     ["ADD", serial, order, part_number] => :add(
