@@ -30,7 +30,7 @@ Then connect, as with `nc 127.0.0.1 7400`, and type the lines that are marked `>
 
 - There's no sign-in or encryption, so listen only on a network that you trust.
 - The whole tally is kept in memory, and only grows. A million strokes took about 260 MB of memory
-  and 90 MB of disk. When either runs short, requests that add data get `ERR try_again`.
+  and 90 MB of disk. When either runs short, `ADD` and `STROKE` get `ERR try_again`.
 - Stop it with SIGTERM before you upgrade. After a crash, start the same build again first.
 - Once it has data, set `DATA_THERE=1`, and it will refuse to start on an empty folder.
 
@@ -96,8 +96,8 @@ query on the tally. The claims' terms are in src/rules.stet, src/soundness.stet 
   only at the end, and a page has the next 1,000 lines, or all that are left.
 
 src/restart.stet proves that restoring a snapshot's rows, in order, gives back the same tally.
-src/talk.stet proves that once a request can't be saved or answered, no later one on its connection
-is run. It's also proved that none of the server's own indexes or sums goes out of range.
+src/talk.stet proves that once a request has failed, no later one on its connection is run. It's also
+proved that none of the server's own indexes or sums goes out of range.
 
 **The proofs stop** at a parsed command and an answer that isn't yet worded, and at the rows that
 are handed to Stet's state machine. They assume that memory doesn't run out, and that a start loads
@@ -109,8 +109,9 @@ checks that each part that it lists is known.
 - Reading the programs file, giving each part the right program, parsing requests, timing strokes
   and wording replies. The tests compare the whole server with a plain model, through restarts and
   edits to the programs file.
-- That what was confirmed reaches the disk and comes back. The tests simulate crashes, power cuts,
-  bad disks, and controllers that disconnect and resend, while they watch the server's own tally.
-  test/run.py kills the built server while 100 brakes are reporting.
+- That what was confirmed reaches the disk and comes back, and that a request fails if it can't be
+  saved. The tests simulate crashes, power cuts, bad disks, and controllers that disconnect and
+  resend, while they watch the server's own tally. test/run.py kills the built server while 100
+  brakes are reporting.
 - The timeouts, making room for a new connection, running short of memory, keeping the data private,
   and refusing to start on missing data or after another build's crash.
