@@ -217,6 +217,64 @@ test "a malformed report isn't received, so its id stays free" {
   })
 }
 
+const file_with_totals = """
+  part_number,step,total_steps,bend,orientation
+  BRACKET,1,3,1,up/0
+  BRACKET,2,3,3,up/180
+  BRACKET,3,3,2,down/90
+  CLIP,1,1,1,up/0
+
+  """
+
+// Each line of a REJECTS reply that's after its heading has the angle as its fifth word.
+fn listed_angles(listing: Str) -> List<Text> {
+  listing.lines()[1..].map(line => line.words().get(4) else "")
+}
+
+test "an angle with more than two decimal places is rounded, and then only that matters" {
+  with_server(() => {
+    write_file("programs.csv", file_with_totals)
+    start([])
+    add_bracket("s1")
+    backlog = """
+      STROKE a s1 1 89.975 up/0
+      STROKE b s1 3 89.900002 up/180
+      STROKE c s1 2 90 down/90
+      """
+    expect send("brake", backlog) == """
+      ACCEPTED a 1/3 next 3 up/180
+      ACCEPTED b 2/3 next 2 down/90
+      ACCEPTED c 3/3 finished
+      """
+    expect send("brake", "REJECTS") == "OK 0 of 0"
+
+    restart_either_way()
+    for angle in ["89.975", "89.98"] {
+      expect send("after", "STROKE a s1 1 {angle} up/0") == "ACCEPTED a 3/3 finished"
+    }
+
+    for angle in ["89.974", "89.9651"] {
+      expect send("after", "STROKE a s1 1 {angle} up/0") == "REJECTED a id_reused 3/3 finished"
+    }
+
+    expect listed_angles(send("after", "REJECTS")) == ["89.97"]
+
+    just_under_a_half = "89.974" + "9".repeat(500)
+    for i, angle in ["1.005", "-1.005", "-0.004", "360.004", "8.9975e1", just_under_a_half] {
+      expect send("after", "STROKE k{i} s9 1 {angle} up/0") == "REJECTED k{i} unknown_serial"
+    }
+
+    expect listed_angles(send("after", "REJECTS 1"))
+      == ["1.01", "-1.01", "0.00", "360.00", "89.98", "89.97"]
+
+    for angle in ["360.005", "-360.005", "89.975x", "nan"] {
+      expect send("after", "STROKE bad s9 1 {angle} up/0") == "ERR bad_angle"
+    }
+
+    expect listed_angles(send("after", "REJECTS")).size == 7
+  })
+}
+
 test "a word that isn't UTF-8 is refused like any other bad word, and later requests go on" {
   // In Latin-1, 0xB0 is the degree sign.
   (before, after, refusal) =
