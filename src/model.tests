@@ -25,11 +25,14 @@ table Design | text: Str {
   hem        | "HEM"
 }
 
-table Angle | sent: Str | listed: Str {
-  square    | "90"      | "90.00"
-  padded    | "90.0"    | "90.00"
-  over      | "90.01"   | "90.01"
-  back      | "-0.5"    | "-0.50"
+table Angle | sent: Str  | listed: Str {
+  square    | "90"       | "90.00"
+  padded    | "90.0"     | "90.00"
+  nearly    | "89.995"   | "90.00"
+  over      | "90.01"    | "90.01"
+  half_over | "9.0005e1" | "90.01"
+  back      | "-0.5"     | "-0.50"
+  far_back  | "-0.50499" | "-0.50"
 }
 
 type Id = Int where 0 <= it <= 7
