@@ -11,6 +11,8 @@ None.
 5. A stroke that was rejected never counts later, when a resend happens to fit.
 6. Whatever the server has confirmed is still there after a crash or a power cut.
 7. A request is never run ahead of an earlier one on its connection that may not have been saved.
+8. Two reports that differ only in angles that round to the same hundredth are treated exactly
+   alike, before and after a restart.
 
 ## Other rules
 - An angle isn't judged against a target, so any that the protocol allows will do.

@@ -45,8 +45,12 @@ from 0 to 359 degrees. A part keeps the program that it was added with, even if 
 
 A request is a line of up to 1,024 bytes, ending in LF or CR LF. Replies come in the same order, and
 only once what they report is on disk. Ids, serials, orders and part numbers are 1 to 64 printable
-ASCII characters, with no spaces, and case matters. An angle is from -360 to 360, with at most two
-decimal places.
+ASCII characters, with no spaces, and case matters.
+
+An angle may have as many decimal places as fit in the line, and an exponent of up to three digits,
+as in `8.9975e1`. It's rounded to the nearest hundredth from its exact value, and a half goes away
+from zero. Only the rounded angle matters: it has to be from -360 to 360, it's what `REJECTS` shows,
+and it's what tells a resend from `id_reused`.
 
 | Request | Reply |
 |-|-|
@@ -106,9 +110,9 @@ checks that each part that it lists is known.
 
 **The rest is only tested:**
 
-- Reading the programs file, giving each part the right program, parsing requests, timing strokes
-  and wording replies. The tests compare the whole server with a plain model, through restarts and
-  edits to the programs file.
+- Reading the programs file, giving each part the right program, parsing requests, rounding angles,
+  timing strokes and wording replies. The tests compare the whole server with a plain model, through
+  restarts and edits to the programs file.
 - That what was confirmed reaches the disk and comes back, and that a request fails if it can't be
   saved. The tests simulate crashes, power cuts, bad disks, and controllers that disconnect and
   resend, while they watch the server's own tally. test/run.py kills the built server while 100

@@ -206,7 +206,7 @@ test "a malformed report isn't received, so its id stays free" {
       ("s1 -1 90 up/0", "bad_number"),
       ("s1 4294967297 90 up/0", "bad_number"),
       ("s1 1 360.01 up/0", "bad_angle"),
-      ("s1 1 90.001 up/0", "bad_angle"),
+      ("s1 1 90,001 up/0", "bad_angle"),
       ("s1 1 NaN up/0", "bad_angle"),
       ("s1 1 90 up/360", "bad_orientation"),
     ] {
