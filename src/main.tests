@@ -10,6 +10,15 @@ import ./scene { add_bracket, programs_file, send, with_server }
 
 with scenarios
 
+const file_with_totals = """
+  part_number,step,total_steps,bend,orientation
+  BRACKET,1,3,1,up/0
+  BRACKET,2,3,3,up/180
+  BRACKET,3,3,2,down/90
+  CLIP,1,1,1,up/0
+
+  """
+
 test "PROGRAM lists a part number's bends" {
   with_server(() => {
     expect send("office", "PROGRAM BRACKET") == "OK 3\n1 up/0\n3 up/180\n2 down/90"
@@ -23,6 +32,70 @@ test "the server doesn't start on a bad programs file" {
     result = run_command("--listen 127.0.0.1:8090 --programs programs.csv")
     expect result.exit_code == 2
     expect result.stderr.contains("line 2") and result.stderr.contains("the step should be 1")
+  })
+}
+
+// Returns the message. The folder that's named doesn't exist, and mustn't be made.
+fn refusal_to_start(file: Str) -> Text {
+  write_file("programs.csv", file)
+  result = run_command("--listen 127.0.0.1:8090 --programs programs.csv --data untouched")
+  expect result.exit_code == 2
+  expect io.list_names("untouched") fails io.Error { reason: :missing, .. }
+  result.stderr
+}
+
+test "the server doesn't start on a programs file with no rows of bends" {
+  file = each(
+    "",
+    "garbage\n",
+    "part_number,step,bend,orientation\n",
+    "part_number,step,total_steps,bend,orientation\n",
+  )
+  scenarios.run(main, autostart: false, () => {
+    expect refusal_to_start(file).contains("no rows of bends")
+  })
+}
+
+test "the server doesn't start on a file with total_steps that's cut short within a program" {
+  (lost, problem) = each(
+    ("BRACKET,3,3,2,down/90\nCLIP,1,1,1,up/0\n", "BRACKET"),
+    ("0\nCLIP,1,1,1,up/0\n", "line ending"),
+    ("\n", "line ending"),
+  )
+  scenarios.run(main, autostart: false, () => {
+    expect refusal_to_start(file_with_totals.trim_suffix(lost)).contains(problem)
+  })
+}
+
+test "the server doesn't start if a row's total_steps isn't its part number's count of rows" {
+  (first, second, third, named) =
+    each(("2", "2", "2", "BRACKET"), ("3", "4", "3", "line 3"), ("3", "3", "", "line 4"))
+  file = """
+    part_number,step,total_steps,bend,orientation
+    BRACKET,1,{first},1,up/0
+    BRACKET,2,{second},3,up/180
+    BRACKET,3,{third},2,down/90
+    CLIP,1,1,1,up/0
+
+    """
+  scenarios.run(main, autostart: false, () => { expect refusal_to_start(file).contains(named) })
+}
+
+test "the server starts on a file that's cut between programs, or that has no total_steps" {
+  with_server(() => {
+    write_file("programs.csv", file_with_totals.trim_suffix("CLIP,1,1,1,up/0\n"))
+    start([])
+    expect send("office", "PROGRAM BRACKET") == "OK 3\n1 up/0\n3 up/180\n2 down/90"
+    expect send("office", "PROGRAM CLIP") == "ERR unknown_part_number"
+    add_bracket("s1")
+    for report in ["a s1 1 90 up/0", "b s1 3 90 up/180", "c s1 2 90 down/90"] {
+      expect send("brake", "STROKE {report}").starts_with("ACCEPTED")
+    }
+
+    write_file("programs.csv", "part_number,step,bend,orientation\nCLIP,1,1,up/0")
+    start([])
+    expect send("after", "ADD s2 WO-1 CLIP") == "OK 0/1 next 1 up/0"
+    expect send("after", "STATUS s1") == "OK 3/3 finished"
   })
 }
 
@@ -216,15 +289,6 @@ test "a malformed report isn't received, so its id stays free" {
     expect send("brake", "STROKE a s1 1 90 up/0") == "ACCEPTED a 1/3 next 3 up/180"
   })
 }
-
-const file_with_totals = """
-  part_number,step,total_steps,bend,orientation
-  BRACKET,1,3,1,up/0
-  BRACKET,2,3,3,up/180
-  BRACKET,3,3,2,down/90
-  CLIP,1,1,1,up/0
-
-  """
 
 // Each line of a REJECTS reply that's after its heading has the angle as its fifth word.
 fn listed_angles(listing: Str) -> List<Text> {
