@@ -34,3 +34,78 @@ test "a program can have 1,000 bends, and no more" {
   expect bends_of(parse_file(text), "A").size == 1_000
   expect parse_file("{text}A,1001,1,up/0\n") fails BadRow { line: 1_002, .. }
 }
+
+// ## Files with total_steps
+
+// One name begins with another, as a name that's cut short would.
+type Design = a | ab | b
+type Column = part_number | step | total_steps | bend | orientation | note
+
+// A column that the server ignores can still hold a line ending, between quotes.
+table Note  | cell: Str {
+  blank     | ""
+  plain     | "deburr"
+  two_lines | "\"flip\nslowly\""
+}
+
+// Rows of different programs may be mixed.
+data DrawnRow { design: Design, bend: Bend, note: Note }
+type DrawnRows = List<DrawnRow> where 1 <= it.size <= 8
+
+// The columns are sorted by their ranks.
+data Layout { ranks: [u8; 6], is_crlf: Bool, is_quoted: Bool, has_byte_order_mark: Bool }
+
+fn program_of(rows: [DrawnRow], name: Str) -> List<Bend> {
+  rows.filter(row => row.design.name == name).map(row => row.bend)
+}
+
+fn true_totals(rows: [DrawnRow]) -> List<Text> {
+  rows.map(row => "{program_of(rows, row.design.name).size}")
+}
+
+fn Layout.write(self, rows: [DrawnRow], totals: [Text]) -> Text {
+  columns = Column.all.sorted_by(column => @ranks[Int(column)])
+  ending = if @is_crlf { "\r\n" } else { "\n" }
+  quote = if @is_quoted { "\"" } else { "" }
+  var file = if @has_byte_order_mark { "\u{feff}" } else { "" }
+  file.add(columns.map(column => "{quote}{column.name}{quote}").join(",") + ending)
+  for at, row in rows {
+    cells = columns.map(column => match column {
+      :part_number => "{quote}{row.design.name}{quote}"
+      :step => "{program_of(rows[..at], row.design.name).size + 1}"
+      :total_steps => totals[at]
+      :bend => "{row.bend.number}"
+      :orientation => "{quote}{row.bend.orientation.text()}{quote}"
+      :note => "{row.note.cell}"
+    })
+
+    file.add(cells.join(",") + ending)
+  }
+
+  file
+}
+
+test "wherever a file with total_steps is cut, it's refused or loads only whole programs" (
+  rows: DrawnRows,
+  layout: Layout,
+) {
+  file = layout.write(rows, true_totals(rows))
+  expect parse_file(file).size == Set.of(rows.map(row => row.design)).size
+  for size in 0..=file.size {
+    loaded = parse_file(file.first_bytes(size)) catch _ { continue }
+    expect not loaded.is_empty()
+    for part_number, program in loaded { expect program == program_of(rows, "{part_number}") }
+  }
+}
+
+test "a file is refused if any one row has a wrong total_steps" (rows: DrawnRows, layout: Layout) {
+  totals = true_totals(rows)
+  for at in 0..rows.size {
+    for wrong in ["", " ", "x", "-1", "0", "1", "2", "3", "9", "1.5", "9".repeat(30)] {
+      if wrong == totals[at] { continue }
+      var changed = copy totals
+      changed[at] = wrong
+      expect parse_file(layout.write(rows, changed)) fails _
+    }
+  }
+}
