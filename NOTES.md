@@ -13,6 +13,10 @@ None.
 7. A request is never run ahead of an earlier one on its connection that may not have been saved.
 8. Two reports that differ only in angles that round to the same hundredth are treated exactly
    alike, before and after a restart.
+9. Wherever a good programs file with `total_steps` is cut short, either the start stops, or each
+   program that loads is exactly as in the whole file.
+10. Data that an earlier version saved still opens, and gives the same answers. If that version
+    crashed, it has to be started and stopped once first.
 
 ## Other rules
 - An angle isn't judged against a target, so any that the protocol allows will do.

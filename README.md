@@ -36,10 +36,23 @@ Then connect, as with `nc 127.0.0.1 7400`, and type the lines that are marked `>
 
 ## Bend programs
 
-They're read at startup from a CSV file like [programs.example.csv](programs.example.csv), and a bad
-row stops the start. Each part number's `step` counts up from 1, to at most 1,000. `bend` is the
-number that the controller reports. An orientation is the sheet's face, `up` or `down`, and its turn,
-from 0 to 359 degrees. A part keeps the program that it was added with, even if the file changes.
+They're read at startup from a CSV file like [programs.example.csv](programs.example.csv), whose
+columns may be in any order. Each part number's `step` counts up from 1, to at most 1,000. `bend` is
+the number that the controller reports. An orientation is the sheet's face, `up` or `down`, and its
+turn, from 0 to 359 degrees. A part keeps the program that it was added with, even if the file
+changes.
+
+**Give the file a `total_steps` column,** spelled just so. It's optional, and guards against a file
+that's cut short. Every row then has to give the number of rows that its part number has in the
+file, and the file has to end with a line ending.
+
+- Without the column, a cut can go unnoticed. Parts that are added then keep a short or wrong
+  program for good, and may be called finished too soon.
+- With it, every program that loads is whole, but a cut can still drop whole programs. Their part
+  numbers get `ERR unknown_part_number`.
+
+A bad row, a file with no rows of bends, or one that breaks the rules of `total_steps` stops the
+start, with exit code 2 and a message that says what's wrong. The data folder is left untouched.
 
 ## The protocol
 
@@ -113,6 +126,8 @@ checks that each part that it lists is known.
 - Reading the programs file, giving each part the right program, parsing requests, rounding angles,
   timing strokes and wording replies. The tests compare the whole server with a plain model, through
   restarts and edits to the programs file.
+- That a file with `total_steps` loads only whole programs. The tests cut generated files at every
+  byte.
 - That what was confirmed reaches the disk and comes back, and that a request fails if it can't be
   saved. The tests simulate crashes, power cuts, bad disks, and controllers that disconnect and
   resend, while they watch the server's own tally. test/run.py kills the built server while 100
