@@ -9,6 +9,7 @@ import subprocess
 import sys
 import time
 from concurrent.futures import ThreadPoolExecutor
+from pathlib import Path
 
 PORT = int(os.environ["PORT"])
 BRAKES = 100
@@ -115,14 +116,17 @@ def check_totals():
     assert len(serials) == parts and len(rejects) == parts
 
 
+# Each stroke's angle fills its line, and then it's resent with that angle rounded.
 def bend_the_longest_program():
     client = Client()
     assert len(client.expect_listing(f"PROGRAM {LONGEST}", "OK 1000")) == 1000
     client.expect(f"ADD {LONGEST} {LONGEST} {LONGEST}", f"OK {progress(0, 1000)}")
     for bend in range(1, 1001):
         stroke = f"{bend:064}"
-        client.expect(f"STROKE {stroke} {LONGEST} {bend} -360.00 up/0".ljust(1024),
-                      f"ACCEPTED {stroke} {progress(bend, 1000)}")
+        accepted = f"ACCEPTED {stroke} {progress(bend, 1000)}"
+        report = f"STROKE {stroke} {LONGEST} {bend}"
+        client.expect(f"{report} -360.004".ljust(1024 - len(" up/0"), "9") + " up/0", accepted)
+        client.expect(f"{report} -360.00 up/0".ljust(1024), accepted)
 
 
 # A web page can make a browser post to a local port.
@@ -149,6 +153,20 @@ def check_data_is_private():
     assert len(paths) > 1, "nothing was saved"
     for path in paths:
         assert os.stat(path).st_mode & 0o077 == 0, f"other users have access to {path}"
+
+
+def refuse_a_cut_file():
+    def saved():
+        files = Path("data").iterdir()
+        return {file: (file.stat().st_mtime_ns, file.read_bytes()) for file in files}
+
+    before, whole = saved(), Path("programs.csv").read_text()
+    Path("programs.csv").write_text(whole[:whole.index(f"{LONGEST},1000,")])
+    server = start(stderr=subprocess.PIPE, text=True)
+    assert server.wait(30) == 2, "a program that lacks its last row should stop the start"
+    assert LONGEST in server.stderr.read(), "the message doesn't name the part number"
+    assert saved() == before, "the data folder was changed"
+    Path("programs.csv").write_text(whole)
 
 
 def start_small(folder):
@@ -249,10 +267,10 @@ def run_short_of_connections():
 def main():
     os.umask(0o022)  # A stricter one would keep the data private with no help from the server.
     with open("programs.csv", "w") as file:
-        file.write("part_number,step,bend,orientation\n")
+        file.write("part_number,step,total_steps,bend,orientation\n")
         for name, bends in [("PANEL", BENDS), (LONGEST, 1000)]:
-            file.writelines(f"{name},{step},{step},up/0\n" for step in range(1, bends + 1))
-        file.write(f"{WIDEST},1,{WIDEST_BEND},down/359\n")
+            file.writelines(f"{name},{step},{bends},{step},up/0\n" for step in range(1, bends + 1))
+        file.write(f"{WIDEST},1,1,{WIDEST_BEND},down/359\n")
 
     server = run_brakes_through_a_kill(start())
     check_totals()
@@ -267,6 +285,7 @@ def main():
     stop(server)
 
     check_data_is_private()
+    refuse_a_cut_file()
     run_short_of_memory()
     list_while_short_of_memory()
     run_short_of_connections()
