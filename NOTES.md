@@ -1,7 +1,11 @@
 # Notes
 
 ## Open questions
-None.
+- **Should a new build open the data of one that crashed?** The ticket on angles and cut files asks
+  that saved data still opens. After a clean stop it does. After a crash, a different build has
+  always refused to start, since its rules might judge the logged strokes differently. That's kept,
+  so the old build has to be started and stopped first, or the new one started once with
+  `DATA_NEW_RULES=1`.
 
 ## Rules that must always hold
 1. A stroke counts only if its bend and orientation are the next ones in the part's program.
@@ -15,8 +19,8 @@ None.
    alike, before and after a restart.
 9. Wherever a good programs file with `total_steps` is cut short, either the start stops, or each
    program that loads is exactly as in the whole file.
-10. Data that an earlier version saved still opens, and gives the same answers. If that version
-    crashed, it has to be started and stopped once first.
+10. Data that an earlier version saved still opens, and gives the same answers. For a version
+    that crashed, see the open question.
 
 ## Other rules
 - An angle isn't judged against a target, so any that the protocol allows will do.
@@ -28,7 +32,8 @@ None.
 - There's no sign-in, so anyone who can reach the port may send any request, including `SCRAP`.
 - No old record is ever dropped. So one faulty client can fill the memory with rejected strokes, and
   then no brake's strokes count until the server is given more.
-- A finished part can be scrapped, and then counts as scrapped in its order. A scrap can't be undone.
+- A finished part can be scrapped, and then counts as scrapped in its order. A scrap can't be
+  undone.
 - An order exists from its first part, and may mix part numbers.
 - A serial is added before its first stroke. A stroke on an unknown serial stays rejected after that
   serial is added. To count it, report it again with a new id.
