@@ -1,11 +1,7 @@
 # Notes
 
 ## Open questions
-- **Should a new build open the data of one that crashed?** The ticket on angles and cut files asks
-  that saved data still opens. After a clean stop it does. After a crash, a different build has
-  always refused to start, since its rules might judge the logged strokes differently. That's kept,
-  so the old build has to be started and stopped first, or the new one started once with
-  `DATA_NEW_RULES=1`.
+None.
 
 ## Rules that must always hold
 1. A stroke counts only if its bend and orientation are the next ones in the part's program.
@@ -19,17 +15,29 @@
    alike, before and after a restart.
 9. Wherever a good programs file with `total_steps` is cut short, either the start stops, or each
    program that loads is exactly as in the whole file.
-10. Data that an earlier version saved still opens, and gives the same answers. For a version
-    that crashed, see the open question.
+10. Data that an earlier version saved still opens after a clean stop, and gives the same answers,
+    apart from `held=0` in `ORDER`. A new build refuses the data of one that crashed.
+11. While a part has an open fault, its present progress is never `finished`, and `ORDER` never
+    counts it so, before or after a restart.
+12. However late or often they're resent, a report makes at most one fault, and a release clears no
+    fault above its number.
+13. A hold changes no verdict.
 
 ## Other rules
-- An angle isn't judged against a target, so any that the protocol allows will do.
-- A wrong stroke doesn't stop its part, which goes on expecting the same bend. If it's then bent to
-  the end, `ORDER` shows it as finished like any other.
+- A wrong stroke holds its part, which goes on expecting the same bend.
+- A part that was saved before there were holds has no targets and no faults, whatever `REJECTS` has
+  for it. Its new strokes can be faults.
+- A tolerance is rounded before its sign is checked, so `-0.004` is 0. A target's or a tolerance's
+  cell is blank only if it's empty, and one with a space in it stops the start.
+- A hold keeps its place in `HOLDS` through further faults, and through a release that leaves some
+  open.
+- A release can't be undone, and who made it isn't recorded.
+- A number in `RELEASE` that's negative or over 2^56 gets `ERR bad_number`, as it does elsewhere.
 - A malformed report gets its `ERR`, changes nothing, and isn't listed in `REJECTS`.
 - A serial keeps the order and part number that it was added with. One that was added wrongly can be
   scrapped, but not corrected.
-- There's no sign-in, so anyone who can reach the port may send any request, including `SCRAP`.
+- There's no sign-in, so anyone who can reach the port may send any request, including `SCRAP` and
+  `RELEASE`.
 - No old record is ever dropped. So one faulty client can fill the memory with rejected strokes, and
   then no brake's strokes count until the server is given more.
 - A finished part can be scrapped, and then counts as scrapped in its order. A scrap can't be
@@ -43,8 +51,8 @@
 - A connection is closed after an hour of silence, or sooner if the server needs room for another.
   It's also closed if a line takes over 30 seconds to arrive. A line that's unfinished when its
   connection ends is ignored.
-- When memory is short, `SCRAP` and queries go on. Every `ADD` and `STROKE` gets `ERR try_again`,
-  even a resend. Under a limit as small as 32 MB, a long page of `ORDER` may be cut off while a
-  snapshot is being written, and has to be asked for again.
+- When memory is short, `SCRAP`, `RELEASE` and queries go on. Every `ADD` and `STROKE` gets
+  `ERR try_again`, even a resend. Under a limit as small as 32 MB, a long page of `ORDER` may be cut
+  off while a snapshot is being written, and has to be asked for again.
 - When the disk is full, only queries go on.
 - Only the server's own user can read the files that it saves.
