@@ -1,0 +1,55 @@
+// Starts the server on data folders that the last build without holds wrote, and stopped cleanly
+// on. The answers are the ones that it gave.
+import server/scenarios
+import ./main
+import ./scene { programs_file, send }
+
+with scenarios
+
+// It had only ADD s1 WO-1 BRACKET, and STROKE a s1 3 90 up/180.
+const one_part = embed "../test/before_holds/one_part/"
+
+// It has a part at each stage, and rejections for the other five reasons.
+const every_stage = embed "../test/before_holds/every_stage/"
+
+fn with_old_data(folder: [(Str, [u8])], scene: fn()) {
+  paths = folder.map(file => "data/{file.0}")
+  var files: List<(Str, [u8])> = [("programs.csv", programs_file.bytes)]
+  for at, file in folder { files.push((paths[at], file.1)) }
+  scenarios.run(
+    main.main,
+    settings: ["--listen", "127.0.0.1:8090", "--programs", "programs.csv"],
+    files: files,
+    scene,
+  )
+}
+
+test "data that was saved before there were holds gives the same answers" {
+  with_old_data(every_stage, () => {
+    expect send("brake", "STROKE a s2 1 12 up/0") == "ACCEPTED a 1/3 next 3 up/180"
+    expect send("brake", "STROKE d c1 1 45 up/0") == "REJECTED d part_finished 1/1 finished"
+    expect send("brake", "STROKE a s1 1 90 up/0") == "REJECTED a id_reused 0/3 next 1 up/0"
+    expect send("office", "ORDER WO-1") == """
+      OK 4 of 4 waiting=1 started=1 finished=1 scrapped=1
+      s1 BRACKET 0/3 next 1 up/0
+      s2 BRACKET 1/3 next 3 up/180
+      c1 CLIP 1/1 finished
+      c2 CLIP 0/1 scrapped
+      """
+    expect send("office", "REJECTS") == """
+      OK 5 of 5
+      2027-01-07T12:57:11.282738Z b s2 3 90.00 up/0 wrong_orientation WO-1 1/3 next 3 up/180
+      2027-01-07T12:57:11.282983Z d c1 1 45.00 up/0 part_finished WO-1 1/1 finished
+      2027-01-07T12:57:11.283198Z e c2 1 45.00 up/0 part_scrapped WO-1 0/1 scrapped
+      2027-01-07T12:57:11.283369Z a s1 1 90.00 up/0 id_reused WO-1 0/3 next 1 up/0
+      2027-01-07T12:57:11.283500Z f s9 1 -0.25 down/0 unknown_serial
+      """
+  })
+}
+
+test "a part that was saved before there were holds has no targets and no faults" {
+  with_old_data(one_part, () => {
+    expect send("brake", "STROKE a s1 3 90 up/180") == "REJECTED a wrong_bend 0/3 next 1 up/0"
+    expect send("brake", "STROKE b s1 1 12 up/0") == "ACCEPTED b 1/3 next 3 up/180"
+  })
+}
