@@ -1,11 +1,11 @@
 // Parses a line into a request, and words the replies. README.md describes the protocol.
-import decimal
+import ./angles
 import ./engine { Answer, Query }
 import ./names { Name, OrderId, PartNumber, Serial, StrokeId }
 import ./parts { Progress }
 import ./programs { Bend, Program }
 import ./queries { OrderProgress }
-import ./strokes { Angle, Degrees, Report }
+import ./strokes { Report }
 import ./tally { Rejection }
 
 // ## Requests
@@ -40,7 +40,7 @@ pub fn parse(line: [u8]) -> Request {
       id: StrokeId(parse_name(id)),
       serial: Serial(parse_name(serial)),
       bend: parse_bend(bend, orientation),
-      angle: parse_angle(angle),
+      angle: angles.parse(angle) else fail Malformed.bad_angle,
     })
     ["SCRAP", serial] => :scrap(Serial(parse_name(serial)))
     ["ORDER", order] => :query(:order(OrderId(parse_name(order)), 0))
@@ -65,34 +65,6 @@ fn parse_bend(number: Str, orientation: Str) -> Bend {
     number: u32.of(parse_number(number)) else fail Malformed.bad_number,
     orientation: programs.parse_orientation(orientation) else fail Malformed.bad_orientation,
   }
-}
-
-fn parse_angle(word: Str) -> Angle {
-  // Digits after the third place can't change which way it rounds, since a half goes away from 0.
-  measured = read_to_three_places(word) else fail Malformed.bad_angle
-  degrees = Degrees.from_decimal(measured, :half_up) else fail Malformed.bad_angle
-  Angle.of(degrees) else fail Malformed.bad_angle
-}
-
-type ThreePlaces = Decimal(3)
-
-// Reads a number with any count of decimal places, and drops those after the third.
-fn read_to_three_places(word: Str) -> ThreePlaces? {
-  written = try decimal.split(word)
-  if has_long_exponent(word) { return none }
-
-  (digits, power) = written.significant()
-  dropped = max(-3 - power, 0)
-  if dropped >= digits.size { return 0 }
-  kept = try digits.bytes[..digits.size - dropped].parse_digits(10)
-  magnitude = ThreePlaces.units(try decimal.from_digits(kept, power + dropped, 3))
-  if written.is_negative { -magnitude } else { magnitude }
-}
-
-// An exponent may have up to three digits, which decimal.split doesn't check.
-fn has_long_exponent(number: Str) -> Bool {
-  number.lower_ascii().cut('e').1 is some(exponent)
-    and exponent.trim_chars(ascii_set("+-")).size > 3
 }
 
 // ## Replies

@@ -1,3 +1,5 @@
+import ./angles { Degrees }
+
 test "a report is read as it was written" (report: Report) {
   bend = report.bend
   line = "STROKE {report.id} {report.serial} {bend.number} {report.angle}"

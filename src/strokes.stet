@@ -1,9 +1,7 @@
 // What a controller reports about a stroke, and what the server makes of it.
+import ./angles { Angle }
 import ./names { Serial, StrokeId }
 import ./programs { Bend }
-
-pub type Degrees = Decimal(2)
-pub type Angle = Degrees where -360 <= it <= 360
 
 pub data Report { id: StrokeId, serial: Serial, bend: Bend, angle: Angle }
 
