@@ -3,6 +3,11 @@ import decimal
 
 pub type Degrees = Decimal(2)
 pub type Angle = Degrees where -360 <= it <= 360
+pub type Tolerance = Degrees where 0 <= it <= 360
+
+pub data Target { angle: Angle, tolerance: Tolerance }
+
+pub fn Target.text(self) -> Text { "{@angle} {@tolerance}" }
 
 // Rounds to the nearest hundredth, from the exact value that's written.
 pub fn parse(word: Str) -> Angle? {

@@ -19,7 +19,7 @@ pub type Command =
   | stroke(report: Report, received_at: Moment)
   | scrap(Serial)
 
-pub Command is Bytes
+pub Command is Bytes { is_saved = true }
 
 pub type Query =
   | status(Serial)

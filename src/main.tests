@@ -6,7 +6,7 @@ import server/scenarios {
   checkpoint, close, set_disk_fault, power_loss, run_command, send_sigterm, start, start_build,
   kill, wait, write_bytes, write_file,
 }
-import ./scene { add_bracket, programs_file, send, with_server }
+import ./scene { add_bracket, file_with_targets, programs_file, send, with_programs, with_server }
 
 with scenarios
 
@@ -23,6 +23,13 @@ test "PROGRAM lists a part number's bends" {
   with_server(() => {
     expect send("office", "PROGRAM BRACKET") == "OK 3\n1 up/0\n3 up/180\n2 down/90"
     expect send("office", "PROGRAM HINGE") == "ERR unknown_part_number"
+  })
+}
+
+test "PROGRAM gives the target and tolerance of a bend that's judged" {
+  with_programs(file_with_targets, () => {
+    expect send("office", "PROGRAM BRACKET")
+      == "OK 3\n1 up/0 90.00 0.50\n3 up/180\n2 down/90 135.00 1.00"
   })
 }
 
@@ -79,6 +86,27 @@ test "the server doesn't start if a row's total_steps isn't its part number's co
 
     """
   scenarios.run(main, autostart: false, () => { expect refusal_to_start(file).contains(named) })
+}
+
+test "the server doesn't start on a file that has only one of target_angle and tolerance" {
+  file = "part_number,step,bend,orientation,{each("target_angle", "tolerance")}\nCLIP,1,1,up/0,\n"
+  scenarios.run(main, autostart: false, () => {
+    expect refusal_to_start(file).contains("both target_angle and tolerance")
+  })
+}
+
+test "the server doesn't start on a bad target or tolerance" {
+  (cells, problem) = each(
+    ("45,", "both be filled"),
+    (",0.5", "both be filled"),
+    ("45,-0.5", "tolerance should be"),
+    ("361,1", "target_angle should be"),
+    ("square,1", "target_angle should be"),
+  )
+  scenarios.run(main, autostart: false, () => {
+    message = refusal_to_start(file_with_targets.replace("45,0", cells))
+    expect message.contains("line 5") and message.contains(problem)
+  })
 }
 
 test "the server starts on a file that's cut between programs, or that has no total_steps" {

@@ -14,9 +14,9 @@ pub type Part {
   pub readonly is_scrapped: Bool = false,
 }
   // A part never has more completed bends than its program has.
-  claim @completed <= @program.size
+  claim @completed <= @program.bends.size
 
-pub Part is Bytes
+pub Part is Bytes { is_saved = true }
 
 pub type Next = bend(Bend) | finished | scrapped
 pub data Progress { completed: Size, total: Size, next: Next }
@@ -31,17 +31,18 @@ pub fn Part.was_added_as(self, order: OrderId, part_number: PartNumber) -> Bool 
 
 pub fn Part.next(self) -> Next {
   if @is_scrapped { return :scrapped }
-  :bend(@program.get(@completed) else return :finished)
+  :bend(@program.bends.get(@completed) else return :finished)
 }
 
 pub fn Part.progress(self) -> Progress {
-  Progress { completed: @completed, total: @program.size, next: @next() }
+  Progress { completed: @completed, total: @program.bends.size, next: @next() }
 }
 
 pub fn Part.count_stroke(edit self, made: Bend) -> Verdict {
   // A stroke counts exactly when the part isn't scrapped, and the stroke's bend number and
   // orientation are the program's next ones.
-  claim (result is :accepted) == (not old @is_scrapped and old @program.get(old @completed) == made)
+  claim (result is :accepted)
+    == (not old @is_scrapped and old @program.bends.get(old @completed) == made)
 
   // A counted stroke adds one to the count, and nothing else changes.
   claim @completed == old @completed + if result is :accepted { 1 } else { 0 }

@@ -1,5 +1,7 @@
 // Bend programs, and the CSV file that they're loaded from.
+import bytes { Bytes }
 import csv
+import ./angles { Target, Tolerance }
 import ./names { Name, PartNumber }
 
 pub const max_bends = 1_000
@@ -13,8 +15,21 @@ pub data Orientation { face: Face, turn: Turn }
 // The number is the bend's label, as on the drawing, and needn't be its place in the program.
 pub data Bend { number: u32, orientation: Orientation }
 
-pub type Program = List<Bend> where 1 <= it.size <= max_bends
+pub type Bends = List<Bend> where 1 <= it.size <= max_bends
+
+// The targets go by the bends' places, and stop at the last bend that's judged. Every part has a
+// copy of its program, so bends that aren't judged should take no more room than they must.
+pub data Program { bends: Bends, targets: List<Target?> = [] }
+
+pub Program is Bytes {
+  version = 2
+  fn upgrade(take old: Bends) -> Program { Program { bends: old } }
+}
+
 pub type Programs = Map<PartNumber, Program>
+
+// Returns none if the bend at this place isn't judged.
+pub fn Program.target_at(self, at: Size) -> Target? { try @targets.get(at) }
 
 // Reads an orientation such as "down/90".
 pub fn parse_orientation(text: Str) -> Orientation? {
@@ -39,6 +54,7 @@ pub BadRow is Shown {
 pub type BadFile =
   | no_rows
   | no_last_line_ending
+  | lone_target_column
   | wrong_total(PartNumber, total_steps: Int, rows: Size)
 
 pub BadFile is Shown {
@@ -46,6 +62,7 @@ pub BadFile is Shown {
     match self {
       :no_rows => "the file has no rows of bends"
       :no_last_line_ending => "the file has no line ending at its end, so it may be cut short"
+      :lone_target_column => "the file should have both target_angle and tolerance, or neither"
       :wrong_total(part_number, total_steps, rows) =>
         "{part_number} has a total_steps of {total_steps}, but its last step is {rows}"
     }
@@ -63,6 +80,10 @@ pub fn parse_file(text: Str) -> Programs {
   // A row that's cut short may still look whole, as with down/9 for down/90.
   if has_totals and not text.ends_with("\n") { fail BadFile.no_last_line_ending }
 
+  if reader.names.has("target_angle") != reader.names.has("tolerance") {
+    fail BadFile.lone_target_column
+  }
+
   while reader.next() {
     row = reader.decode<Row>()
     line = reader.line
@@ -70,7 +91,7 @@ pub fn parse_file(text: Str) -> Programs {
       else fail BadRow { line, problem: "the orientation should look like up/0 or down/270" }
 
     part_number = PartNumber(row.part_number)
-    step = (programs.get(part_number)?.size else 0) + 1
+    step = (programs.get(part_number)?.bends.size else 0) + 1
     if row.step != step { fail BadRow { line, problem: "the step should be {step}" } }
     if step > max_bends {
       fail BadRow { line, problem: "a program is at most {max_bends} bends" }
@@ -89,18 +110,45 @@ pub fn parse_file(text: Str) -> Programs {
 
     bend = Bend { number: row.bend, orientation }
     if edit programs.get(part_number) is some(program) {
-      program.push(bend)
+      program.bends.push(bend)
     } else {
-      programs[part_number] = [bend]
+      programs[part_number] = Program { bends: [bend] }
+    }
+
+    if read_target(reader) is some(target) {
+      edit targets = programs[part_number].targets
+      targets.grow_to(step - 1, none)
+      targets.push(target)
     }
   }
 
   if programs.is_empty() { fail BadFile.no_rows }
   for part_number, program in programs {
-    if totals.get(part_number) is some(total) and total != program.size {
-      fail BadFile.wrong_total(part_number, total, program.size)
+    if totals.get(part_number) is some(total) and total != program.bends.size {
+      fail BadFile.wrong_total(part_number, total, program.bends.size)
     }
   }
 
   programs
 }
+
+// Returns none if the row's bend isn't judged, as none is in a file without the two columns.
+fn read_target(reader: csv.Reader) -> Target? {
+  angle = reader.get("target_angle") else return none
+  tolerance = reader.get("tolerance") else return none
+  if angle.is_empty() and tolerance.is_empty() { return none }
+
+  line = reader.line
+  if angle.is_empty() or tolerance.is_empty() {
+    fail BadRow { line, problem: "target_angle and tolerance should both be filled, or both blank" }
+  }
+
+  Target {
+    angle: angles.parse(angle)
+      else fail BadRow { line, problem: "target_angle should be a number from -360 to 360" },
+    tolerance: parse_tolerance(tolerance)
+      else fail BadRow { line, problem: "tolerance should be a number from 0 to 360" },
+  }
+}
+
+fn parse_tolerance(text: Str) -> Tolerance? { Tolerance.of(try angles.parse(text)) }

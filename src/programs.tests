@@ -1,7 +1,7 @@
 const header = "part_number,step,bend,orientation\n"
 
 fn bends_of(programs: Programs, part_number: Name) -> List<Text> {
-  programs[PartNumber(part_number)].map(bend => bend.text())
+  programs[PartNumber(part_number)].bends.map(bend => bend.text())
 }
 
 test "a program has its own rows' bends, in the order of their steps" {
@@ -35,11 +35,49 @@ test "a program can have 1,000 bends, and no more" {
   expect parse_file("{text}A,1001,1,up/0\n") fails BadRow { line: 1_002, .. }
 }
 
+// ## Targets
+
+const judged_header = "part_number,step,bend,orientation,target_angle,tolerance\n"
+
+// Returns the target as PROGRAM would show it, or else what became of the row.
+fn target_in_row(cells: Str) -> Text {
+  programs = parse_file("{judged_header}A,1,1,up/0,{cells}\n") catch _ { return "refused" }
+  programs[PartNumber("A")].target_at(0)?.text() else "not judged"
+}
+
+test target_in_row {
+  "90,0.5"           => "90.00 0.50"
+  "89.995,4.95e-1"   => "90.00 0.50"
+  "-360.004,360.004" => "-360.00 360.00"
+  "0,-0.004"         => "0.00 0.00"
+  ","                => "not judged"
+  "\"\",\"\""        => "not judged"
+  "45,"              => "refused"
+  ",0.5"             => "refused"
+  "45"               => "refused"
+  " , "              => "refused"
+  "45, 1"            => "refused"
+  "45,-0.005"        => "refused"
+  "45,360.005"       => "refused"
+  "-360.005,1"       => "refused"
+  "9e0001,1"         => "refused"
+  "45,nan"           => "refused"
+}
+
 // ## Files with total_steps
 
 // One name begins with another, as a name that's cut short would.
 type Design = a | ab | b
-type Column = part_number | step | total_steps | bend | orientation | note
+
+type Column =
+  | part_number
+  | step
+  | total_steps
+  | bend
+  | orientation
+  | note
+  | target_angle
+  | tolerance
 
 // A column that the server ignores can still hold a line ending, between quotes.
 table Note  | cell: Str {
@@ -49,14 +87,20 @@ table Note  | cell: Str {
 }
 
 // Rows of different programs may be mixed.
-data DrawnRow { design: Design, bend: Bend, note: Note }
+data DrawnRow { design: Design, bend: Bend, note: Note, target: Target? }
 type DrawnRows = List<DrawnRow> where 1 <= it.size <= 8
 
 // The columns are sorted by their ranks.
-data Layout { ranks: [u8; 6], is_crlf: Bool, is_quoted: Bool, has_byte_order_mark: Bool }
+data Layout {
+  ranks: [u8; 8],
+  has_targets: Bool,
+  is_crlf: Bool,
+  is_quoted: Bool,
+  has_byte_order_mark: Bool,
+}
 
-fn program_of(rows: [DrawnRow], name: Str) -> List<Bend> {
-  rows.filter(row => row.design.name == name).map(row => row.bend)
+fn program_of(rows: [DrawnRow], name: Str) -> List<DrawnRow> {
+  rows.filter(row => row.design.name == name)
 }
 
 fn true_totals(rows: [DrawnRow]) -> List<Text> {
@@ -64,7 +108,9 @@ fn true_totals(rows: [DrawnRow]) -> List<Text> {
 }
 
 fn Layout.write(self, rows: [DrawnRow], totals: [Text]) -> Text {
-  columns = Column.all.sorted_by(column => @ranks[Int(column)])
+  columns = Column.all
+    .filter(column => @has_targets or column is not (:target_angle | :tolerance))
+    .sorted_by(column => @ranks[Int(column)])
   ending = if @is_crlf { "\r\n" } else { "\n" }
   quote = if @is_quoted { "\"" } else { "" }
   var file = if @has_byte_order_mark { "\u{feff}" } else { "" }
@@ -77,6 +123,8 @@ fn Layout.write(self, rows: [DrawnRow], totals: [Text]) -> Text {
       :bend => "{row.bend.number}"
       :orientation => "{quote}{row.bend.orientation.text()}{quote}"
       :note => "{row.note.cell}"
+      :target_angle => row.target.map(target => "{target.angle}") else ""
+      :tolerance => row.target.map(target => "{target.tolerance}") else ""
     })
 
     file.add(cells.join(",") + ending)
@@ -94,7 +142,13 @@ test "wherever a file with total_steps is cut, it's refused or loads only whole 
   for size in 0..=file.size {
     loaded = parse_file(file.first_bytes(size)) catch _ { continue }
     expect not loaded.is_empty()
-    for part_number, program in loaded { expect program == program_of(rows, "{part_number}") }
+    for part_number, program in loaded {
+      written = program_of(rows, "{part_number}")
+      expect program.bends == written.map(row => row.bend)
+      for at, row in written {
+        expect program.target_at(at) == if layout.has_targets { row.target } else { none }
+      }
+    }
   }
 }
 

@@ -77,8 +77,13 @@ pub fn write_reply<E>(reply: Reply, write_line: fn(Str) fails E) {
   match reply {
     :answer(answer) => write_answer(answer, write_line)
     :program(program) => {
-      write_line("OK {program.size}")
-      for bend in program { write_line(bend.text()) }
+      write_line("OK {program.bends.size}")
+      for at, bend in program.bends {
+        line = bend.text()
+        write_line(
+          if program.target_at(at) is some(target) { "{line} {target.text()}" } else { line }
+        )
+      }
     }
   }
 }

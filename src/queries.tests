@@ -1,5 +1,5 @@
 import ./names { Name, StrokeId }
-import ./programs { Bend, Orientation }
+import ./programs { Bend, Orientation, Program }
 import ./strokes { Report }
 
 const bend = Bend { number: 1, orientation: Orientation { face: :up, turn: 0 } }
@@ -11,7 +11,7 @@ test "a long order comes in pages, and each has the whole order's counts" {
   serials = List.filled_by(1_001, i => Serial(name("s{i}")))
   var tally = Tally.new()
   for serial in serials {
-    tally.add_part(serial, order, PartNumber(name("CLIP")), [bend])
+    tally.add_part(serial, order, PartNumber(name("CLIP")), Program { bends: [bend] })
   }
 
   (skip, from, to) = each((0, 0, 1_000), (1_000, 1_000, 1_001), (1_001, 0, 0), (1 << 56, 0, 0))

@@ -15,7 +15,7 @@ pub spec fn is_due(verdict: Verdict, tally: Tally, report: Report) -> Bool {
 
   part = tally.parts.get(report.serial) else return verdict is :rejected(:unknown_serial)
   if part.is_scrapped { return verdict is :rejected(:part_scrapped) }
-  next = part.program.get(part.completed) else return verdict is :rejected(:part_finished)
+  next = part.program.bends.get(part.completed) else return verdict is :rejected(:part_finished)
   if report.bend == next { return verdict is :accepted }
   if report.bend.number != next.number { return verdict is :rejected(:wrong_bend) }
   verdict is :rejected(:wrong_orientation)
@@ -76,11 +76,11 @@ pub spec fn is_progress_of(shown: Progress?, known: Part?) -> Bool {
   part = known else return shown is none
   progress = shown else return false
   progress.completed == part.completed
-    and progress.total == part.program.size
+    and progress.total == part.program.bends.size
     and match progress.next {
       :scrapped => part.is_scrapped
-      :finished => not part.is_scrapped and part.completed == part.program.size
-      :bend(bend) => not part.is_scrapped and part.program.get(part.completed) == bend
+      :finished => not part.is_scrapped and part.completed == part.program.bends.size
+      :bend(bend) => not part.is_scrapped and part.program.bends.get(part.completed) == bend
     }
 }
 
@@ -119,5 +119,5 @@ pub spec fn count_at(stage: Stage, tally: Tally, serials: [Serial]) -> Int {
 spec fn stage_of(part: Part) -> Stage {
   if part.is_scrapped { return :scrapped }
   if part.completed == 0 { return :waiting }
-  if part.completed < part.program.size { :started } else { :finished }
+  if part.completed < part.program.bends.size { :started } else { :finished }
 }

@@ -10,11 +10,22 @@ pub const programs_file = """
   CLIP,1,1,up/0
   """
 
-pub fn with_server(scene: fn()) {
+pub const file_with_targets = """
+  part_number,step,total_steps,bend,orientation,target_angle,tolerance
+  BRACKET,1,3,1,up/0,90,0.5
+  BRACKET,2,3,3,up/180,,
+  BRACKET,3,3,2,down/90,135,1
+  CLIP,1,1,1,up/0,45,0
+
+  """
+
+pub fn with_server(scene: fn()) { with_programs(programs_file, scene) }
+
+pub fn with_programs(file: Str, scene: fn()) {
   scenarios.run(
     main.main,
     settings: ["--listen", "127.0.0.1:8090", "--programs", "programs.csv"],
-    files: [("programs.csv", programs_file)],
+    files: [("programs.csv", file)],
     scene,
   )
 }

@@ -62,7 +62,7 @@ spec fn has_new_stroke(before: Tally, after: Tally, serial: Serial, was: Part, n
     not before.receipts.has(id)
       and receipt.verdict is :accepted
       and receipt.report.serial == serial
-      and was.program.get(was.completed) == receipt.report.bend
+      and was.program.bends.get(was.completed) == receipt.report.bend
   }
 }
 
@@ -103,7 +103,7 @@ pub fn Tally.receive(edit self, report: Report, now: Moment) -> Verdict {
     (result is :accepted)
       == ((old @parts).get(report.serial) is some(was)
         and not was.is_scrapped
-        and was.program.get(was.completed) == report.bend)
+        and was.program.bends.get(was.completed) == report.bend)
   }
 
   // It adds one to its part's count, and no other report changes any part.
@@ -178,7 +178,7 @@ pub fn Tally.scrap(edit self, serial: Serial) {
 // ## Snapshots
 
 pub type Row = part(Serial, Part) | receipt(Receipt) | rejection(Rejection)
-pub Row is Bytes
+pub Row is Bytes { is_saved = true }
 
 // The tally only grows, so it's saved in rows, which need little memory beside it.
 pub Tally is state_machine.InRows {

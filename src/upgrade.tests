@@ -2,7 +2,7 @@
 // on. The answers are the ones that it gave.
 import server/scenarios
 import ./main
-import ./scene { programs_file, send }
+import ./scene { file_with_targets, send }
 
 with scenarios
 
@@ -14,7 +14,7 @@ const every_stage = embed "../test/before_holds/every_stage/"
 
 fn with_old_data(folder: [(Str, [u8])], scene: fn()) {
   paths = folder.map(file => "data/{file.0}")
-  var files: List<(Str, [u8])> = [("programs.csv", programs_file.bytes)]
+  var files: List<(Str, [u8])> = [("programs.csv", file_with_targets.bytes)]
   for at, file in folder { files.push((paths[at], file.1)) }
   scenarios.run(
     main.main,
