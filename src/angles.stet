@@ -7,6 +7,9 @@ pub type Tolerance = Degrees where 0 <= it <= 360
 
 pub data Target { angle: Angle, tolerance: Tolerance }
 
+// Angles don't wrap, so 360 is far from 0.
+pub fn Target.allows(self, angle: Angle) -> Bool { (angle - @angle).abs() <= @tolerance }
+
 pub fn Target.text(self) -> Text { "{@angle} {@tolerance}" }
 
 // Rounds to the nearest hundredth, from the exact value that's written.

@@ -6,7 +6,7 @@ import server/state_machine
 import ./names { OrderId, PartNumber, Serial, StrokeId }
 import ./parts { Progress }
 import ./programs { Program }
-import ./queries { OrderProgress, Rejections }
+import ./queries { Faults, OrderProgress, Rejections }
 import ./rules {
   is_due, is_order_page, is_progress_of, keeps_other_parts, lists_if_rejected, page_of,
   records_stroke,
@@ -25,6 +25,7 @@ pub type Query =
   | status(Serial)
   | order(OrderId, skip: Size)
   | rejections(skip: Size)
+  | faults(Serial, skip: Size)
   | add_without_program(Serial, OrderId, PartNumber)  // This can only succeed as a repeat.
 
 // A query can't fail, so its refusal is an answer.
@@ -33,6 +34,7 @@ pub type Answer =
   | stroke(id: StrokeId, verdict: Verdict, progress: Progress?)
   | order(OrderProgress)
   | rejections(Rejections)
+  | faults(Faults)
   | refused(Refusal)
 
 pub shared port Engine = state_machine.Machine<Tally, Command, Query, Answer, Refusal, Answer>
@@ -148,6 +150,8 @@ pub fn look_up(tally: Tally, query: Query) -> Answer {
     :order(order, skip) =>
       :order(queries.order_progress(tally, order, skip) else return :refused(:unknown_order))
     :rejections(skip) => :rejections(queries.rejections(tally, skip))
+    :faults(serial, skip) =>
+      :faults(queries.faults(tally, serial, skip) else return :refused(:unknown_serial))
     :add_without_program(serial, order, part_number) => if tally.parts.get(serial) is some(part)
         and part.was_added_as(order, part_number) {
       :progress(part.progress())

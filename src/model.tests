@@ -2,7 +2,7 @@
 // The model keeps only a history, and works everything out from that.
 import time
 import server/scenarios { power_loss, send_sigterm, start, write_file }
-import ./scene { send, with_server }
+import ./scene { send, with_programs }
 
 with scenarios
 
@@ -35,6 +35,21 @@ table Angle | sent: Str  | listed: Str {
   far_back  | "-0.50499" | "-0.50"
 }
 
+// The model does no sums on angles. Each target lists those above that are within its tolerance.
+table Target | cells: Str    | listed: Str     | allowed: Str {
+  unjudged   | ","           | ""              | "90.00 90.01 -0.50"
+  exact      | "90,0"        | "90.00 0.00"    | "90.00"
+  loose      | "90,0.01"     | "90.00 0.01"    | "90.00 90.01"
+  high       | "90.51,0.5"   | "90.51 0.50"    | "90.01"
+  full_turn  | "359.5,269.5" | "359.50 269.50" | "90.00 90.01"
+}
+
+type PlannedBend { bend: Text, orientation: Text, target: Target }
+
+fn planned(bend: Str, orientation: Str, target: Target) -> PlannedBend {
+  PlannedBend { bend, orientation, target }
+}
+
 type Id = Int where 0 <= it <= 7
 type Skip = Int where 0 <= it <= 3
 
@@ -48,33 +63,43 @@ type Step =
   | ask(Skip)
   | restart(is_clean: Bool, edits_programs: Bool)
 
-// The programs file has two editions. The first is scene.programs_file, and an empty list means
-// that the file leaves the design out.
-table program_in_file(design: Design, is_edited: Bool) -> List<(Text, Text)> {
-  :bracket | false => [("1", "up/0"), ("3", "up/180"), ("2", "down/90")]
-  :bracket | true  => [("3", "down/0"), ("1", "up/0")]
-  :clip    | false => [("1", "up/0")]
+// The programs file has two editions. An empty list means that the file leaves the design out.
+table program_in_file(design: Design, is_edited: Bool) -> List<PlannedBend> {
+  :bracket | false => [
+    planned("1", "up/0", :exact),
+    planned("3", "up/180", :unjudged),
+    planned("2", "down/90", :loose),
+  ]
+  :bracket | true  => [planned("3", "down/0", :high), planned("1", "up/0", :unjudged)]
+  :clip    | false => [planned("1", "up/0", :loose)]
   :clip    | true  => []
   :hem     | false => []
-  :hem     | true  => [("2", "up/0"), ("2", "up/0")]
+  :hem     | true  => [planned("2", "up/0", :full_turn), planned("2", "up/0", :exact)]
 }
 
 fn programs_file(is_edited: Bool) -> Text {
-  var file = "part_number,step,bend,orientation\n"
+  var file = "part_number,step,bend,orientation,target_angle,tolerance\n"
   for design in Design.all {
-    for at, (bend, orientation) in program_in_file(design, is_edited) {
-      file.add("{design.text},{at + 1},{bend},{orientation}\n")
+    for at, row in program_in_file(design, is_edited) {
+      file.add("{design.text},{at + 1},{row.bend},{row.orientation},{row.target.cells}\n")
     }
   }
 
   file
 }
 
-type Piece { serial: Serial, order: Order, design: Design, program: List<(Text, Text)> }
+type Piece { serial: Serial, order: Order, design: Design, program: List<PlannedBend> }
 type Stroke { id: Text, serial: Serial, bend: Text, angle: Text, orientation: Text }
 
-// A report as it first came. Its reason is "" if it was accepted.
-type Entry { stroke: Stroke, reason: Text, context: Text, sent_at: Moment, answered_at: Moment }
+// A report as it first came.
+type Entry {
+  stroke: Stroke,
+  reason: Text,     // It's "" if the report was accepted.
+  missed: Target?,  // The target of an accepted stroke whose angle was off.
+  context: Text,
+  sent_at: Moment,
+  answered_at: Moment,
+}
 
 type Model {
   is_edited: Bool = false,
@@ -91,8 +116,16 @@ fn Model.count(self, serial: Serial) -> Int {
   @history.count(entry => entry.stroke.serial == serial and entry.reason == "")
 }
 
-fn Model.next_bend(self, serial: Serial) -> (Text, Text)? {
+fn Model.next_bend(self, serial: Serial) -> PlannedBend? {
   (try @piece(serial)).program.get(@count(serial))
+}
+
+fn Model.faults(self, serial: Serial) -> List<Entry> {
+  @history.filter(entry => {
+    entry.stroke.serial == serial
+      and (entry.reason is "wrong_bend" | "wrong_orientation" | "part_finished"
+        or entry.missed is not none)
+  })
 }
 
 // It starts with a space, or is empty for an unknown part.
@@ -100,8 +133,8 @@ fn Model.progress(self, serial: Serial) -> Text {
   piece = @piece(serial) else return ""
   count = " {@count(serial)}/{piece.program.size}"
   if @scrapped.has(serial) { return "{count} scrapped" }
-  (bend, orientation) = @next_bend(serial) else return "{count} finished"
-  "{count} next {bend} {orientation}"
+  next = @next_bend(serial) else return "{count} finished"
+  "{count} next {next.bend} {next.orientation}"
 }
 
 fn Model.status(self, serial: Serial) -> Text {
@@ -135,9 +168,15 @@ fn Model.reason(self, stroke: Stroke) -> Text {
   if @history.any(entry => entry.stroke.id == stroke.id) { return "id_reused" }
   if @piece(stroke.serial) is none { return "unknown_serial" }
   if @scrapped.has(stroke.serial) { return "part_scrapped" }
-  (bend, orientation) = @next_bend(stroke.serial) else return "part_finished"
-  if stroke.bend != bend { return "wrong_bend" }
-  if stroke.orientation != orientation { "wrong_orientation" } else { "" }
+  next = @next_bend(stroke.serial) else return "part_finished"
+  if stroke.bend != next.bend { return "wrong_bend" }
+  if stroke.orientation != next.orientation { "wrong_orientation" } else { "" }
+}
+
+fn Model.missed_target(self, stroke: Stroke) -> Target? {
+  if @reason(stroke) != "" { return none }
+  target = (try @next_bend(stroke.serial)).target
+  if target.allowed.words().has(stroke.angle) { none } else { target }
 }
 
 fn Model.add(edit self, serial: Serial, order: Order, design: Design) -> Text {
@@ -153,8 +192,8 @@ fn Model.add(edit self, serial: Serial, order: Order, design: Design) -> Text {
 }
 
 fn Model.right_stroke(self, id: Text, serial: Serial, angle: Angle) -> Stroke {
-  (bend, orientation) = @next_bend(serial) else ("1", "up/0")
-  Stroke { id, serial, bend, angle: angle.listed, orientation }
+  next = @next_bend(serial) else planned("1", "up/0", :unjudged)
+  Stroke { id, serial, bend: next.bend, angle: angle.listed, orientation: next.orientation }
 }
 
 // The stroke holds its angle as REJECTS lists it, and `angle` is how it's spelled in this request.
@@ -168,32 +207,55 @@ fn check_stroke(edit model: Model, client: Str, stroke: Stroke, angle: Str) {
   if not model.history.any(entry => entry.stroke == stroke) {
     context =
       model.piece(serial).map(piece => " {piece.order.text}{model.progress(serial)}") else ""
-    model.history.push(Entry { stroke, reason, context, sent_at, answered_at: Clock.now() })
+    missed = model.missed_target(stroke)
+    model.history.push(Entry { stroke, reason, missed, context, sent_at, answered_at: Clock.now() })
   }
 
   verdict = if reason == "" { "ACCEPTED {stroke.id}" } else { "REJECTED {stroke.id} {reason}" }
   expect reply == verdict + model.progress(serial)
 }
 
-fn check_rejects(model: Model, client: Str, skip: Skip) {
-  rejected = model.history.filter(entry => entry.reason != "")
-  shown = rejected[min(skip, rejected.size)..]
-  listing = send(client, "REJECTS {skip}")
+// Each line is a time, and then what `word` makes of the entry's place and the entry.
+fn check_listing(listing: Str, entries: [Entry], skip: Skip, word: fn(Int, Entry) -> Text) {
+  shown = entries[min(skip, entries.size)..]
   lines = listing.lines()
-  expect lines[0] == "OK {shown.size} of {rejected.size}" and lines.size == shown.size + 1
+  expect lines[0] == "OK {shown.size} of {entries.size}" and lines.size == shown.size + 1
   for at, entry in shown {
     (when, rest) = lines[at + 1].cut(' ')
-    stroke = entry.stroke
     expect time.parse(when) is some(moment) and entry.sent_at <= moment <= entry.answered_at
-    expect rest
-      == "{stroke.id} {stroke.serial.text} {stroke.bend} {stroke.angle}"
-        + " {stroke.orientation} {entry.reason}{entry.context}"
+    expect rest == word(skip + at + 1, entry)
   }
+}
+
+fn check_rejects(model: Model, client: Str, skip: Skip) {
+  rejected = model.history.filter(entry => entry.reason != "")
+  check_listing(send(client, "REJECTS {skip}"), rejected, skip, (_, entry) => {
+    stroke = entry.stroke
+    "{stroke.id} {stroke.serial.text} {stroke.bend} {stroke.angle}"
+      + " {stroke.orientation} {entry.reason}{entry.context}"
+  })
+}
+
+fn check_faults(model: Model, client: Str, serial: Serial, skip: Skip) {
+  listing = send(client, "FAULTS {serial.text} {skip}")
+  if model.piece(serial) is none {
+    expect listing == "ERR unknown_serial"
+    return
+  }
+
+  check_listing(listing, model.faults(serial), skip, (number, entry) => {
+    stroke = entry.stroke
+    line = "{number} {stroke.id} {stroke.bend} {stroke.angle} {stroke.orientation}"
+    state = "open"
+    target = entry.missed else return "{line} {entry.reason} {state}"
+    "{line} out_of_tolerance {state} {target.listed}"
+  })
 }
 
 fn check_queries(model: Model, client: Str, skip: Skip) {
   for serial in Serial.all {
     expect send(client, "STATUS {serial.text}") == model.status(serial)
+    check_faults(model, client, serial, skip)
   }
 
   for order in Order.all {
@@ -250,7 +312,7 @@ fn check_step(edit model: Model, client: Str, step: Step) {
 
 test "the server agrees with a plain model" (steps: List<Step>) {
   set_time_limit(120s)
-  with_server(() => {
+  with_programs(programs_file(false), () => {
     var model = Model {}
     check_step(edit model, "setup", :add(:first, :usual, :bracket))
     for i, step in steps { check_step(edit model, "client-{i}", step) }

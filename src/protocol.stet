@@ -4,7 +4,7 @@ import ./engine { Answer, Query }
 import ./names { Name, OrderId, PartNumber, Serial, StrokeId }
 import ./parts { Progress }
 import ./programs { Bend, Program }
-import ./queries { OrderProgress }
+import ./queries { FaultLine, OrderProgress }
 import ./strokes { Report }
 import ./tally { Rejection }
 
@@ -47,7 +47,9 @@ pub fn parse(line: [u8]) -> Request {
     ["ORDER", order, skip] => :query(:order(OrderId(parse_name(order)), parse_number(skip)))
     ["REJECTS"] => :query(:rejections(0))
     ["REJECTS", skip] => :query(:rejections(parse_number(skip)))
-    ["PROGRAM" | "ADD" | "STATUS" | "STROKE" | "SCRAP" | "ORDER" | "REJECTS", ..] =>
+    ["FAULTS", serial] => :query(:faults(Serial(parse_name(serial)), 0))
+    ["FAULTS", serial, skip] => :query(:faults(Serial(parse_name(serial)), parse_number(skip)))
+    ["PROGRAM" | "ADD" | "STATUS" | "STROKE" | "SCRAP" | "ORDER" | "REJECTS" | "FAULTS", ..] =>
       fail Malformed.wrong_argument_count
     else => fail Malformed.unknown_command
   }
@@ -109,6 +111,10 @@ fn write_answer<E>(answer: Answer, write_line: fn(Str) fails E) {
       write_line("OK {page.lines.size} of {page.total}")
       for rejection in page.lines { write_line(rejection_line(rejection)) }
     }
+    :faults(page) => {
+      write_line("OK {page.lines.size} of {page.total}")
+      for line in page.lines { write_line(fault_line(line)) }
+    }
     :refused(refusal) => write_line("ERR {refusal.name}")
   }
 }
@@ -129,10 +135,25 @@ fn order_heading(order: OrderProgress) -> Text {
     + " finished={stages.finished} scrapped={stages.scrapped}"
 }
 
+fn stroke_text(report: Report) -> Text {
+  "{report.bend.number} {report.angle} {report.bend.orientation.text()}"
+}
+
 fn rejection_line(rejection: Rejection) -> Text {
   report = rejection.report
-  line = "{rejection.at} {report.id} {report.serial} {report.bend.number} {report.angle}"
-    + " {report.bend.orientation.text()} {rejection.reason.name}"
+  line = "{rejection.at} {report.id} {report.serial} {stroke_text(report)} {rejection.reason.name}"
   context = rejection.context else return line
   "{line} {context.order} {progress_text(context.progress)}"
+}
+
+fn fault_line(line: FaultLine) -> Text {
+  fault = line.fault
+  stroke = "{fault.at} {line.number} {fault.report.id} {stroke_text(fault.report)}"
+  state = if line.is_open { "open" } else { "released" }
+  match fault.kind {
+    :wrong_bend => "{stroke} wrong_bend {state}"
+    :wrong_orientation => "{stroke} wrong_orientation {state}"
+    :part_finished => "{stroke} part_finished {state}"
+    :out_of_tolerance(target) => "{stroke} out_of_tolerance {state} {target.text()}"
+  }
 }

@@ -19,6 +19,8 @@ test "every name in a request is 1 to 64 printable ASCII characters" {
     "PROGRAM #",
     "ORDER #",
     "ORDER # 1",
+    "FAULTS #",
+    "FAULTS # 1",
   )
   for name in ["!", "~", "n".repeat(64)] { expect parse(request.replace("#", name)) succeeds }
   for name in ["n".repeat(65), "é", "a\u{7f}", "a\u{0}", "a\u{1b}"] {

@@ -1,4 +1,5 @@
 // What supervisors ask about. A long listing comes in pages, so that it doesn't hold up the brakes.
+import ./faults { Fault }
 import ./names { OrderId, PartNumber, Serial }
 import ./parts { Part, Progress }
 import ./rules { count_at, is_order_page }
@@ -57,4 +58,18 @@ pub data Rejections { total: Size, lines: List<Frozen<Rejection>> }
 
 pub fn rejections(tally: Tally, skip: Size) -> Rejections {
   Rejections { total: tally.rejections.size, lines: copy page(tally.rejections, skip) }
+}
+
+pub data FaultLine { number: Int, fault: Frozen<Fault>, is_open: Bool }
+pub data Faults { total: Size, lines: List<FaultLine> }
+
+pub fn faults(tally: Tally, serial: Serial, skip: Size) -> Faults? {
+  if not tally.parts.has(serial) { return none }
+  recorded = tally.faults.get(serial) else return Faults { total: 0, lines: [] }
+  shown = page(recorded, skip)
+  lines = List.filled_by(shown.size, at => {
+    FaultLine { number: skip + at + 1, fault: shown[at], is_open: true }
+  })
+
+  Faults { total: recorded.size, lines }
 }

@@ -33,3 +33,24 @@ test "many rejections come in pages, oldest first" {
   expect listed.total == 1_001
   expect listed.lines.map(line => line.report) == reports[from..to]
 }
+
+test "many faults come in pages, and keep their numbers" {
+  serial = Serial(name("s1"))
+  wrong = Bend { ..bend, number: 2 }
+  reports = List.filled_by(1_001, i => Report {
+    id: StrokeId(name("k{i}")),
+    serial,
+    bend: wrong,
+    angle: 90,
+  })
+
+  var tally = Tally.new()
+  tally.add_part(serial, OrderId(name("WO-1")), PartNumber(name("CLIP")), Program { bends: [bend] })
+  for report in reports { _ = tally.receive(report, Moment.epoch()) }
+
+  (skip, from, to) = each((0, 0, 1_000), (1_000, 1_000, 1_001), (1 << 56, 0, 0))
+  listed = faults(tally, serial, skip) else panic("the part is known")
+  expect listed.total == 1_001
+  expect listed.lines.map(line => line.fault.report) == reports[from..to]
+  expect listed.lines.map(line => line.number) == List.filled_by(to - from, i => from + i + 1)
+}

@@ -3,6 +3,7 @@ part soundness, restart
 
 import bytes { Bytes }
 import server/state_machine
+import ./faults { Fault, fault_kind }
 import ./names { OrderId, PartNumber, Serial, StrokeId }
 import ./parts { Part, Progress }
 import ./programs { Program }
@@ -22,6 +23,10 @@ pub type Tally {
 
   // Oldest first. A listing shares them, since a full server has no room to copy a page.
   pub readonly rejections: List<Frozen<Rejection>> = [],
+
+  // Each part's faults, oldest first, and shared likewise. They're kept apart from the part, since
+  // there may be too many for one row of a snapshot.
+  pub readonly faults: Map<Serial, List<Frozen<Fault>>> = Map(),
 
   // The reports that were rejected for reusing an id, so that each is listed only once.
   reuses: Set<Report> = Set(),
@@ -139,15 +144,21 @@ pub fn Tally.receive(edit self, report: Report, now: Moment) -> Verdict {
     return :rejected(:id_reused)
   }
 
-  verdict: Verdict = if edit @parts.get(report.serial) is some(part) {
-    part.count_stroke(report.bend)
-  } else {
-    :rejected(:unknown_serial)
-  }
-
+  verdict = @judge(report, now)
   proof same_listings((old @parts).entry_list(), @parts.entry_list())
   @receipts[report.id] = Receipt { report, verdict }
   if verdict is :rejected(reason) { @rejections.push(Frozen.of(@rejection(report, reason, now))) }
+  verdict
+}
+
+// Counts a stroke with a new id if it's the right one, and records any fault that it is.
+fn Tally.judge(edit self, report: Report, now: Moment) -> Verdict {
+  edit part = @parts.get(report.serial) else return :rejected(:unknown_serial)
+  target = part.program.target_at(part.completed)
+  verdict = part.count_stroke(report.bend)
+  kind = fault_kind(verdict, report.angle, target) else return verdict
+
+  @faults.get_or_insert(report.serial, []).push(Frozen.of(Fault { at: now, report, kind }))
   verdict
 }
 
@@ -177,7 +188,7 @@ pub fn Tally.scrap(edit self, serial: Serial) {
 
 // ## Snapshots
 
-pub type Row = part(Serial, Part) | receipt(Receipt) | rejection(Rejection)
+pub type Row = part(Serial, Part) | receipt(Receipt) | rejection(Rejection) | fault(Fault)
 pub Row is Bytes { is_saved = true }
 
 // The tally only grows, so it's saved in rows, which need little memory beside it.
@@ -188,6 +199,9 @@ pub Tally is state_machine.InRows {
     for serial, part in @parts { save(:part(serial, part)) }
     for _, receipt in @receipts { save(:receipt(receipt)) }
     for rejection in @rejections { save(:rejection(rejection)) }
+    for _, faults in @faults {
+      for fault in faults { save(:fault(fault)) }
+    }
   }
 
   fn restore(edit self, row: Row) {
@@ -207,6 +221,7 @@ pub Tally is state_machine.InRows {
         @rejections.push(Frozen.of(rejection))
         if rejection.reason is :id_reused { @reuses.add(rejection.report) }
       }
+      :fault(fault) => @faults.get_or_insert(fault.report.serial, []).push(Frozen.of(fault))
     }
   }
 }
