@@ -281,16 +281,16 @@ test "a stroke counts only if its bend and orientation are next" {
   with_server(() => {
     add_bracket("s1")
     for (request, reply) in [
-      ("STROKE a s1 3 90 up/180", "REJECTED a wrong_bend 0/3 next 1 up/0"),
-      ("STROKE b s1 1 90 down/0", "REJECTED b wrong_orientation 0/3 next 1 up/0"),
-      ("STROKE c s1 1 89.75 up/0", "ACCEPTED c 1/3 next 3 up/180"),
-      ("STROKE d s1 1 90 up/0", "REJECTED d wrong_bend 1/3 next 3 up/180"),
-      ("STROKE e s1 3 90 up/0", "REJECTED e wrong_orientation 1/3 next 3 up/180"),
-      ("STROKE f s1 3 -360 up/180", "ACCEPTED f 2/3 next 2 down/90"),
-      ("STROKE g s1 2 360 down/90", "ACCEPTED g 3/3 finished"),
-      ("STROKE h s1 2 90 down/90", "REJECTED h part_finished 3/3 finished"),
+      ("STROKE a s1 3 90 up/180", "REJECTED a wrong_bend 0/3 next 1 up/0 held 1"),
+      ("STROKE b s1 1 90 down/0", "REJECTED b wrong_orientation 0/3 next 1 up/0 held 2"),
+      ("STROKE c s1 1 89.75 up/0", "ACCEPTED c 1/3 next 3 up/180 held 2"),
+      ("STROKE d s1 1 90 up/0", "REJECTED d wrong_bend 1/3 next 3 up/180 held 3"),
+      ("STROKE e s1 3 90 up/0", "REJECTED e wrong_orientation 1/3 next 3 up/180 held 4"),
+      ("STROKE f s1 3 -360 up/180", "ACCEPTED f 2/3 next 2 down/90 held 4"),
+      ("STROKE g s1 2 360 down/90", "ACCEPTED g 3/3 held 4"),
+      ("STROKE h s1 2 90 down/90", "REJECTED h part_finished 3/3 held 5"),
       ("STROKE i s2 1 90 up/0", "REJECTED i unknown_serial"),
-      ("ADD s1 WO-1 BRACKET", "OK 3/3 finished"),
+      ("ADD s1 WO-1 BRACKET", "OK 3/3 held 5"),
     ] {
       expect send("brake", request) == reply
     }
@@ -406,15 +406,16 @@ test "a resent report gets its first verdict, before and after a restart" {
     expect send("setup", "STROKE unknown s1 3 90 up/180") == "REJECTED unknown unknown_serial"
     add_bracket("s1")
     expect send("setup", "STROKE early s1 3 90 up/180").starts_with("REJECTED early wrong_bend")
-    expect send("setup", "STROKE good s1 1 90 up/0") == "ACCEPTED good 1/3 next 3 up/180"
+    expect send("setup", "STROKE good s1 1 90 up/0") == "ACCEPTED good 1/3 next 3 up/180 held 1"
 
     // By now the two that were rejected would fit.
     for connection in ["before", "after"] {
-      expect send(connection, "STROKE good s1 1 90.0 up/0") == "ACCEPTED good 1/3 next 3 up/180"
+      expect send(connection, "STROKE good s1 1 90.0 up/0")
+        == "ACCEPTED good 1/3 next 3 up/180 held 1"
       expect send(connection, "STROKE early s1 3 90 up/180")
-        == "REJECTED early wrong_bend 1/3 next 3 up/180"
+        == "REJECTED early wrong_bend 1/3 next 3 up/180 held 1"
       expect send(connection, "STROKE unknown s1 3 90 up/180")
-        == "REJECTED unknown unknown_serial 1/3 next 3 up/180"
+        == "REJECTED unknown unknown_serial 1/3 next 3 up/180 held 1"
       restart_either_way()
     }
   })
@@ -440,7 +441,7 @@ test "when several brakes report the same bend at once, one stroke counts" {
 
     expect replies.count(reply => reply.starts_with("ACCEPTED")) == 1
     expect replies.count(reply => reply.contains("wrong_bend")) == 2
-    expect send("office", "STATUS s1") == "OK 1/3 next 3 up/180"
+    expect send("office", "STATUS s1") == "OK 1/3 next 3 up/180 held 2"
   })
 }
 
@@ -545,7 +546,7 @@ test "ORDER counts an order's parts by stage, and lists them" {
     expect send("office", "SCRAP c3") == "OK 1/1 scrapped"
     for connection in ["before", "after"] {
       expect send(connection, "ORDER WO-1") == """
-        OK 5 of 5 waiting=1 started=1 finished=1 scrapped=2
+        OK 5 of 5 waiting=1 started=1 finished=1 scrapped=2 held=0
         s4 BRACKET 0/3 next 1 up/0
         s3 BRACKET 1/3 next 3 up/180
         s2 BRACKET 0/3 scrapped
@@ -553,7 +554,7 @@ test "ORDER counts an order's parts by stage, and lists them" {
         c3 CLIP 1/1 scrapped
         """
       expect send(connection, "ORDER WO-2 1")
-        == "OK 0 of 1 waiting=0 started=0 finished=1 scrapped=0"
+        == "OK 0 of 1 waiting=0 started=0 finished=1 scrapped=0 held=0"
       restart_either_way()
     }
 
@@ -580,8 +581,8 @@ test "REJECTS lists each rejected stroke once, with its time and what was expect
     expect lines[0] == "OK 3 of 3"
     expect lines[1..].all(line => line.starts_with("2027-03-01T09:00:"))
     expect lines[1..].map(line => line.cut(' ').1 else "") == [
-      "a s1 3 89.50 up/180 wrong_bend WO-1 0/3 next 1 up/0",
-      "b s1 3 90.00 up/180 id_reused WO-1 1/3 next 3 up/180",
+      "a s1 3 89.50 up/180 wrong_bend WO-1 0/3 next 1 up/0 held 1",
+      "b s1 3 90.00 up/180 id_reused WO-1 1/3 next 3 up/180 held 1",
       "c s9 1 -0.25 down/0 unknown_serial",
     ]
     expect send("later", "REJECTS 2") == "OK 1 of 3\n{lines[3]}"

@@ -96,7 +96,7 @@ type Entry {
   stroke: Stroke,
   reason: Text,     // It's "" if the report was accepted.
   missed: Target?,  // The target of an accepted stroke whose angle was off.
-  context: Text,
+  context: Text = "",
   sent_at: Moment,
   answered_at: Moment,
 }
@@ -128,13 +128,18 @@ fn Model.faults(self, serial: Serial) -> List<Entry> {
   })
 }
 
+fn Model.is_held(self, serial: Serial) -> Bool {
+  not @faults(serial).is_empty() and not @scrapped.has(serial)
+}
+
 // It starts with a space, or is empty for an unknown part.
 fn Model.progress(self, serial: Serial) -> Text {
   piece = @piece(serial) else return ""
   count = " {@count(serial)}/{piece.program.size}"
   if @scrapped.has(serial) { return "{count} scrapped" }
-  next = @next_bend(serial) else return "{count} finished"
-  "{count} next {next.bend} {next.orientation}"
+  hold = if @is_held(serial) { " held {@faults(serial).size}" } else { "" }
+  if @next_bend(serial) is some(next) { return "{count} next {next.bend} {next.orientation}{hold}" }
+  if hold == "" { "{count} finished" } else { count + hold }
 }
 
 fn Model.status(self, serial: Serial) -> Text {
@@ -143,6 +148,7 @@ fn Model.status(self, serial: Serial) -> Text {
 
 fn Model.stage(self, serial: Serial) -> Text {
   if @scrapped.has(serial) { return "scrapped" }
+  if @is_held(serial) { return "held" }
   if @next_bend(serial) is none { return "finished" }
   if @count(serial) == 0 { "waiting" } else { "started" }
 }
@@ -152,7 +158,7 @@ fn Model.order(self, order: Order, skip: Skip) -> Text {
   if pieces.is_empty() { return "ERR unknown_order" }
   shown = pieces[min(skip, pieces.size)..]
   var reply = "OK {shown.size} of {pieces.size}"
-  for stage in ["waiting", "started", "finished", "scrapped"] {
+  for stage in ["waiting", "started", "finished", "scrapped", "held"] {
     reply.add(" {stage}={pieces.count(piece => @stage(piece.serial) == stage)}")
   }
 
@@ -205,10 +211,13 @@ fn check_stroke(edit model: Model, client: Str, stroke: Stroke, angle: Str) {
 
   reason = model.reason(stroke)
   if not model.history.any(entry => entry.stroke == stroke) {
+    missed = model.missed_target(stroke)
+    model.history.push(Entry { stroke, reason, missed, sent_at, answered_at: Clock.now() })
+
+    // REJECTS has the progress of the first reply, which counts this stroke's fault.
     context =
       model.piece(serial).map(piece => " {piece.order.text}{model.progress(serial)}") else ""
-    missed = model.missed_target(stroke)
-    model.history.push(Entry { stroke, reason, missed, context, sent_at, answered_at: Clock.now() })
+    model.history[model.history.size - 1].context = context
   }
 
   verdict = if reason == "" { "ACCEPTED {stroke.id}" } else { "REJECTED {stroke.id} {reason}" }

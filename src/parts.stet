@@ -12,13 +12,15 @@ pub type Part {
   pub readonly program: Program,
   pub readonly completed: Size = 0,
   pub readonly is_scrapped: Bool = false,
+  pub readonly latest_fault: Size = 0,  // Its faults are numbered from 1.
 }
   // A part never has more completed bends than its program has.
   claim @completed <= @program.bends.size
 
 pub Part is Bytes { is_saved = true }
 
-pub type Next = bend(Bend) | finished | scrapped
+// A held part has a case of its own, so that it can't be taken for a finished one.
+pub type Next = bend(Bend) | finished | scrapped | held(latest_fault: Size, bend: Bend?)
 pub data Progress { completed: Size, total: Size, next: Next }
 
 pub fn Part.new(take order: OrderId, take part_number: PartNumber, take program: Program) -> Part {
@@ -29,15 +31,21 @@ pub fn Part.was_added_as(self, order: OrderId, part_number: PartNumber) -> Bool 
   @order == order and @part_number == part_number
 }
 
+pub fn Part.is_held(self) -> Bool { @latest_fault > 0 and not @is_scrapped }
+
+fn Part.next_bend(self) -> Bend? { @program.bends.get(@completed) }
+
 pub fn Part.next(self) -> Next {
   if @is_scrapped { return :scrapped }
-  :bend(@program.bends.get(@completed) else return :finished)
+  if @is_held() { return :held(@latest_fault, @next_bend()) }
+  :bend(@next_bend() else return :finished)
 }
 
 pub fn Part.progress(self) -> Progress {
   Progress { completed: @completed, total: @program.bends.size, next: @next() }
 }
 
+// A hold changes no verdict, since the stroke has already been made.
 pub fn Part.count_stroke(edit self, made: Bend) -> Verdict {
   // A stroke counts exactly when the part isn't scrapped, and the stroke's bend number and
   // orientation are the program's next ones.
@@ -48,17 +56,15 @@ pub fn Part.count_stroke(edit self, made: Bend) -> Verdict {
   claim @completed == old @completed + if result is :accepted { 1 } else { 0 }
   claim self == Part { ..old self, completed: @completed }
 
-  match @next() {
-    :scrapped => :rejected(:part_scrapped)
-    :finished => :rejected(:part_finished)
-    :bend(expected) if made.number != expected.number => :rejected(:wrong_bend)
-    :bend(expected) if made.orientation != expected.orientation => :rejected(:wrong_orientation)
-    :bend(_) => {
-      @completed += 1
-      :accepted
-    }
-  }
+  if @is_scrapped { return :rejected(:part_scrapped) }
+  expected = @next_bend() else return :rejected(:part_finished)
+  if made.number != expected.number { return :rejected(:wrong_bend) }
+  if made.orientation != expected.orientation { return :rejected(:wrong_orientation) }
+  @completed += 1
+  :accepted
 }
+
+pub fn Part.add_fault(edit self) { @latest_fault += 1 }
 
 // A finished part can be scrapped too, since a fault may not show until assembly.
 pub fn Part.scrap(edit self) { @is_scrapped = true }

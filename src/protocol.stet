@@ -124,6 +124,8 @@ fn progress_text(progress: Progress) -> Text {
     :bend(bend) => "next {bend.text()}"
     :finished => "finished"
     :scrapped => "scrapped"
+    :held(latest_fault, some(bend)) => "next {bend.text()} held {latest_fault}"
+    :held(latest_fault, none) => "held {latest_fault}"
   }
 
   "{progress.completed}/{progress.total} {next}"
@@ -132,7 +134,7 @@ fn progress_text(progress: Progress) -> Text {
 fn order_heading(order: OrderProgress) -> Text {
   stages = order.stages
   "OK {order.lines.size} of {order.total} waiting={stages.waiting} started={stages.started}"
-    + " finished={stages.finished} scrapped={stages.scrapped}"
+    + " finished={stages.finished} scrapped={stages.scrapped} held={stages.held}"
 }
 
 fn stroke_text(report: Report) -> Text {

@@ -11,7 +11,13 @@ const page_size = 1_000
 fn page<T>(items: [T], skip: Size) -> [T] { items[min(skip, items.size)..].first_items(page_size) }
 
 // How many of an order's parts are at each stage. A part that's waiting has no bends yet.
-pub data Stages { waiting: Size = 0, started: Size = 0, finished: Size = 0, scrapped: Size = 0 }
+pub data Stages {
+  waiting: Size = 0,
+  started: Size = 0,
+  finished: Size = 0,
+  scrapped: Size = 0,
+  held: Size = 0,
+}
 
 pub data OrderLine { serial: Serial, part_number: PartNumber, progress: Progress }
 
@@ -39,6 +45,7 @@ pub fn order_progress(tally: Tally, order: OrderId, skip: Size) -> OrderProgress
       :bend(_) => stages.started += 1
       :finished => stages.finished += 1
       :scrapped => stages.scrapped += 1
+      :held(_, _) => stages.held += 1
     }
   }
 

@@ -81,6 +81,7 @@ pub spec fn is_progress_of(shown: Progress?, known: Part?) -> Bool {
       :scrapped => part.is_scrapped
       :finished => not part.is_scrapped and part.completed == part.program.bends.size
       :bend(bend) => not part.is_scrapped and part.program.bends.get(part.completed) == bend
+      :held(_, bend) => not part.is_scrapped and part.program.bends.get(part.completed) == bend
     }
 }
 

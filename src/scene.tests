@@ -1,4 +1,5 @@
 // Helpers for tests that run the real main on a simulated network, disk and clock.
+import time
 import server/scenarios { write_bytes }
 import ./main
 
@@ -38,4 +39,20 @@ pub fn send(connection: Str, request: Str) -> Text {
 
 pub fn add_bracket(serial: Str) {
   expect send("setup", "ADD {serial} WO-1 BRACKET") == "OK 0/3 next 1 up/0"
+}
+
+// Sends each request that's marked `>`, and expects the lines below it. `T` stands for any time.
+pub fn play(transcript: Str) {
+  var heard = List<Text>()
+  for line in transcript.lines() {
+    request = line.strip_prefix("> ") else continue
+    heard.push(line)
+    reply = send("player", request)
+    for said in reply.lines() {
+      (first, rest) = said.cut(' ')
+      heard.push(if time.parse(first) is none { "{said}" } else { "T {rest else ""}" })
+    }
+  }
+
+  expect heard.join("\n") == transcript
 }

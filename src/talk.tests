@@ -19,10 +19,10 @@ const programs_file =
 const script: List<(Text, Text)> = [
   ("ADD # WO-1 HEM", "OK 0/3 next 1 up/0"),
   ("STROKE #1 # 1 90 up/0", "ACCEPTED #1 1/3 next 1 up/0"),
-  ("STROKE #2 # 1 90 down/0", "REJECTED #2 wrong_orientation 1/3 next 1 up/0"),
-  ("STROKE #3 # 1 90 up/0", "ACCEPTED #3 2/3 next 1 up/0"),
-  ("STROKE #4 # 1 90 up/0", "ACCEPTED #4 3/3 finished"),
-  ("STROKE #5 # 1 90 up/0", "REJECTED #5 part_finished 3/3 finished"),
+  ("STROKE #2 # 1 90 down/0", "REJECTED #2 wrong_orientation 1/3 next 1 up/0 held 1"),
+  ("STROKE #3 # 1 90 up/0", "ACCEPTED #3 2/3 next 1 up/0 held 1"),
+  ("STROKE #4 # 1 90 up/0", "ACCEPTED #4 3/3 held 1"),
+  ("STROKE #5 # 1 90 up/0", "REJECTED #5 part_finished 3/3 held 2"),
 ]
 
 type Controller {

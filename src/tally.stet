@@ -158,6 +158,7 @@ fn Tally.judge(edit self, report: Report, now: Moment) -> Verdict {
   verdict = part.count_stroke(report.bend)
   kind = fault_kind(verdict, report.angle, target) else return verdict
 
+  part.add_fault()
   @faults.get_or_insert(report.serial, []).push(Frozen.of(Fault { at: now, report, kind }))
   verdict
 }

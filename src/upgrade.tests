@@ -1,8 +1,8 @@
 // Starts the server on data folders that the last build without holds wrote, and stopped cleanly
-// on. The answers are the ones that it gave.
+// on. The answers about what it saved are the ones that it gave, apart from held=0.
 import server/scenarios
 import ./main
-import ./scene { file_with_targets, send }
+import ./scene { file_with_targets, play, send }
 
 with scenarios
 
@@ -30,7 +30,7 @@ test "data that was saved before there were holds gives the same answers" {
     expect send("brake", "STROKE d c1 1 45 up/0") == "REJECTED d part_finished 1/1 finished"
     expect send("brake", "STROKE a s1 1 90 up/0") == "REJECTED a id_reused 0/3 next 1 up/0"
     expect send("office", "ORDER WO-1") == """
-      OK 4 of 4 waiting=1 started=1 finished=1 scrapped=1
+      OK 4 of 4 waiting=1 started=1 finished=1 scrapped=1 held=0
       s1 BRACKET 0/3 next 1 up/0
       s2 BRACKET 1/3 next 3 up/180
       c1 CLIP 1/1 finished
@@ -49,7 +49,17 @@ test "data that was saved before there were holds gives the same answers" {
 
 test "a part that was saved before there were holds has no targets and no faults" {
   with_old_data(one_part, () => {
-    expect send("brake", "STROKE a s1 3 90 up/180") == "REJECTED a wrong_bend 0/3 next 1 up/0"
-    expect send("brake", "STROKE b s1 1 12 up/0") == "ACCEPTED b 1/3 next 3 up/180"
+    play("""
+      > STROKE a s1 3 90 up/180
+      REJECTED a wrong_bend 0/3 next 1 up/0
+      > STROKE b s1 1 12 up/0
+      ACCEPTED b 1/3 next 3 up/180
+      > STROKE c s1 1 90 up/0
+      REJECTED c wrong_bend 1/3 next 3 up/180 held 1
+      > REJECTS
+      OK 2 of 2
+      T a s1 3 90.00 up/180 wrong_bend WO-1 0/3 next 1 up/0
+      T c s1 1 90.00 up/0 wrong_bend WO-1 1/3 next 3 up/180 held 1
+      """)
   })
 }

@@ -62,16 +62,20 @@ def progress(count, total):
     return f"{count}/{total} " + ("finished" if count == total else f"next {count + 1} up/0")
 
 
+def held(count, total, latest_fault):
+    return progress(count, total).removesuffix(" finished") + f" held {latest_fault}"
+
+
 # Each part gets one wrong stroke, and then all of its bends.
 def brake_script(brake):
     for part in range(PARTS_PER_BRAKE):
         serial = f"s{brake}-{part}"
         yield f"ADD {serial} WO-1 PANEL", f"OK {progress(0, BENDS)}"
         yield (f"STROKE {serial}-0 {serial} 1 90 down/0",
-               f"REJECTED {serial}-0 wrong_orientation {progress(0, BENDS)}")
+               f"REJECTED {serial}-0 wrong_orientation {held(0, BENDS, 1)}")
         for bend in range(1, BENDS + 1):
             yield (f"STROKE {serial}-{bend} {serial} {bend} 90 up/0",
-                   f"ACCEPTED {serial}-{bend} {progress(bend, BENDS)}")
+                   f"ACCEPTED {serial}-{bend} {held(bend, BENDS, 1)}")
 
 
 def run_brake(brake, answered):
@@ -110,7 +114,7 @@ def check_totals():
     serials, rejects = set(), set()
     for skip in range(0, parts, 1000):
         heading = f"OK {min(1000, parts - skip)} of {parts}"
-        stages = f"waiting=0 started=0 finished={parts} scrapped=0"
+        stages = f"waiting=0 started=0 finished=0 scrapped=0 held={parts}"
         serials.update(office.expect_listing(f"ORDER WO-1 {skip}", f"{heading} {stages}"))
         rejects.update(office.expect_listing(f"REJECTS {skip}", heading))
     assert len(serials) == parts and len(rejects) == parts
@@ -193,7 +197,7 @@ def run_short_of_memory():
 
     client = Client()
     client.expect("SCRAP p1", "OK 0/1000 scrapped")
-    stages = f"OK 0 of {added} waiting={added - 1} started=0 finished=0 scrapped=1"
+    stages = f"OK 0 of {added} waiting={added - 1} started=0 finished=0 scrapped=1 held=0"
     client.expect(f"ORDER WO-1 {added}", stages)
 
     # A full tally still loads under the same limit, after a kill and after a shutdown.
