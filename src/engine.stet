@@ -18,6 +18,7 @@ pub type Command =
   | add_part(serial: Serial, order: OrderId, part_number: PartNumber, program: Program)
   | stroke(report: Report, received_at: Moment)
   | scrap(Serial)
+  | release(serial: Serial, number: Size)
 
 pub Command is Bytes { is_saved = true }
 
@@ -112,6 +113,10 @@ pub fn execute(edit tally: Tally, command: Command) -> Answer fails Refusal {
       tally.scrap(serial)
       look_up(tally, :status(serial))
     }
+    :release(serial, number) => {
+      tally.release(serial, number)
+      look_up(tally, :status(serial))
+    }
   }
 }
 
@@ -170,7 +175,7 @@ spec fn is_status(answer: Answer, tally: Tally, serial: Serial) -> Bool {
 }
 
 // When memory is nearly full, the commands that need more are refused, and the others go on.
-fn may_grow(command: Command) -> Bool { command is not :scrap(_) }
+fn may_grow(command: Command) -> Bool { command is not (:scrap(_) | :release(_, _)) }
 
 // Loads the tally that's saved in `folder`, and keeps it there for as long as `serve` runs.
 pub fn run(folder: Path, serve: concurrent fn() fails error.Error) {

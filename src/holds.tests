@@ -1,6 +1,6 @@
 // A day's faults and holds, as clients see them. Each function goes on from the one before it.
-import server/scenarios
-import ./scene { file_with_targets, play, with_programs }
+import server/scenarios { write_file }
+import ./scene { file_with_targets, play, restart_either_way, with_programs }
 
 with scenarios
 
@@ -62,10 +62,80 @@ fn a_wrong_stroke_holds_its_part_and_a_reused_id_does_not() {
     """)
 }
 
-test "a doubtful part is held" {
+fn resends_undo_no_release_and_clear_no_later_fault() {
+  play("""
+    > RELEASE s3 1
+    OK 0/3 next 1 up/0
+    > STROKE d1 s3 1 45 down/0
+    REJECTED d1 wrong_orientation 0/3 next 1 up/0
+    > STROKE d2 s3 3 90 up/180
+    REJECTED d2 wrong_bend 0/3 next 1 up/0 held 2
+    > STROKE d3 s3 1 89.49 up/0
+    ACCEPTED d3 1/3 next 3 up/180 held 3
+    > RELEASE s3 2
+    OK 1/3 next 3 up/180 held 3
+    """)
+  restart_either_way()
+  play("""
+    > RELEASE s3 1
+    OK 1/3 next 3 up/180 held 3
+    > FAULTS s3
+    OK 3 of 3
+    T 1 d1 1 45.00 down/0 wrong_orientation released
+    T 2 d2 3 90.00 up/180 wrong_bend released
+    T 3 d3 1 89.49 up/0 out_of_tolerance open 90.00 0.50
+    > REJECTS 3
+    OK 1 of 4
+    T d2 s3 3 90.00 up/180 wrong_bend WO-1 0/3 next 1 up/0 held 2
+    """)
+}
+
+fn a_hold_ends_in_a_release_or_a_scrap() {
+  play("""
+    > RELEASE s2 2
+    ERR unknown_fault
+    > RELEASE s2 0
+    ERR unknown_fault
+    > RELEASE s9 1
+    ERR unknown_serial
+    > RELEASE s2
+    ERR wrong_argument_count
+    > RELEASE s2 1
+    OK 3/3 finished
+    > SCRAP s1
+    OK 3/3 scrapped
+    > RELEASE s1 1
+    OK 3/3 scrapped
+    > STROKE a5 s1 1 90 up/0
+    REJECTED a5 part_scrapped 3/3 scrapped
+    > FAULTS s1
+    OK 1 of 1
+    T 1 a4 2 135.00 down/90 part_finished open
+    > ORDER WO-1 4
+    OK 0 of 4 waiting=1 started=0 finished=1 scrapped=1 held=1
+    """)
+}
+
+fn a_part_keeps_its_targets() {
+  write_file("programs.csv", file_with_targets.replace("45,0", "45,5"))
+  restart_either_way()
+  play("""
+    > ADD c2 WO-2 CLIP
+    OK 0/1 next 1 up/0
+    > STROKE e1 c1 1 45.01 up/0
+    ACCEPTED e1 1/1 held 1
+    > STROKE e2 c2 1 45.01 up/0
+    ACCEPTED e2 1/1 finished
+    """)
+}
+
+test "a doubtful part is held until it's released or scrapped" {
   with_programs(file_with_targets, () => {
     a_part_at_the_edges_of_its_tolerances_is_good()
     a_bad_angle_counts_but_its_part_is_not_finished()
     a_wrong_stroke_holds_its_part_and_a_reused_id_does_not()
+    resends_undo_no_release_and_clear_no_later_fault()
+    a_hold_ends_in_a_release_or_a_scrap()
+    a_part_keeps_its_targets()
   })
 }

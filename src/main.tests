@@ -6,7 +6,10 @@ import server/scenarios {
   checkpoint, close, set_disk_fault, power_loss, run_command, send_sigterm, start, start_build,
   kill, wait, write_bytes, write_file,
 }
-import ./scene { add_bracket, file_with_targets, programs_file, send, with_programs, with_server }
+import ./scene {
+  add_bracket, file_with_targets, programs_file, restart_either_way, send, with_programs,
+  with_server,
+}
 
 with scenarios
 
@@ -199,12 +202,6 @@ test "ADD starts a part at its first bend, and can be repeated but not contradic
     expect send("office", "ADD s1 WO-1 CLIP") == "ERR serial_taken"
     expect send("brake", "STATUS s1") == "OK 0/3 next 1 up/0"
   })
-}
-
-// A shutdown saves a snapshot, and after a power cut the log is run again.
-fn restart_either_way() {
-  if each(false, true) { send_sigterm() } else { power_loss() }
-  start([])
 }
 
 test "a part outlasts a restart, and keeps the program that it was added with" {
@@ -531,6 +528,27 @@ test "a stroke that races a scrap counts before it or not at all" {
   })
 }
 
+test "a release that races a new fault leaves that fault open" {
+  with_server(() => {
+    add_bracket("s1")
+    expect send("setup", "STROKE a s1 3 90 up/180").ends_with("held 1")
+    (stroke, first, second) = simulate(only: [], () => {
+      tasks.all(
+        () => send("brake", "STROKE b s1 3 90 up/180"),
+        () => send("office", "RELEASE s1 1"),
+        () => send("floor", "RELEASE s1 1"),
+      )
+    })
+
+    expect stroke == "REJECTED b wrong_bend 0/3 next 1 up/0 held 2"
+    for reply in [first, second] {
+      expect reply is "OK 0/3 next 1 up/0" | "OK 0/3 next 1 up/0 held 2"
+    }
+
+    expect send("office", "STATUS s1") == "OK 0/3 next 1 up/0 held 2"
+  })
+}
+
 test "ORDER counts an order's parts by stage, and lists them" {
   with_server(() => {
     expect send("office", "ORDER WO-1") == "ERR unknown_order"
@@ -611,6 +629,29 @@ test "whatever fails, what was confirmed is kept, and resends count each stroke 
 
     expect send("check", "STROKE a s1 1 90 up/0") == "ACCEPTED a 1/3 next 3 up/180"
     expect send("check", "REJECTS") == "OK 0 of 0"
+  })
+}
+
+test "whatever fails, a fault or a release that was confirmed is kept" {
+  with_programs(file_with_targets, () => {
+    for serial in ["c1", "c2"] { _ = send("setup", "ADD {serial} WO-1 CLIP") }
+    expect send("setup", "STROKE a c1 1 50 up/0") == "ACCEPTED a 1/1 held 1"
+    (release, stroke) = simulate(() => {
+      replies = tasks.all(
+        () => send("office", "RELEASE c1 1"),
+        () => send("brake", "STROKE b c2 1 50 up/0"),
+      )
+      start([])
+      replies
+    })
+
+    power_loss()
+    start([])
+    if release.starts_with("OK") { expect send("check", "STATUS c1") == "OK 1/1 finished" }
+    if stroke.starts_with("ACCEPTED") { expect send("check", "STATUS c2") == "OK 1/1 held 1" }
+
+    expect send("check", "STROKE b c2 1 50 up/0") == "ACCEPTED b 1/1 held 1"
+    expect send("check", "FAULTS c2 1") == "OK 0 of 1"
   })
 }
 

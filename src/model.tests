@@ -51,11 +51,14 @@ fn planned(bend: Str, orientation: Str, target: Target) -> PlannedBend {
 }
 
 type Id = Int where 0 <= it <= 7
+type FaultNumber = Int where 0 <= it <= 4
 type Skip = Int where 0 <= it <= 3
 
 type Step =
   | add(Serial, Order, Design)
   | scrap(Serial)
+  | release(Serial, number: FaultNumber)
+  | release_all(Serial)
   | next_stroke(Serial, Angle)  // The right bend, with a new id.
   | right_stroke(Id, Serial, Angle)
   | any_stroke(Id, Serial, Angle, bend: u8, orientation: u8)
@@ -105,6 +108,7 @@ type Model {
   is_edited: Bool = false,
   added: List<Piece> = [],
   scrapped: List<Serial> = [],
+  released: Set<(Serial, Int)> = Set(),  // Each is a part, and the number of one of its faults.
   history: List<Entry> = [],
 }
 
@@ -129,7 +133,8 @@ fn Model.faults(self, serial: Serial) -> List<Entry> {
 }
 
 fn Model.is_held(self, serial: Serial) -> Bool {
-  not @faults(serial).is_empty() and not @scrapped.has(serial)
+  numbers = List.filled_by(@faults(serial).size, at => at + 1)
+  numbers.any(number => not @released.has((serial, number))) and not @scrapped.has(serial)
 }
 
 // It starts with a space, or is empty for an unknown part.
@@ -197,6 +202,16 @@ fn Model.add(edit self, serial: Serial, order: Order, design: Design) -> Text {
   @status(serial)
 }
 
+fn Model.release(edit self, serial: Serial, number: Int) -> Text {
+  if @piece(serial) is none { return "ERR unknown_serial" }
+  if number == 0 or number > @faults(serial).size { return "ERR unknown_fault" }
+  if not @scrapped.has(serial) {
+    for earlier in 1..=number { @released.add((serial, earlier)) }
+  }
+
+  @status(serial)
+}
+
 fn Model.right_stroke(self, id: Text, serial: Serial, angle: Angle) -> Stroke {
   next = @next_bend(serial) else planned("1", "up/0", :unjudged)
   Stroke { id, serial, bend: next.bend, angle: angle.listed, orientation: next.orientation }
@@ -255,7 +270,7 @@ fn check_faults(model: Model, client: Str, serial: Serial, skip: Skip) {
   check_listing(listing, model.faults(serial), skip, (number, entry) => {
     stroke = entry.stroke
     line = "{number} {stroke.id} {stroke.bend} {stroke.angle} {stroke.orientation}"
-    state = "open"
+    state = if model.released.has((serial, number)) { "released" } else { "open" }
     target = entry.missed else return "{line} {entry.reason} {state}"
     "{line} out_of_tolerance {state} {target.listed}"
   })
@@ -274,6 +289,11 @@ fn check_queries(model: Model, client: Str, skip: Skip) {
   check_rejects(model, client, skip)
 }
 
+fn check_release(edit model: Model, client: Str, serial: Serial, number: Int) {
+  reply = model.release(serial, number)
+  expect send(client, "RELEASE {serial.text} {number}") == reply
+}
+
 fn check_step(edit model: Model, client: Str, step: Step) {
   match step {
     :add(serial, order, design) => {
@@ -284,6 +304,8 @@ fn check_step(edit model: Model, client: Str, step: Step) {
       if model.piece(serial) is not none { model.scrapped.push(serial) }
       expect send(client, "SCRAP {serial.text}") == model.status(serial)
     }
+    :release(serial, number) => check_release(edit model, client, serial, number)
+    :release_all(serial) => check_release(edit model, client, serial, model.faults(serial).size)
     :next_stroke(serial, angle) => {
       stroke = model.right_stroke("new-{model.history.size}", serial, angle)
       check_stroke(edit model, client, stroke, angle.sent)

@@ -13,9 +13,14 @@ pub type Part {
   pub readonly completed: Size = 0,
   pub readonly is_scrapped: Bool = false,
   pub readonly latest_fault: Size = 0,  // Its faults are numbered from 1.
+  // The faults up to this one are released, and the rest are open.
+  pub readonly released: Size = 0,
 }
   // A part never has more completed bends than its program has.
   claim @completed <= @program.bends.size
+
+  // A fault can't be released before it's made.
+  claim @released <= @latest_fault
 
 pub Part is Bytes { is_saved = true }
 
@@ -31,7 +36,7 @@ pub fn Part.was_added_as(self, order: OrderId, part_number: PartNumber) -> Bool 
   @order == order and @part_number == part_number
 }
 
-pub fn Part.is_held(self) -> Bool { @latest_fault > 0 and not @is_scrapped }
+pub fn Part.is_held(self) -> Bool { @released < @latest_fault and not @is_scrapped }
 
 fn Part.next_bend(self) -> Bend? { @program.bends.get(@completed) }
 
@@ -65,6 +70,13 @@ pub fn Part.count_stroke(edit self, made: Bend) -> Verdict {
 }
 
 pub fn Part.add_fault(edit self) { @latest_fault += 1 }
+
+// A release that comes late mustn't reopen what a later one released.
+pub fn Part.release(edit self, number: Size) {
+  require number <= @latest_fault
+
+  if not @is_scrapped { @released = max(@released, number) }
+}
 
 // A finished part can be scrapped too, since a fault may not show until assembly.
 pub fn Part.scrap(edit self) { @is_scrapped = true }

@@ -15,6 +15,7 @@ pub type Request =
   | program(PartNumber)
   | stroke(Report)
   | scrap(Serial)
+  | release(Serial, number: Size)
   | query(Query)
 
 // Why a line isn't a request. The client gets "ERR" and the case's name.
@@ -43,14 +44,15 @@ pub fn parse(line: [u8]) -> Request {
       angle: angles.parse(angle) else fail Malformed.bad_angle,
     })
     ["SCRAP", serial] => :scrap(Serial(parse_name(serial)))
+    ["RELEASE", serial, number] => :release(Serial(parse_name(serial)), parse_number(number))
     ["ORDER", order] => :query(:order(OrderId(parse_name(order)), 0))
     ["ORDER", order, skip] => :query(:order(OrderId(parse_name(order)), parse_number(skip)))
     ["REJECTS"] => :query(:rejections(0))
     ["REJECTS", skip] => :query(:rejections(parse_number(skip)))
     ["FAULTS", serial] => :query(:faults(Serial(parse_name(serial)), 0))
     ["FAULTS", serial, skip] => :query(:faults(Serial(parse_name(serial)), parse_number(skip)))
-    ["PROGRAM" | "ADD" | "STATUS" | "STROKE" | "SCRAP" | "ORDER" | "REJECTS" | "FAULTS", ..] =>
-      fail Malformed.wrong_argument_count
+    ["PROGRAM" | "ADD" | "STATUS" | "STROKE" | "SCRAP" | "RELEASE", ..]
+      | ["ORDER" | "REJECTS" | "FAULTS", ..] => fail Malformed.wrong_argument_count
     else => fail Malformed.unknown_command
   }
 }

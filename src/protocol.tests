@@ -16,6 +16,7 @@ test "every name in a request is 1 to 64 printable ASCII characters" {
     "STROKE k # 1 90 up/0",
     "STATUS #",
     "SCRAP #",
+    "RELEASE # 1",
     "PROGRAM #",
     "ORDER #",
     "ORDER # 1",

@@ -71,11 +71,12 @@ pub data FaultLine { number: Int, fault: Frozen<Fault>, is_open: Bool }
 pub data Faults { total: Size, lines: List<FaultLine> }
 
 pub fn faults(tally: Tally, serial: Serial, skip: Size) -> Faults? {
-  if not tally.parts.has(serial) { return none }
+  part = try tally.parts.get(serial)
   recorded = tally.faults.get(serial) else return Faults { total: 0, lines: [] }
   shown = page(recorded, skip)
   lines = List.filled_by(shown.size, at => {
-    FaultLine { number: skip + at + 1, fault: shown[at], is_open: true }
+    number = skip + at + 1
+    FaultLine { number, fault: shown[at], is_open: number > part.released }
   })
 
   Faults { total: recorded.size, lines }

@@ -1,6 +1,6 @@
 // Helpers for tests that run the real main on a simulated network, disk and clock.
 import time
-import server/scenarios { write_bytes }
+import server/scenarios { close, power_loss, send_sigterm, start, write_bytes }
 import ./main
 
 pub const programs_file = """
@@ -54,5 +54,12 @@ pub fn play(transcript: Str) {
     }
   }
 
+  close("player")  // The server may restart before the next transcript.
   expect heard.join("\n") == transcript
+}
+
+// A shutdown saves a snapshot, and after a power cut the log is run again.
+pub fn restart_either_way() {
+  if each(false, true) { send_sigterm() } else { power_loss() }
+  start([])
 }

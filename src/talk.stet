@@ -60,6 +60,7 @@ fn respond(request: Request, programs: Programs) -> Reply {
     }
     :stroke(report) => execute(:stroke(report, Clock.now()))
     :scrap(serial) => execute(:scrap(serial))
+    :release(serial, number) => execute(:release(serial, number))
     :query(query) => look_up(query)
   }
 }

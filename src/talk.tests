@@ -22,7 +22,9 @@ const script: List<(Text, Text)> = [
   ("STROKE #2 # 1 90 down/0", "REJECTED #2 wrong_orientation 1/3 next 1 up/0 held 1"),
   ("STROKE #3 # 1 90 up/0", "ACCEPTED #3 2/3 next 1 up/0 held 1"),
   ("STROKE #4 # 1 90 up/0", "ACCEPTED #4 3/3 held 1"),
+  ("RELEASE # 1", "OK 3/3 finished"),
   ("STROKE #5 # 1 90 up/0", "REJECTED #5 part_finished 3/3 held 2"),
+  ("RELEASE # 1", "OK 3/3 held 2"),
 ]
 
 type Controller {

@@ -72,7 +72,12 @@ spec fn has_new_stroke(before: Tally, after: Tally, serial: Serial, was: Part, n
 }
 
 // The client gets "ERR" and the case's name.
-pub type Refusal = unknown_serial | unknown_order | unknown_part_number | serial_taken
+pub type Refusal =
+  | unknown_serial
+  | unknown_order
+  | unknown_part_number
+  | serial_taken
+  | unknown_fault
 
 pub fn Tally.new() -> Tally {
   claim is_sound(result)
@@ -185,6 +190,13 @@ pub fn Tally.scrap(edit self, serial: Serial) {
   edit part = @parts.get(serial) else fail Refusal.unknown_serial
   part.scrap()
   proof same_listings((old @parts).entry_list(), @parts.entry_list())
+}
+
+// Releases a part's faults from 1 to `number`.
+pub fn Tally.release(edit self, serial: Serial, number: Size) {
+  edit part = @parts.get(serial) else fail Refusal.unknown_serial
+  if not (1 <= number <= part.latest_fault) { fail Refusal.unknown_fault }
+  part.release(number)
 }
 
 // ## Snapshots

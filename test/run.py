@@ -66,7 +66,7 @@ def held(count, total, latest_fault):
     return progress(count, total).removesuffix(" finished") + f" held {latest_fault}"
 
 
-# Each part gets one wrong stroke, and then all of its bends.
+# Each part gets one wrong stroke, then all of its bends, and then a release.
 def brake_script(brake):
     for part in range(PARTS_PER_BRAKE):
         serial = f"s{brake}-{part}"
@@ -76,6 +76,7 @@ def brake_script(brake):
         for bend in range(1, BENDS + 1):
             yield (f"STROKE {serial}-{bend} {serial} {bend} 90 up/0",
                    f"ACCEPTED {serial}-{bend} {held(bend, BENDS, 1)}")
+        yield f"RELEASE {serial} 1", f"OK {progress(BENDS, BENDS)}"
 
 
 def run_brake(brake, answered):
@@ -96,7 +97,7 @@ def run_brake(brake, answered):
 
 def run_brakes_through_a_kill(server):
     answered = []
-    half = BRAKES * PARTS_PER_BRAKE * (BENDS + 2) // 2
+    half = BRAKES * PARTS_PER_BRAKE * (BENDS + 3) // 2
     with ThreadPoolExecutor(BRAKES) as pool:
         brakes = [pool.submit(run_brake, brake, answered) for brake in range(BRAKES)]
         while len(answered) < half and not all(brake.done() for brake in brakes):
@@ -114,7 +115,7 @@ def check_totals():
     serials, rejects = set(), set()
     for skip in range(0, parts, 1000):
         heading = f"OK {min(1000, parts - skip)} of {parts}"
-        stages = f"waiting=0 started=0 finished=0 scrapped=0 held={parts}"
+        stages = f"waiting=0 started=0 finished={parts} scrapped=0 held=0"
         serials.update(office.expect_listing(f"ORDER WO-1 {skip}", f"{heading} {stages}"))
         rejects.update(office.expect_listing(f"REJECTS {skip}", heading))
     assert len(serials) == parts and len(rejects) == parts
