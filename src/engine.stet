@@ -6,7 +6,7 @@ import server/state_machine
 import ./names { OrderId, PartNumber, Serial, StrokeId }
 import ./parts { Progress }
 import ./programs { Program }
-import ./queries { Faults, OrderProgress, Rejections }
+import ./queries { Faults, Holds, OrderProgress, Rejections }
 import ./rules {
   is_due, is_order_page, is_progress_of, keeps_other_parts, lists_if_rejected, page_of,
   records_stroke,
@@ -27,6 +27,7 @@ pub type Query =
   | order(OrderId, skip: Size)
   | rejections(skip: Size)
   | faults(Serial, skip: Size)
+  | holds(skip: Size)
   | add_without_program(Serial, OrderId, PartNumber)  // This can only succeed as a repeat.
 
 // A query can't fail, so its refusal is an answer.
@@ -36,6 +37,7 @@ pub type Answer =
   | order(OrderProgress)
   | rejections(Rejections)
   | faults(Faults)
+  | holds(Holds)
   | refused(Refusal)
 
 pub shared port Engine = state_machine.Machine<Tally, Command, Query, Answer, Refusal, Answer>
@@ -157,6 +159,7 @@ pub fn look_up(tally: Tally, query: Query) -> Answer {
     :rejections(skip) => :rejections(queries.rejections(tally, skip))
     :faults(serial, skip) =>
       :faults(queries.faults(tally, serial, skip) else return :refused(:unknown_serial))
+    :holds(skip) => :holds(queries.holds(tally, skip))
     :add_without_program(serial, order, part_number) => if tally.parts.get(serial) is some(part)
         and part.was_added_as(order, part_number) {
       :progress(part.progress())

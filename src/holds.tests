@@ -1,6 +1,6 @@
 // A day's faults and holds, as clients see them. Each function goes on from the one before it.
-import server/scenarios { write_file }
-import ./scene { file_with_targets, play, restart_either_way, with_programs }
+import server/scenarios { move_clock, write_file }
+import ./scene { file_with_targets, play, restart_either_way, send, with_programs }
 
 with scenarios
 
@@ -20,6 +20,8 @@ fn a_part_at_the_edges_of_its_tolerances_is_good() {
     > STROKE a3 s1 2 134 down/90
     ACCEPTED a3 3/3 finished
     > FAULTS s1
+    OK 0 of 0
+    > HOLDS
     OK 0 of 0
     """)
 }
@@ -59,6 +61,11 @@ fn a_wrong_stroke_holds_its_part_and_a_reused_id_does_not() {
     s2 BRACKET 3/3 held 1
     s3 BRACKET 0/3 next 1 up/0 held 1
     c1 CLIP 0/1 next 1 up/0
+    > HOLDS
+    OK 3 of 3
+    s2 WO-1 BRACKET 3/3 held 1
+    s3 WO-1 BRACKET 0/3 next 1 up/0 held 1
+    s1 WO-1 BRACKET 3/3 held 1
     """)
 }
 
@@ -84,6 +91,10 @@ fn resends_undo_no_release_and_clear_no_later_fault() {
     T 1 d1 1 45.00 down/0 wrong_orientation released
     T 2 d2 3 90.00 up/180 wrong_bend released
     T 3 d3 1 89.49 up/0 out_of_tolerance open 90.00 0.50
+    > HOLDS 1
+    OK 2 of 3
+    s1 WO-1 BRACKET 3/3 held 1
+    s3 WO-1 BRACKET 1/3 next 3 up/180 held 3
     > REJECTS 3
     OK 1 of 4
     T d2 s3 3 90.00 up/180 wrong_bend WO-1 0/3 next 1 up/0 held 2
@@ -137,5 +148,36 @@ test "a doubtful part is held until it's released or scrapped" {
     resends_undo_no_release_and_clear_no_later_fault()
     a_hold_ends_in_a_release_or_a_scrap()
     a_part_keeps_its_targets()
+  })
+}
+
+test "a hold keeps its place until it ends, whatever the clock does" {
+  with_programs(file_with_targets, () => {
+    for serial in ["c1", "c2", "c3", "c4"] { _ = send("setup", "ADD {serial} WO-{serial} CLIP") }
+    for serial in ["c4", "c3", "c2", "c1"] {
+      _ = send("setup", "STROKE {serial} {serial} 1 50 up/0")
+      move_clock(-1h)
+    }
+
+    play("""
+      > STROKE again c3 1 45 up/0
+      REJECTED again part_finished 1/1 held 2
+      > RELEASE c3 1
+      OK 1/1 held 2
+      > RELEASE c4 1
+      OK 1/1 finished
+      > SCRAP c2
+      OK 1/1 scrapped
+      """)
+    restart_either_way()
+    play("""
+      > STROKE later c4 1 45 up/0
+      REJECTED later part_finished 1/1 held 2
+      > HOLDS
+      OK 3 of 3
+      c3 WO-c3 CLIP 1/1 held 2
+      c1 WO-c1 CLIP 1/1 held 1
+      c4 WO-c4 CLIP 1/1 held 2
+      """)
   })
 }

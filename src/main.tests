@@ -652,6 +652,8 @@ test "whatever fails, a fault or a release that was confirmed is kept" {
 
     expect send("check", "STROKE b c2 1 50 up/0") == "ACCEPTED b 1/1 held 1"
     expect send("check", "FAULTS c2 1") == "OK 0 of 1"
+    expect send("check", "RELEASE c1 1") == "OK 1/1 finished"
+    expect send("check", "HOLDS") == "OK 1 of 1\nc2 WO-1 CLIP 1/1 held 1"
   })
 }
 

@@ -99,6 +99,7 @@ type Entry {
   stroke: Stroke,
   reason: Text,     // It's "" if the report was accepted.
   missed: Target?,  // The target of an accepted stroke whose angle was off.
+  begins_hold: Bool = false,
   context: Text = "",
   sent_at: Moment,
   answered_at: Moment,
@@ -174,6 +175,23 @@ fn Model.order(self, order: Order, skip: Skip) -> Text {
   reply
 }
 
+fn Model.holds(self, skip: Skip) -> Text {
+  pieces = @added.filter(piece => @is_held(piece.serial)).sorted_by(piece => {
+    @history.find_last_where(entry => entry.begins_hold and entry.stroke.serial == piece.serial)
+      else panic("a hold has a beginning")
+  })
+
+  shown = pieces[min(skip, pieces.size)..]
+  var reply = "OK {shown.size} of {pieces.size}"
+  for piece in shown {
+    reply.add(
+      "\n{piece.serial.text} {piece.order.text} {piece.design.text}{@progress(piece.serial)}"
+    )
+  }
+
+  reply
+}
+
 fn Model.reason(self, stroke: Stroke) -> Text {
   if @history.first_where(entry => entry.stroke == stroke) is some(entry) { return entry.reason }
   if @history.any(entry => entry.stroke.id == stroke.id) { return "id_reused" }
@@ -227,12 +245,16 @@ fn check_stroke(edit model: Model, client: Str, stroke: Stroke, angle: Str) {
   reason = model.reason(stroke)
   if not model.history.any(entry => entry.stroke == stroke) {
     missed = model.missed_target(stroke)
+    was_held = model.is_held(serial)
     model.history.push(Entry { stroke, reason, missed, sent_at, answered_at: Clock.now() })
 
     // REJECTS has the progress of the first reply, which counts this stroke's fault.
     context =
       model.piece(serial).map(piece => " {piece.order.text}{model.progress(serial)}") else ""
-    model.history[model.history.size - 1].context = context
+    begins_hold = model.is_held(serial) and not was_held
+    edit entry = model.history[model.history.size - 1]
+    entry.context = context
+    entry.begins_hold = begins_hold
   }
 
   verdict = if reason == "" { "ACCEPTED {stroke.id}" } else { "REJECTED {stroke.id} {reason}" }
@@ -287,6 +309,7 @@ fn check_queries(model: Model, client: Str, skip: Skip) {
   }
 
   check_rejects(model, client, skip)
+  expect send(client, "HOLDS {skip}") == model.holds(skip)
 }
 
 fn check_release(edit model: Model, client: Str, serial: Serial, number: Int) {

@@ -13,8 +13,13 @@ pub type Part {
   pub readonly completed: Size = 0,
   pub readonly is_scrapped: Bool = false,
   pub readonly latest_fault: Size = 0,  // Its faults are numbered from 1.
+
   // The faults up to this one are released, and the rest are open.
   pub readonly released: Size = 0,
+
+  // When its latest hold began, as a count of the strokes received by then. The clock could tie or
+  // go back.
+  pub readonly held_since: Size = 0,
 }
   // A part never has more completed bends than its program has.
   claim @completed <= @program.bends.size
@@ -69,7 +74,10 @@ pub fn Part.count_stroke(edit self, made: Bend) -> Verdict {
   :accepted
 }
 
-pub fn Part.add_fault(edit self) { @latest_fault += 1 }
+pub fn Part.add_fault(edit self, strokes_received: Size) {
+  if not @is_held() { @held_since = strokes_received }
+  @latest_fault += 1
+}
 
 // A release that comes late mustn't reopen what a later one released.
 pub fn Part.release(edit self, number: Size) {

@@ -51,8 +51,10 @@ pub fn parse(line: [u8]) -> Request {
     ["REJECTS", skip] => :query(:rejections(parse_number(skip)))
     ["FAULTS", serial] => :query(:faults(Serial(parse_name(serial)), 0))
     ["FAULTS", serial, skip] => :query(:faults(Serial(parse_name(serial)), parse_number(skip)))
+    ["HOLDS"] => :query(:holds(0))
+    ["HOLDS", skip] => :query(:holds(parse_number(skip)))
     ["PROGRAM" | "ADD" | "STATUS" | "STROKE" | "SCRAP" | "RELEASE", ..]
-      | ["ORDER" | "REJECTS" | "FAULTS", ..] => fail Malformed.wrong_argument_count
+      | ["ORDER" | "REJECTS" | "FAULTS" | "HOLDS", ..] => fail Malformed.wrong_argument_count
     else => fail Malformed.unknown_command
   }
 }
@@ -116,6 +118,12 @@ fn write_answer<E>(answer: Answer, write_line: fn(Str) fails E) {
     :faults(page) => {
       write_line("OK {page.lines.size} of {page.total}")
       for line in page.lines { write_line(fault_line(line)) }
+    }
+    :holds(page) => {
+      write_line("OK {page.lines.size} of {page.total}")
+      for line in page.lines {
+        write_line("{line.serial} {line.order} {line.part_number} {progress_text(line.progress)}")
+      }
     }
     :refused(refusal) => write_line("ERR {refusal.name}")
   }

@@ -29,6 +29,21 @@ test "every name in a request is 1 to 64 printable ASCII characters" {
   }
 }
 
+fn refusal_of(request: Str) -> Malformed? {
+  _ = parse(request) catch reason { return reason }
+  none
+}
+
+test refusal_of {
+  "RELEASE s1 1 2"  => :wrong_argument_count
+  "FAULTS"          => :wrong_argument_count
+  "FAULTS s1 1 2"   => :wrong_argument_count
+  "HOLDS 1 2"       => :wrong_argument_count
+  "RELEASE s1 -1"   => :bad_number
+  "FAULTS s1 x"     => :bad_number
+  "HOLDS {1 << 62}" => :bad_number
+}
+
 // ## Angles
 
 // Returns the angle as REJECTS would show it, or else the refusal.

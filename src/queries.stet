@@ -7,7 +7,7 @@ import ./tally { Rejection, Tally }
 
 const page_size = 1_000
 
-// Listings only grow at the end, so a client that skips what it has seen misses nothing.
+// These listings only grow at the end, so a client that skips what it has seen misses nothing.
 fn page<T>(items: [T], skip: Size) -> [T] { items[min(skip, items.size)..].first_items(page_size) }
 
 // How many of an order's parts are at each stage. A part that's waiting has no bends yet.
@@ -58,7 +58,7 @@ pub fn order_progress(tally: Tally, order: OrderId, skip: Size) -> OrderProgress
 }
 
 fn listed_part(tally: Tally, serial: Serial) -> read Part {
-  tally.parts.get(serial) else panic("an order lists only parts that were added")
+  tally.parts.get(serial) else panic("only parts that were added are listed")
 }
 
 pub data Rejections { total: Size, lines: List<Frozen<Rejection>> }
@@ -80,4 +80,28 @@ pub fn faults(tally: Tally, serial: Serial, skip: Size) -> Faults? {
   })
 
   Faults { total: recorded.size, lines }
+}
+
+pub data HoldLine { serial: Serial, order: OrderId, part_number: PartNumber, progress: Progress }
+pub data Holds { total: Size, lines: List<HoldLine> }
+
+pub fn holds(tally: Tally, skip: Size) -> Holds {
+  var lines = List<HoldLine>(), skipped = 0
+  for hold in tally.holds.iter() {
+    if skipped < skip {
+      skipped += 1
+      continue
+    }
+
+    if lines.size == page_size { break }
+    part = listed_part(tally, hold.value)
+    lines.push(HoldLine {
+      serial: hold.value,
+      order: part.order,
+      part_number: part.part_number,
+      progress: part.progress(),
+    })
+  }
+
+  Holds { total: tally.holds.size, lines }
 }

@@ -54,3 +54,24 @@ test "many faults come in pages, and keep their numbers" {
   expect listed.lines.map(line => line.fault.report) == reports[from..to]
   expect listed.lines.map(line => line.number) == List.filled_by(to - from, i => from + i + 1)
 }
+
+test "many holds come in pages, oldest first" {
+  serials = List.filled_by(1_001, i => Serial(name("s{i}")))
+  var tally = Tally.new()
+  for serial in reverse serials {
+    tally.add_part(serial, OrderId(name("WO-1")), PartNumber(name("CLIP")), Program {
+      bends: [bend],
+    })
+  }
+
+  wrong = Bend { ..bend, number: 2 }
+  for i, serial in serials {
+    report = Report { id: StrokeId(name("k{i}")), serial, bend: wrong, angle: 90 }
+    _ = tally.receive(report, Moment.epoch())
+  }
+
+  (skip, from, to) = each((0, 0, 1_000), (1, 1, 1_001), (1_000, 1_000, 1_001), (1 << 56, 0, 0))
+  listed = holds(tally, skip)
+  expect listed.total == 1_001
+  expect listed.lines.map(line => line.serial) == serials[from..to]
+}

@@ -2,6 +2,7 @@
 part soundness, restart
 
 import bytes { Bytes }
+import sorted { SortedMap }
 import server/state_machine
 import ./faults { Fault, fault_kind }
 import ./names { OrderId, PartNumber, Serial, StrokeId }
@@ -27,6 +28,9 @@ pub type Tally {
   // Each part's faults, oldest first, and shared likewise. They're kept apart from the part, since
   // there may be too many for one row of a snapshot.
   pub readonly faults: Map<Serial, List<Frozen<Fault>>> = Map(),
+
+  // The parts that are held now, by their `held_since`.
+  pub readonly holds: SortedMap<Int, Serial> = SortedMap.new(),
 
   // The reports that were rejected for reusing an id, so that each is listed only once.
   reuses: Set<Report> = Set(),
@@ -163,7 +167,8 @@ fn Tally.judge(edit self, report: Report, now: Moment) -> Verdict {
   verdict = part.count_stroke(report.bend)
   kind = fault_kind(verdict, report.angle, target) else return verdict
 
-  part.add_fault()
+  part.add_fault(@receipts.size)
+  _ = @holds.put(part.held_since, report.serial)
   @faults.get_or_insert(report.serial, []).push(Frozen.of(Fault { at: now, report, kind }))
   verdict
 }
@@ -188,6 +193,7 @@ pub fn Tally.scrap(edit self, serial: Serial) {
   claim every other, was in old @parts { other == serial or @parts.get(other) == was }
 
   edit part = @parts.get(serial) else fail Refusal.unknown_serial
+  if part.is_held() { _ = @holds.remove(part.held_since) }
   part.scrap()
   proof same_listings((old @parts).entry_list(), @parts.entry_list())
 }
@@ -196,7 +202,9 @@ pub fn Tally.scrap(edit self, serial: Serial) {
 pub fn Tally.release(edit self, serial: Serial, number: Size) {
   edit part = @parts.get(serial) else fail Refusal.unknown_serial
   if not (1 <= number <= part.latest_fault) { fail Refusal.unknown_fault }
+  was_held = part.is_held()
   part.release(number)
+  if was_held and not part.is_held() { _ = @holds.remove(part.held_since) }
 }
 
 // ## Snapshots
@@ -218,7 +226,7 @@ pub Tally is state_machine.InRows {
   }
 
   fn restore(edit self, row: Row) {
-    // The orders aren't saved, since they can be worked out from the parts.
+    // The orders and the holds aren't saved, since they can be worked out from the parts.
     claim if lists_each_part_once(old self)
         and not (row is :part(serial, _) and (old @parts).has(serial)) {
       lists_each_part_once(self)
@@ -228,6 +236,7 @@ pub Tally is state_machine.InRows {
       :part(serial, part) => {
         @parts[serial] = part
         @orders.get_or_insert(part.order, []).push(serial)
+        if part.is_held() { _ = @holds.put(part.held_since, serial) }
       }
       :receipt(receipt) => @receipts[receipt.report.id] = receipt
       :rejection(rejection) => {
