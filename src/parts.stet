@@ -12,22 +12,24 @@ pub type Part {
   pub readonly program: Program,
   pub readonly completed: Size = 0,
   pub readonly is_scrapped: Bool = false,
-  pub readonly latest_fault: Size = 0,  // Its faults are numbered from 1.
 
-  // The faults up to this one are released, and the rest are open.
-  pub readonly released: Size = 0,
-
-  // When its latest hold began, as a count of the strokes received by then. The clock could tie or
-  // go back.
-  pub readonly held_since: Size = 0,
+  // It's boxed, and none until the first fault, so that a good part takes little room for it.
+  pub readonly standing: Box<Standing>? = none,
 }
   // A part never has more completed bends than its program has.
   claim @completed <= @program.bends.size
 
-  // A fault can't be released before it's made.
-  claim @released <= @latest_fault
-
 pub Part is Bytes { is_saved = true }
+
+// Where a part stands with its faults, which are numbered from 1.
+pub data Standing {
+  latest_fault: Size,
+  released: Size,  // The faults up to this one are released, and the rest are open.
+
+  // When its latest hold began, as a count of the strokes received by then. The clock could tie or
+  // go back.
+  held_since: Size,
+} where released <= latest_fault
 
 // A held part has a case of its own, so that it can't be taken for a finished one.
 pub type Next = bend(Bend) | finished | scrapped | held(latest_fault: Size, bend: Bend?)
@@ -41,13 +43,21 @@ pub fn Part.was_added_as(self, order: OrderId, part_number: PartNumber) -> Bool 
   @order == order and @part_number == part_number
 }
 
-pub fn Part.is_held(self) -> Bool { @released < @latest_fault and not @is_scrapped }
+pub fn Part.latest_fault(self) -> Size { @standing?.latest_fault else 0 }
+pub fn Part.released(self) -> Size { @standing?.released else 0 }
+
+// Returns none if the part isn't held.
+pub fn Part.held_since(self) -> Size? {
+  standing = try @standing
+  if @is_scrapped or standing.released == standing.latest_fault { return none }
+  standing.held_since
+}
 
 fn Part.next_bend(self) -> Bend? { @program.bends.get(@completed) }
 
 pub fn Part.next(self) -> Next {
   if @is_scrapped { return :scrapped }
-  if @is_held() { return :held(@latest_fault, @next_bend()) }
+  if @held_since() is not none { return :held(@latest_fault(), @next_bend()) }
   :bend(@next_bend() else return :finished)
 }
 
@@ -74,16 +84,18 @@ pub fn Part.count_stroke(edit self, made: Bend) -> Verdict {
   :accepted
 }
 
-pub fn Part.add_fault(edit self, strokes_received: Size) {
-  if not @is_held() { @held_since = strokes_received }
-  @latest_fault += 1
+pub fn Part.add_fault(edit self, held_since: Size) {
+  @standing =
+    Box.of(Standing { latest_fault: @latest_fault() + 1, released: @released(), held_since })
 }
 
 // A release that comes late mustn't reopen what a later one released.
 pub fn Part.release(edit self, number: Size) {
-  require number <= @latest_fault
+  require number <= @latest_fault()
 
-  if not @is_scrapped { @released = max(@released, number) }
+  if not @is_scrapped and edit @standing is some(standing) {
+    standing.released = max(standing.released, number)
+  }
 }
 
 // A finished part can be scrapped too, since a fault may not show until assembly.

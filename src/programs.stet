@@ -18,8 +18,8 @@ pub data Bend { number: u32, orientation: Orientation }
 pub type Bends = List<Bend> where 1 <= it.size <= max_bends
 
 // The targets go by the bends' places, and stop at the last bend that's judged. Every part has a
-// copy of its program, so bends that aren't judged should take no more room than they must.
-pub data Program { bends: Bends, targets: List<Target?> = [] }
+// copy of its program, so they're boxed, and take little room if there are none.
+pub data Program { bends: Bends, targets: Box<List<Target?>>? = none }
 
 pub Program is Bytes {
   version = 2
@@ -29,7 +29,14 @@ pub Program is Bytes {
 pub type Programs = Map<PartNumber, Program>
 
 // Returns none if the bend at this place isn't judged.
-pub fn Program.target_at(self, at: Size) -> Target? { try @targets.get(at) }
+pub fn Program.target_at(self, at: Size) -> Target? { try (try @targets).value.get(at) }
+
+fn Program.set_last_target(edit self, target: Target) {
+  var targets = @targets.take() else Box.of(List<Target?>())
+  targets.value.grow_to(@bends.size - 1, none)
+  targets.value.push(target)
+  @targets = targets
+}
 
 // Reads an orientation such as "down/90".
 pub fn parse_orientation(text: Str) -> Orientation? {
@@ -115,11 +122,7 @@ pub fn parse_file(text: Str) -> Programs {
       programs[part_number] = Program { bends: [bend] }
     }
 
-    if read_target(reader) is some(target) {
-      edit targets = programs[part_number].targets
-      targets.grow_to(step - 1, none)
-      targets.push(target)
-    }
+    if read_target(reader) is some(target) { programs[part_number].set_last_target(target) }
   }
 
   if programs.is_empty() { fail BadFile.no_rows }

@@ -76,7 +76,7 @@ pub fn faults(tally: Tally, serial: Serial, skip: Size) -> Faults? {
   shown = page(recorded, skip)
   lines = List.filled_by(shown.size, at => {
     number = skip + at + 1
-    FaultLine { number, fault: shown[at], is_open: number > part.released }
+    FaultLine { number, fault: shown[at], is_open: number > part.released() }
   })
 
   Faults { total: recorded.size, lines }

@@ -167,8 +167,9 @@ fn Tally.judge(edit self, report: Report, now: Moment) -> Verdict {
   verdict = part.count_stroke(report.bend)
   kind = fault_kind(verdict, report.angle, target) else return verdict
 
-  part.add_fault(@receipts.size)
-  _ = @holds.put(part.held_since, report.serial)
+  held_since = part.held_since() else @receipts.size
+  part.add_fault(held_since)
+  _ = @holds.put(held_since, report.serial)
   @faults.get_or_insert(report.serial, []).push(Frozen.of(Fault { at: now, report, kind }))
   verdict
 }
@@ -193,7 +194,7 @@ pub fn Tally.scrap(edit self, serial: Serial) {
   claim every other, was in old @parts { other == serial or @parts.get(other) == was }
 
   edit part = @parts.get(serial) else fail Refusal.unknown_serial
-  if part.is_held() { _ = @holds.remove(part.held_since) }
+  if part.held_since() is some(since) { _ = @holds.remove(since) }
   part.scrap()
   proof same_listings((old @parts).entry_list(), @parts.entry_list())
 }
@@ -201,10 +202,10 @@ pub fn Tally.scrap(edit self, serial: Serial) {
 // Releases a part's faults from 1 to `number`.
 pub fn Tally.release(edit self, serial: Serial, number: Size) {
   edit part = @parts.get(serial) else fail Refusal.unknown_serial
-  if not (1 <= number <= part.latest_fault) { fail Refusal.unknown_fault }
-  was_held = part.is_held()
+  if not (1 <= number <= part.latest_fault()) { fail Refusal.unknown_fault }
+  held_since = part.held_since()
   part.release(number)
-  if was_held and not part.is_held() { _ = @holds.remove(part.held_since) }
+  if held_since is some(since) and part.held_since() is none { _ = @holds.remove(since) }
 }
 
 // ## Snapshots
@@ -236,7 +237,7 @@ pub Tally is state_machine.InRows {
       :part(serial, part) => {
         @parts[serial] = part
         @orders.get_or_insert(part.order, []).push(serial)
-        if part.is_held() { _ = @holds.put(part.held_since, serial) }
+        if part.held_since() is some(since) { _ = @holds.put(since, serial) }
       }
       :receipt(receipt) => @receipts[receipt.report.id] = receipt
       :rejection(rejection) => {
