@@ -122,7 +122,8 @@ fn write_answer<E>(answer: Answer, write_line: fn(Str) fails E) {
     :holds(page) => {
       write_line("OK {page.lines.size} of {page.total}")
       for line in page.lines {
-        write_line("{line.serial} {line.order} {line.part_number} {progress_text(line.progress)}")
+        hold = line.hold
+        write_line("{hold.serial} {hold.order} {hold.part_number} {progress_text(line.progress)}")
       }
     }
     :refused(refusal) => write_line("ERR {refusal.name}")

@@ -3,7 +3,7 @@ import ./faults { Fault }
 import ./names { OrderId, PartNumber, Serial }
 import ./parts { Part, Progress }
 import ./rules { count_at, is_order_page }
-import ./tally { Rejection, Tally }
+import ./tally { Hold, Rejection, Tally }
 
 const page_size = 1_000
 
@@ -82,25 +82,20 @@ pub fn faults(tally: Tally, serial: Serial, skip: Size) -> Faults? {
   Faults { total: recorded.size, lines }
 }
 
-pub data HoldLine { serial: Serial, order: OrderId, part_number: PartNumber, progress: Progress }
+pub data HoldLine { hold: Frozen<Hold>, progress: Progress }
 pub data Holds { total: Size, lines: List<HoldLine> }
 
 pub fn holds(tally: Tally, skip: Size) -> Holds {
   var lines = List<HoldLine>(), skipped = 0
-  for hold in tally.holds.iter() {
+  for entry in tally.holds.iter() {
     if skipped < skip {
       skipped += 1
       continue
     }
 
     if lines.size == page_size { break }
-    part = listed_part(tally, hold.value)
-    lines.push(HoldLine {
-      serial: hold.value,
-      order: part.order,
-      part_number: part.part_number,
-      progress: part.progress(),
-    })
+    hold = entry.value
+    lines.push(HoldLine { hold, progress: listed_part(tally, hold.serial).progress() })
   }
 
   Holds { total: tally.holds.size, lines }

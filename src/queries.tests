@@ -73,5 +73,5 @@ test "many holds come in pages, oldest first" {
   (skip, from, to) = each((0, 0, 1_000), (1, 1, 1_001), (1_000, 1_000, 1_001), (1 << 56, 0, 0))
   listed = holds(tally, skip)
   expect listed.total == 1_001
-  expect listed.lines.map(line => line.serial) == serials[from..to]
+  expect listed.lines.map(line => line.hold.serial) == serials[from..to]
 }

@@ -17,6 +17,13 @@ pub data Receipt { report: Report, verdict: Verdict }
 pub data Rejection { at: Moment, report: Report, reason: Reason, context: Context? }
 pub data Context { order: OrderId, progress: Progress }
 
+// A held part, as HOLDS names it.
+pub data Hold { serial: Serial, order: OrderId, part_number: PartNumber }
+
+fn hold_of(serial: Serial, part: Part) -> Frozen<Hold> {
+  Frozen.of(Hold { serial, order: part.order, part_number: part.part_number })
+}
+
 pub type Tally {
   pub readonly parts: Map<Serial, Part> = Map(),
   pub readonly orders: Map<OrderId, List<Serial>> = Map(),  // In the order that they were added.
@@ -29,8 +36,8 @@ pub type Tally {
   // there may be too many for one row of a snapshot.
   pub readonly faults: Map<Serial, List<Frozen<Fault>>> = Map(),
 
-  // The parts that are held now, by their `held_since`.
-  pub readonly holds: SortedMap<Int, Serial> = SortedMap.new(),
+  // The parts that are held now, by their `held_since`, and shared likewise.
+  pub readonly holds: SortedMap<Int, Frozen<Hold>> = SortedMap.new(),
 
   // The reports that were rejected for reusing an id, so that each is listed only once.
   reuses: Set<Report> = Set(),
@@ -169,7 +176,7 @@ fn Tally.judge(edit self, report: Report, now: Moment) -> Verdict {
 
   held_since = part.held_since() else @receipts.size
   part.add_fault(held_since)
-  _ = @holds.put(held_since, report.serial)
+  _ = @holds.put(held_since, hold_of(report.serial, part))
   @faults.get_or_insert(report.serial, []).push(Frozen.of(Fault { at: now, report, kind }))
   verdict
 }
@@ -237,7 +244,7 @@ pub Tally is state_machine.InRows {
       :part(serial, part) => {
         @parts[serial] = part
         @orders.get_or_insert(part.order, []).push(serial)
-        if part.held_since() is some(since) { _ = @holds.put(since, serial) }
+        if part.held_since() is some(since) { _ = @holds.put(since, hold_of(serial, part)) }
       }
       :receipt(receipt) => @receipts[receipt.report.id] = receipt
       :rejection(rejection) => {

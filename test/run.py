@@ -53,6 +53,15 @@ class Client:
     def lines_after(self, heading):
         return [self.read_line() for _ in range(int(heading.split()[1]))]
 
+    # Sends the requests in batches, without waiting for each reply.
+    def expect_all(self, exchanges):
+        for at in range(0, len(exchanges), 200):
+            batch = exchanges[at:at + 200]
+            self.socket.sendall("".join(f"{request}\n" for request, _ in batch).encode())
+            for request, wanted in batch:
+                reply = self.read_line()
+                assert reply == wanted, f"{request} gave {reply}, and not {wanted}"
+
     def expect_listing(self, request, wanted):
         self.expect(request, wanted)
         return self.lines_after(wanted)
@@ -134,6 +143,17 @@ def bend_the_longest_program():
         client.expect(f"{report} -360.00 up/0".ljust(1024), accepted)
 
 
+def miss_every_target():
+    client = Client()
+    assert client.expect_listing("PROGRAM JUDGED", "OK 1000")[-1] == "1000 up/0 360.00 360.00"
+    client.expect("ADD missed WO-2 JUDGED", f"OK {progress(0, 1000)}")
+    client.expect_all([(f"STROKE m{bend} missed {bend} -360 up/0",
+                        f"ACCEPTED m{bend} {held(bend, 1000, bend)}") for bend in range(1, 1001)])
+    client.expect("RELEASE missed 999", "OK 1000/1000 held 1000")
+    last = client.expect_listing("FAULTS missed", "OK 1000 of 1000")[-1]
+    assert last.endswith(" 1000 m1000 1000 -360.00 up/0 out_of_tolerance open 360.00 360.00"), last
+
+
 # A web page can make a browser post to a local port.
 def post_a_scrap():
     browser = Client()
@@ -172,6 +192,49 @@ def refuse_a_cut_file():
     assert LONGEST in server.stderr.read(), "the message doesn't name the part number"
     assert saved() == before, "the data folder was changed"
     Path("programs.csv").write_text(whole)
+
+
+# The brakes' parts are held in no fixed order, between the first hold and the last.
+def hold_many_parts():
+    parts = 100_000
+    line = f"WO-1 PANEL {held(1, BENDS, 1)}"
+
+    def hold(serials):
+        Client().expect_all([exchange for serial in serials for exchange in [
+            (f"ADD {serial} WO-1 PANEL", f"OK {progress(0, BENDS)}"),
+            (f"STROKE {serial} {serial} 1 91 up/0", f"ACCEPTED {serial} {held(1, BENDS, 1)}"),
+        ]])
+
+    def release(serials):
+        released = f"OK {progress(1, BENDS)}"
+        Client().expect_all([(f"RELEASE {serial} 1", released) for serial in serials])
+
+    # A page takes about a millisecond.
+    def all_holds():
+        office, began = Client(), time.monotonic()
+        lines = [line for skip in range(0, parts, 1000)
+                 for line in office.expect_listing(f"HOLDS {skip}", f"OK 1000 of {parts}")]
+        assert time.monotonic() - began < 10, "HOLDS is slow"
+        return lines
+
+    server = start(arguments=["--data", "held"])
+    shares = [[f"p{part}" for part in range(brake, parts - 2, BRAKES)] for brake in range(BRAKES)]
+    hold(["first"])
+    with ThreadPoolExecutor(BRAKES) as pool:
+        list(pool.map(hold, shares))
+    hold(["last"])
+    holds = all_holds()
+    assert len(set(holds)) == parts and (holds[0], holds[-1]) == (f"first {line}", f"last {line}")
+
+    for end in [kill, stop]:
+        end(server)
+        server = start(arguments=["--data", "held"])
+        assert all_holds() == holds, "a restart changed the holds"
+
+    with ThreadPoolExecutor(BRAKES) as pool:
+        list(pool.map(release, shares))
+    assert Client().listing("HOLDS") == [holds[0], holds[-1]]
+    stop(server)
 
 
 def start_small(folder):
@@ -225,9 +288,14 @@ def list_while_short_of_memory():
         client.expect(f"ADD {name} {LONGEST} {WIDEST}", f"OK 0/1 next {WIDEST_BEND} down/359")
         client.ask(f"STROKE {name} {name} {WIDEST_BEND} -359.99 down/358")
 
-    requests = ["REJECTS", f"ORDER {LONGEST}", f"PROGRAM {LONGEST}"]
+    for name in names[1:]:
+        client.ask(f"STROKE x{name[1:]} {names[0]} {WIDEST_BEND} -359.99 down/358")
+    client.expect("ADD doubtful WO-1 PANEL", f"OK {progress(0, BENDS)}")
+    client.expect("STROKE off doubtful 1 91 up/0", f"ACCEPTED off {held(1, BENDS, 1)}")
+
+    requests = ["REJECTS", f"ORDER {LONGEST}", f"PROGRAM {LONGEST}", f"FAULTS {names[0]}", "HOLDS"]
     pages = [client.listing(request) for request in requests]
-    assert [len(page) for page in pages] == [1000] * 3
+    assert [len(page) for page in pages] == [1000] * 5
     with ThreadPoolExecutor(20) as pool:
         list(pool.map(report_until_full, range(20)))
 
@@ -244,10 +312,12 @@ def list_while_short_of_memory():
                     time.sleep(0.1)
 
     check_listings()
+    Client().expect("RELEASE doubtful 1", f"OK {progress(1, BENDS)}")
     for end in [kill, stop]:
         end(server)
         server = start_small("rejected")
         check_listings()
+        Client().expect("STATUS doubtful", f"OK {progress(1, BENDS)}")
     stop(server)
 
 
@@ -272,14 +342,17 @@ def run_short_of_connections():
 def main():
     os.umask(0o022)  # A stricter one would keep the data private with no help from the server.
     with open("programs.csv", "w") as file:
-        file.write("part_number,step,total_steps,bend,orientation\n")
-        for name, bends in [("PANEL", BENDS), (LONGEST, 1000)]:
-            file.writelines(f"{name},{step},{bends},{step},up/0\n" for step in range(1, bends + 1))
-        file.write(f"{WIDEST},1,1,{WIDEST_BEND},down/359\n")
+        file.write("part_number,step,total_steps,bend,orientation,target_angle,tolerance\n")
+        for name, bends, target in [("PANEL", BENDS, "90,0.5"), (LONGEST, 1000, ","),
+                                    ("JUDGED", 1000, "360,360")]:
+            for step in range(1, bends + 1):
+                file.write(f"{name},{step},{bends},{step},up/0,{target}\n")
+        file.write(f"{WIDEST},1,1,{WIDEST_BEND},down/359,,\n")
 
     server = run_brakes_through_a_kill(start())
     check_totals()
     bend_the_longest_program()
+    miss_every_target()
     post_a_scrap()
     assert start(PORT + 1).wait(30) == 3, "a second server on the same data should exit with 3"
     stop(server)
@@ -291,6 +364,7 @@ def main():
 
     check_data_is_private()
     refuse_a_cut_file()
+    hold_many_parts()
     run_short_of_memory()
     list_while_short_of_memory()
     run_short_of_connections()
