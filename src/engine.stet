@@ -9,10 +9,12 @@ import ./programs { Program }
 import ./queries { Faults, Holds, OrderProgress, Rejections }
 import ./rules {
   is_due, is_order_page, is_progress_of, keeps_other_parts, lists_if_rejected, page_of,
-  records_stroke,
+  records_stroke, records_if_fault, is_faults_page, is_holds_page,
 }
 import ./strokes { Report, Verdict }
-import ./tally { Refusal, Tally, is_fair_change, is_sound, serials_of }
+import ./tally {
+  Refusal, Tally, faults_of, is_fair_change, is_sound, latest_fault_of, released_of, serials_of,
+}
 
 pub type Command =
   | add_part(serial: Serial, order: OrderId, part_number: PartNumber, program: Program)
@@ -56,6 +58,12 @@ pub fn execute(edit tally: Tally, command: Command) -> Answer fails Refusal {
       and is_progress_of(progress, tally.parts.get(report.serial))
   }
 
+  claim if command is :stroke(report, received_at) {
+    succeeds
+      and result is :stroke(_, verdict, _)
+      and records_if_fault(old tally, tally, report, verdict, received_at)
+  }
+
   // A rejected report is listed for supervisors, once.
   claim if is_sound(old tally) and command is :stroke(report, received_at) {
     succeeds
@@ -74,6 +82,33 @@ pub fn execute(edit tally: Tally, command: Command) -> Answer fails Refusal {
     } else {
       fails Refusal.unknown_serial
     }
+  }
+
+  // A release covers the faults from 1 to its number, unless the part is scrapped.
+  claim if command is :release(serial, number) {
+    if (old tally).parts.get(serial) is some(was) {
+      if 1 <= number <= latest_fault_of(was) {
+        succeeds
+          and tally.parts.get(serial) is some(part)
+          and released_of(part)
+            == (if was.is_scrapped { released_of(was) } else { max(released_of(was), number) })
+          and part.is_scrapped == was.is_scrapped
+          and is_status(result, tally, serial)
+          and keeps_other_parts(old tally, tally, serial)
+      } else {
+        fails Refusal.unknown_fault
+      }
+    } else {
+      fails Refusal.unknown_serial
+    }
+  }
+
+  // No fault gets past a supervisor: an open one stays open unless a release has its number or a
+  // later one.
+  claim every serial, was in (old tally).parts {
+    tally.parts.get(serial) is some(part)
+      and (released_of(part) == released_of(was)
+        or (command is :release(named, number) and named == serial and released_of(part) <= number))
   }
 
   // A new serial is added as asked. A known one is left as it is, and refused if it's contradicted.
@@ -95,9 +130,15 @@ pub fn execute(edit tally: Tally, command: Command) -> Answer fails Refusal {
     }
   }
 
-  // Only a stroke uses up a stroke id or is listed as rejected, and a refusal changes nothing.
+  // Only a stroke uses up a stroke id, is listed as rejected or is a fault, and a refusal changes
+  // nothing.
   claim if command is not :stroke(_, _) {
-    tally.receipts == (old tally).receipts and tally.rejections == (old tally).rejections
+    tally.receipts == (old tally).receipts
+      and tally.rejections == (old tally).rejections
+      and tally.faults == (old tally).faults
+      and every serial, was in (old tally).parts {
+        tally.parts.get(serial) is some(part) and latest_fault_of(part) == latest_fault_of(was)
+      }
   }
 
   claim if fails { identical(tally, old tally) }
@@ -139,6 +180,25 @@ pub fn look_up(tally: Tally, query: Query) -> Answer {
     result is :rejections(shown)
       and shown.total == tally.rejections.size
       and shown.lines == page_of(tally.rejections, skip)
+  }
+
+  claim if query is :faults(serial, skip) {
+    if tally.parts.has(serial) {
+      result is :faults(shown) and is_faults_page(shown, tally, serial, skip)
+    } else {
+      result is :refused(:unknown_serial)
+    }
+  }
+
+  claim if is_sound(tally) and query is :holds(skip) {
+    result is :holds(shown) and is_holds_page(shown, tally, skip)
+  }
+
+  // A part is never called finished while FAULTS could show an open fault.
+  claim if is_sound(tally) and query is :status(serial) and result is :progress(progress) {
+    if progress.next is :finished {
+      tally.parts.get(serial) is some(part) and released_of(part) == faults_of(tally, serial).size
+    }
   }
 
   // A part that was added can be added again, even if its part number has left the programs file.

@@ -85,8 +85,8 @@ pub fn Part.count_stroke(edit self, made: Bend) -> Verdict {
 }
 
 pub fn Part.add_fault(edit self, held_since: Size) {
-  @standing =
-    Box.of(Standing { latest_fault: @latest_fault() + 1, released: @released(), held_since })
+  latest_fault = Size.of(@latest_fault() + 1) else panic("every fault is kept in memory")
+  @standing = Box.of(Standing { latest_fault, released: @released(), held_since })
 }
 
 // A release that comes late mustn't reopen what a later one released.

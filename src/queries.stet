@@ -2,7 +2,7 @@
 import ./faults { Fault }
 import ./names { OrderId, PartNumber, Serial }
 import ./parts { Part, Progress }
-import ./rules { count_at, is_order_page }
+import ./rules { count_at, is_faults_page, is_holds_page, is_order_page, is_progress_of }
 import ./tally { Hold, Rejection, Tally }
 
 const page_size = 1_000
@@ -38,6 +38,7 @@ pub fn order_progress(tally: Tally, order: OrderId, skip: Size) -> OrderProgress
     invariant stages.started == count_at(:started, tally, serials[..at])
     invariant stages.finished == count_at(:finished, tally, serials[..at])
     invariant stages.scrapped == count_at(:scrapped, tally, serials[..at])
+    invariant stages.held == count_at(:held, tally, serials[..at])
 
     part = listed_part(tally, serial)
     match part.next() {
@@ -71,6 +72,12 @@ pub data FaultLine { number: Int, fault: Frozen<Fault>, is_open: Bool }
 pub data Faults { total: Size, lines: List<FaultLine> }
 
 pub fn faults(tally: Tally, serial: Serial, skip: Size) -> Faults? {
+  claim if tally.parts.has(serial) {
+    result is some(listed) and is_faults_page(listed, tally, serial, skip)
+  } else {
+    result is none
+  }
+
   part = try tally.parts.get(serial)
   recorded = tally.faults.get(serial) else return Faults { total: 0, lines: [] }
   shown = page(recorded, skip)
@@ -86,8 +93,20 @@ pub data HoldLine { hold: Frozen<Hold>, progress: Progress }
 pub data Holds { total: Size, lines: List<HoldLine> }
 
 pub fn holds(tally: Tally, skip: Size) -> Holds {
+  claim if tally.holds.is_valid() { is_holds_page(result, tally, skip) }
+
   var lines = List<HoldLine>(), skipped = 0
   for entry in tally.holds.iter() {
+    invariant lines.size <= page_size and skipped <= skip and (skipped == skip or lines.is_empty())
+    invariant if tally.holds.is_valid() {
+      skipped + lines.size <= tally.holds.entries().size
+        and _rest.entries() == tally.holds.entries()[skipped + lines.size..]
+        and every at, line in lines {
+          line.hold == tally.holds.entries()[skip + at].value
+            and is_progress_of(line.progress, tally.parts.get(line.hold.serial))
+        }
+    }
+
     if skipped < skip {
       skipped += 1
       continue

@@ -1,10 +1,11 @@
 // The rules of SPEC.md, NOTES.md and README.md, in the terms that claims use. None of this is
 // built, and it calls none of the code that it judges.
+import ./faults { FaultKind }
 import ./names { Serial }
 import ./parts { Part, Progress }
-import ./queries { OrderProgress }
+import ./queries { Faults, Holds, OrderProgress }
 import ./strokes { Report, Verdict }
-import ./tally { Receipt, Tally }
+import ./tally { Receipt, Tally, faults_of, is_held, latest_fault_of, released_of }
 
 // A resend gets its first verdict. Any other report is accepted unless there's a reason not to, and
 // then it gets the first reason that applies.
@@ -22,29 +23,70 @@ pub spec fn is_due(verdict: Verdict, tally: Tally, report: Report) -> Bool {
 }
 
 // A new stroke's verdict is kept, and it adds one to its part's count if it was accepted. No other
-// report changes a part or a receipt, and a resend changes nothing at all.
+// report changes a part, a receipt or a fault, and a resend changes nothing at all.
 pub spec fn records_stroke(before: Tally, after: Tally, report: Report, verdict: Verdict) -> Bool {
   if before.receipts.get(report.id) is some(first) {
     return after.parts == before.parts
       and after.receipts == before.receipts
+      and after.faults == before.faults
       and (if first.report == report { identical(after, before) })
   }
 
   after.receipts.get(report.id) == Receipt { report, verdict }
     and (every id, _ in after.receipts { id == report.id or before.receipts.has(id) })
-    and if verdict is :accepted {
-      before.parts.get(report.serial) is some(was)
-        and after.parts.get(report.serial) is some(now)
-        and now.completed == was.completed + 1
-        and not now.is_scrapped
+    and if before.parts.get(report.serial) is some(was) {
+      after.parts.get(report.serial) is some(now)
+        and now.completed == was.completed + (if verdict is :accepted { 1 } else { 0 })
+        and now.is_scrapped == was.is_scrapped
         and keeps_other_parts(before, after, report.serial)
     } else {
       after.parts == before.parts
     }
 }
 
-// A rejected report is listed the first time that it comes, with its part's order and progress
-// then.
+// Returns none if the report isn't a fault.
+spec fn fault_due(tally: Tally, report: Report, verdict: Verdict) -> FaultKind? {
+  if tally.receipts.has(report.id) { return none }
+  if verdict is :rejected(:wrong_bend) { return :wrong_bend }
+  if verdict is :rejected(:wrong_orientation) { return :wrong_orientation }
+  if verdict is :rejected(:part_finished) { return :part_finished }
+  if verdict is not :accepted { return none }
+
+  part = tally.parts.get(report.serial) else return none
+  targets = part.program.targets else return none
+  some(some(target)) = targets.value.get(part.completed) else return none
+  (angle, aim, tolerance) = (report.angle.units, target.angle.units, target.tolerance.units)
+  if aim - tolerance <= angle <= aim + tolerance { none } else { :out_of_tolerance(target) }
+}
+
+// A fault is put on file for its part, open and with the next number. No other report adds one.
+pub spec fn records_if_fault(
+  before: Tally,
+  after: Tally,
+  report: Report,
+  verdict: Verdict,
+  at: Moment,
+) -> Bool {
+  serial = report.serial
+  kind = fault_due(before, report, verdict)
+    else return after.faults == before.faults
+      and after.parts.get(serial)?.standing == before.parts.get(serial)?.standing
+
+  before.parts.get(serial) is some(was)
+    and after.parts.get(serial) is some(now)
+    and latest_fault_of(now) == latest_fault_of(was) + 1
+    and released_of(now) == released_of(was)
+    and is_held(now)
+    and faults_of(after, serial).size == faults_of(before, serial).size + 1
+    and faults_of(after, serial).last() is some(added)
+    and (added.at, added.report, added.kind) == (at, report, kind)
+    and every other: Serial {
+      other == serial or after.faults.get(other) == before.faults.get(other)
+    }
+}
+
+// A rejected report is listed the first time that it comes, with its part's order and the
+// progress that it's answered with.
 pub spec fn lists_if_rejected(
   before: Tally,
   after: Tally,
@@ -57,7 +99,7 @@ pub spec fn lists_if_rejected(
     return after.rejections == before.rejections
   }
 
-  part = before.parts.get(report.serial)
+  part = after.parts.get(report.serial)
   after.rejections.size == before.rejections.size + 1
     and after.rejections.last() is some(added)
     and (added.at, added.report, added.reason) == (at, report, reason)
@@ -71,17 +113,20 @@ pub spec fn keeps_other_parts(before: Tally, after: Tally, serial: Serial) -> Bo
   }
 }
 
-// An answer gives a known part's own count, and the bend that would be accepted next.
+// An answer gives a known part's own count, the bend that would be accepted next, and its latest
+// fault if it's held.
 pub spec fn is_progress_of(shown: Progress?, known: Part?) -> Bool {
   part = known else return shown is none
   progress = shown else return false
   progress.completed == part.completed
     and progress.total == part.program.bends.size
+    and (progress.next is :held(_, _)) == is_held(part)
     and match progress.next {
       :scrapped => part.is_scrapped
       :finished => not part.is_scrapped and part.completed == part.program.bends.size
       :bend(bend) => not part.is_scrapped and part.program.bends.get(part.completed) == bend
-      :held(_, bend) => not part.is_scrapped and part.program.bends.get(part.completed) == bend
+      :held(number, bend) =>
+        number == latest_fault_of(part) and part.program.bends.get(part.completed) == bend
     }
 }
 
@@ -103,6 +148,7 @@ pub spec fn is_order_page(
     and stages.started == count_at(:started, tally, serials)
     and stages.finished == count_at(:finished, tally, serials)
     and stages.scrapped == count_at(:scrapped, tally, serials)
+    and stages.held == count_at(:held, tally, serials)
     and shown.lines.map(line => line.serial) == page_of(serials, skip)
     and every line in shown.lines {
       tally.parts.get(line.serial) is some(part)
@@ -111,7 +157,29 @@ pub spec fn is_order_page(
     }
 }
 
-pub spec type Stage = waiting | started | finished | scrapped
+pub spec fn is_faults_page(shown: Faults, tally: Tally, serial: Serial, skip: Size) -> Bool {
+  page = page_of(faults_of(tally, serial), skip)
+  tally.parts.get(serial) is some(part)
+    and shown.total == faults_of(tally, serial).size
+    and shown.lines.size == page.size
+    and every at, line in shown.lines {
+      line.fault == page[at]
+        and line.number == skip + at + 1
+        and line.is_open == (line.number > released_of(part))
+    }
+}
+
+pub spec fn is_holds_page(shown: Holds, tally: Tally, skip: Size) -> Bool {
+  page = page_of(tally.holds.entries(), skip)
+  shown.total == tally.holds.entries().size
+    and shown.lines.size == page.size
+    and every at, line in shown.lines {
+      line.hold == page[at].value
+        and is_progress_of(line.progress, tally.parts.get(line.hold.serial))
+    }
+}
+
+pub spec type Stage = waiting | started | finished | scrapped | held
 
 pub spec fn count_at(stage: Stage, tally: Tally, serials: [Serial]) -> Int {
   serials.count(serial => tally.parts.get(serial) is some(part) and stage_of(part) == stage)
@@ -119,6 +187,7 @@ pub spec fn count_at(stage: Stage, tally: Tally, serials: [Serial]) -> Int {
 
 spec fn stage_of(part: Part) -> Stage {
   if part.is_scrapped { return :scrapped }
+  if is_held(part) { return :held }
   if part.completed == 0 { return :waiting }
   if part.completed < part.program.bends.size { :started } else { :finished }
 }

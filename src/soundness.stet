@@ -6,6 +6,9 @@ pub spec fn is_sound(tally: Tally) -> Bool {
   lists_each_part_once(tally)
     and counts_each_stroke_once(tally)
     and lists_each_rejection_once(tally)
+    and numbers_each_fault(tally)
+    and lists_each_hold_once(tally)
+    and holds_began_earlier(tally)
 }
 
 // An order lists exactly the parts that were added to it, oldest first, and exists from the first.
@@ -55,7 +58,7 @@ spec fn rejected_for(tally: Tally, report: Report) -> Reason? {
   reason
 }
 
-// Counting a stroke or scrapping a part moves no part into or out of an order.
+// A stroke, a scrap or a release moves no part into or out of an order.
 proof fn same_listings(before: [MapEntry<Serial, Part>], after: [MapEntry<Serial, Part>]) {
   require before.size == after.size
   require every i in 0..before.size {
@@ -63,4 +66,56 @@ proof fn same_listings(before: [MapEntry<Serial, Part>], after: [MapEntry<Serial
   }
 
   claim every order: OrderId { serials_of(before, order) == serials_of(after, order) }
+}
+
+// ## Faults and holds
+
+pub spec fn latest_fault_of(part: Part) -> Int { part.standing?.latest_fault else 0 }
+pub spec fn released_of(part: Part) -> Int { part.standing?.released else 0 }
+
+pub spec fn is_held(part: Part) -> Bool {
+  released_of(part) < latest_fault_of(part) and not part.is_scrapped
+}
+
+pub spec fn hold_began(part: Part) -> Int { part.standing?.held_since else 0 }
+
+pub spec fn faults_of(tally: Tally, serial: Serial) -> [Frozen<Fault>] {
+  tally.faults.get(serial) else []
+}
+
+// A part has as many faults on file as its latest one's number says, and they're all its own.
+spec fn numbers_each_fault(tally: Tally) -> Bool {
+  files_faults_by_serial(tally) and every serial: Serial {
+    faults_of(tally, serial).size
+      == if tally.parts.get(serial) is some(part) { latest_fault_of(part) } else { 0 }
+  }
+}
+
+spec fn files_faults_by_serial(tally: Tally) -> Bool {
+  every serial, faults in tally.faults {
+    faults.size > 0 and every fault in faults { fault.report.serial == serial }
+  }
+}
+
+// The holds are exactly the parts that are held, each under the time that its hold began.
+spec fn lists_each_hold_once(tally: Tally) -> Bool {
+  tally.holds.is_valid()
+    and (every serial, part in tally.parts {
+      if is_held(part) {
+        tally.holds.get(hold_began(part)) is some(hold) and hold.serial == serial
+      }
+    })
+    and (every entry in tally.holds.entries() {
+      tally.parts.get(entry.value.serial) is some(part)
+        and is_held(part)
+        and hold_began(part) == entry.key
+        and (entry.value.order, entry.value.part_number) == (part.order, part.part_number)
+    })
+}
+
+// So a hold that begins now is listed last.
+spec fn holds_began_earlier(tally: Tally) -> Bool {
+  every _, part in tally.parts {
+    if is_held(part) { hold_began(part) < tally.receipts.size }
+  }
 }

@@ -56,8 +56,11 @@ pub spec fn is_fair_change(before: Tally, after: Tally) -> Bool {
         and (now.order, now.part_number, now.program) == (was.order, was.part_number, was.program)
         and (if was.is_scrapped { now == was })
         and (now.completed == was.completed or has_new_stroke(before, after, serial, was, now))
+        and keeps_standing(was, now, before.receipts.size)
     })
-    and (every serial, now in after.parts { before.parts.has(serial) or now.completed == 0 })
+    and (every serial, now in after.parts {
+      before.parts.has(serial) or (now.completed == 0 and now.standing is none)
+    })
 }
 
 // A stroke id is never forgotten, and its verdict never changes.
@@ -65,11 +68,24 @@ spec fn keeps_receipts(before: Tally, after: Tally) -> Bool {
   every id, receipt in before.receipts { after.receipts.get(id) == receipt }
 }
 
-// Listings only grow at the end, so a client that skips what it has seen misses nothing.
+// No fault is forgotten or reopened. A hold keeps its place while it lasts, and a new one is last.
+spec fn keeps_standing(was: Part, now: Part, strokes_received: Int) -> Bool {
+  latest_fault_of(was) <= latest_fault_of(now)
+    and released_of(was) <= released_of(now) <= latest_fault_of(was)
+    and if is_held(now) {
+      hold_began(now) == if is_held(was) { hold_began(was) } else { strokes_received }
+    }
+}
+
+// These listings only grow at the end, so a client that skips what it has seen misses nothing.
 spec fn only_extends_listings(before: Tally, after: Tally) -> Bool {
-  before.rejections.is_prefix_of(after.rejections) and every order, was in before.orders {
-    after.orders.get(order) is some(now) and was.is_prefix_of(now)
-  }
+  before.rejections.is_prefix_of(after.rejections)
+    and (every order, was in before.orders {
+      after.orders.get(order) is some(now) and was.is_prefix_of(now)
+    })
+    and (every serial, was in before.faults {
+      after.faults.get(serial) is some(now) and was.is_prefix_of(now)
+    })
 }
 
 // The count rose by one, for a stroke whose id is new and whose bend was next.
@@ -127,10 +143,14 @@ pub fn Tally.receive(edit self, report: Report, now: Moment) -> Verdict {
         and was.program.bends.get(was.completed) == report.bend)
   }
 
-  // It adds one to its part's count, and no other report changes any part.
+  // It adds one to its part's count, and a rejected one can only give its part a fault. No other
+  // report changes any part.
   claim every serial, was in old @parts {
     if is_new and result is :accepted and serial == report.serial {
       @parts.get(serial) is some(part) and part.completed == was.completed + 1
+    } else if is_new and serial == report.serial {
+      @parts.get(serial) is some(part)
+        and (part.completed, part.is_scrapped) == (was.completed, was.is_scrapped)
     } else {
       @parts.get(serial) == was
     }
@@ -213,6 +233,7 @@ pub fn Tally.release(edit self, serial: Serial, number: Size) {
   held_since = part.held_since()
   part.release(number)
   if held_since is some(since) and part.held_since() is none { _ = @holds.remove(since) }
+  proof same_listings((old @parts).entry_list(), @parts.entry_list())
 }
 
 // ## Snapshots
@@ -238,6 +259,10 @@ pub Tally is state_machine.InRows {
     claim if lists_each_part_once(old self)
         and not (row is :part(serial, _) and (old @parts).has(serial)) {
       lists_each_part_once(self)
+    }
+
+    claim if lists_each_hold_once(old self) and not clashes(row, old self) {
+      lists_each_hold_once(self)
     }
 
     match row {
