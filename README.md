@@ -1,8 +1,9 @@
 # Bend stroke tally server
 
 A TCP server that follows each sheet part through its bend program. Press brake controllers report
-their strokes, and it counts one only if its bend and orientation are the next ones. Supervisors ask
-for an order's progress and for rejected strokes, and can scrap a part. The tally survives restarts.
+their strokes, and it counts one only if its bend and orientation are the next ones. A wrong stroke
+or a bad angle holds its part, until a supervisor releases or scraps it. Supervisors also ask for an
+order's progress and for rejected strokes. The tally survives restarts.
 
 ## Running it
 
@@ -18,20 +19,31 @@ Then connect, as with `nc 127.0.0.1 7400`, and type the lines that are marked `>
     > STROKE brake1-1 s1 1 89.8 up/0
     ACCEPTED brake1-1 1/3 next 3 up/180
     > STROKE brake1-2 s1 3 90.1 up/0
-    REJECTED brake1-2 wrong_orientation 1/3 next 3 up/180
+    REJECTED brake1-2 wrong_orientation 1/3 next 3 up/180 held 1
+    > HOLDS
+    OK 1 of 1
+    s1 WO-1 BRACKET 1/3 next 3 up/180 held 1
+    > FAULTS s1
+    OK 1 of 1
+    2027-01-07T09:30:00.123456Z 1 brake1-2 3 90.10 up/0 wrong_orientation open
+    > RELEASE s1 1
+    OK 1/3 next 3 up/180
     > REJECTS
     OK 1 of 1
-    2027-01-07T09:30:00.123456Z brake1-2 s1 3 90.10 up/0 wrong_orientation WO-1 1/3 next 3 up/180
+    2027-01-07T09:30:00.123456Z brake1-2 s1 3 90.10 up/0 wrong_orientation WO-1 1/3 next 3 up/180 held 1
     > SCRAP s1
     OK 1/3 scrapped
     > ORDER WO-1
-    OK 1 of 1 waiting=0 started=0 finished=0 scrapped=1
+    OK 1 of 1 waiting=0 started=0 finished=0 scrapped=1 held=0
     s1 BRACKET 1/3 scrapped
 
 - There's no sign-in or encryption, so listen only on a network that you trust.
 - The whole tally is kept in memory, and only grows. A million strokes took about 260 MB of memory
-  and 90 MB of disk. When either runs short, `ADD` and `STROKE` get `ERR try_again`.
-- Stop it with SIGTERM before you upgrade. After a crash, start the same build again first.
+  and 90 MB of disk, and nearly twice that if every one was a fault. When either runs short, `ADD`
+  and `STROKE` get `ERR try_again`.
+- Stop it with SIGTERM before you upgrade. After a crash, start the same build again first. Data
+  from before there were holds takes up to about 10% more memory than it did, and once this build
+  has saved it, the old build can't open it.
 - Once it has data, set `DATA_THERE=1`, and it will refuse to start on an empty folder.
 
 ## Bend programs
@@ -39,8 +51,12 @@ Then connect, as with `nc 127.0.0.1 7400`, and type the lines that are marked `>
 They're read at startup from a CSV file like [programs.example.csv](programs.example.csv), whose
 columns may be in any order. Each part number's `step` counts up from 1, to at most 1,000. `bend` is
 the number that the controller reports. An orientation is the sheet's face, `up` or `down`, and its
-turn, from 0 to 359 degrees. A part keeps the program that it was added with, even if the file
-changes.
+turn, from 0 to 359 degrees. A part keeps the program and the targets that it was added with, even
+if the file changes.
+
+**To judge angles, give it the columns `target_angle` and `tolerance`,** both or neither, and
+spelled just so. A row fills both, or leaves both blank for a bend that isn't judged. Each is read,
+rounded and limited like a reported angle, and a tolerance can't be negative.
 
 **Give the file a `total_steps` column,** spelled just so. It's optional, and guards against a file
 that's cut short. Every row then has to give the number of rows that its part number has in the
@@ -51,8 +67,19 @@ file, and the file has to end with a line ending.
 - With it, every program that loads is whole, but a cut can still drop whole programs. Their part
   numbers get `ERR unknown_part_number`.
 
-A bad row, a file with no rows of bends, or one that breaks the rules of `total_steps` stops the
+A bad row, a file with no rows of bends, or one that breaks the rules of these columns stops the
 start, with exit code 2 and a message that says what's wrong. The data folder is left untouched.
+
+## Faults and holds
+
+A stroke with a new id is a *fault* of its part if it's rejected as `wrong_bend`,
+`wrong_orientation` or `part_finished`, which is then the fault's kind. It's a fault of the kind
+`out_of_tolerance` if it's accepted, and its angle differs from its step's target by more than the
+tolerance, with no wrapping at 360. Such a stroke counts, and isn't in `REJECTS`.
+
+Each part's faults are numbered from 1, and are `open` until they're `released`. A part is *held*
+while it has an open fault and isn't scrapped. A hold changes no verdict, so right strokes still
+count, and further faults are recorded.
 
 ## The protocol
 
@@ -71,15 +98,23 @@ and it's what tells a resend from `id_reused`.
 | `STROKE id serial bend angle orientation` | `ACCEPTED id progress` or `REJECTED id reason progress` |
 | `STATUS serial` | `OK progress` |
 | `SCRAP serial` | `OK progress` |
-| `PROGRAM part-number` | `OK n`, and n lines of `bend orientation` |
-| `ORDER order [skip]` | `OK n of total waiting=… started=… finished=… scrapped=…`, and n lines of `serial part-number progress` |
+| `RELEASE serial number` | `OK progress`. It releases faults 1 to that number, unless the part is scrapped. Later ones stay open. |
+| `PROGRAM part-number` | `OK n`, and n lines of `bend orientation`, with `target tolerance` if the bend is judged |
+| `ORDER order [skip]` | `OK n of total waiting=… started=… finished=… scrapped=… held=…`, and n lines of `serial part-number progress` |
 | `REJECTS [skip]` | `OK n of total`, and n lines of `time id serial bend angle orientation reason order progress` |
+| `FAULTS serial [skip]` | `OK n of total`, and n lines of `time number id bend angle orientation kind state`, with `target tolerance` if it's `out_of_tolerance` |
+| `HOLDS [skip]` | `OK n of total`, and n lines of `serial order part-number progress`, for every part that's held now |
 
-- **Progress** is `completed/total` and then `next bend orientation`, `finished` or `scrapped`. In
-  `REJECTS` it's as it was at the time. Progress and order are left out for an unknown serial.
+- **Progress** is `completed/total` and then `next bend orientation`, `finished` or `scrapped`. A
+  held part's ends in `held` and the number of its latest fault, and is never `finished`:
+  `1/3 next 3 up/180 held 2`, or `3/3 held 2`. `ORDER` counts such a part only as held. In
+  `REJECTS`, progress is as in the stroke's first reply. Progress and order are left out for an
+  unknown serial.
 - **A reason** is the first that applies of `id_reused`, `unknown_serial`, `part_scrapped`,
   `part_finished`, `wrong_bend` and `wrong_orientation`.
-- **Listings** are oldest first, with at most 1,000 lines. For more, pass how many to skip.
+- **Listings** are oldest first, with at most 1,000 lines. For more, pass how many to skip. A hold
+  dates from the fault that began it. `HOLDS` shrinks as holds end, so a client that pages through
+  it meanwhile may miss a part, and should begin again from the top.
 - **Stroke ids** are shared by all brakes and never expire, so begin each with the brake's name. A
   resent report gets its first verdict, with the part's progress as it is now. A different report
   with the same id is rejected as `id_reused`.
@@ -87,9 +122,9 @@ and it's what tells a resend from `id_reused`.
   closes the connection, and the requests behind it aren't run. Reconnect, and send again from that
   request on, in the same order. Every request is safe to repeat.
 - **Any other `ERR` changes nothing.** They are `unknown_serial`, `unknown_order`,
-  `unknown_part_number`, `serial_taken` (by another order or part number), `wrong_argument_count`,
-  `bad_name`, `bad_number`, `bad_angle`, `bad_orientation`, `unknown_command` and `too_long`. The
-  last two close the connection.
+  `unknown_part_number`, `serial_taken` (by another order or part number), `unknown_fault` (0, or
+  above the part's latest), `wrong_argument_count`, `bad_name`, `bad_number`, `bad_angle`,
+  `bad_orientation`, `unknown_command` and `too_long`. The last two close the connection.
 
 ## What's proved, and what's tested
 
@@ -106,26 +141,37 @@ query on the tally. The claims' terms are in src/rules.stet, src/soundness.stet 
   changes nothing.
 - Any known part can be scrapped, and no command changes a scrapped part.
 - A new serial is added as asked, and a known one is left as it is. No command removes a part, or
-  changes its order, part number or program. A refused command changes nothing.
-- An answer has the part's own count, and the bend that would be accepted next.
+  changes its order, part number, program or targets. A refused command changes nothing.
+- A stroke is a fault in just the cases above, and is then filed as its part's next, and open. A
+  report whose id is known makes none, so no report makes two.
+- A release is refused unless its number is one of the part's faults. It releases those up to that
+  number, unless the part is scrapped. Nothing else releases a fault, and none is ever reopened.
+- An answer has the part's own count, the bend that would be accepted next, and its latest fault if
+  it's held. A part with an open fault is never given or counted as finished.
 - `ORDER` counts and lists exactly that order's parts, oldest first. `REJECTS` lists each rejected
-  report once, with its reason, and its part's order and progress at the time. Both listings grow
-  only at the end, and a page has the next 1,000 lines, or all that are left.
+  report once, with its reason, its part's order, and the progress in its first reply. `FAULTS`
+  lists a part's faults, with their numbers and states. These listings grow only at the end.
+- `HOLDS` lists exactly the parts that are held, in the order that their holds began.
+- A page of a listing has the next 1,000 lines, or all that are left.
 
 src/restart.stet proves that restoring a snapshot's rows, in order, gives back the same tally.
-src/talk.stet proves that once a request has failed, no later one on its connection is run. It's also
-proved that none of the server's own indexes or sums goes out of range.
+src/talk.stet proves that once a request has failed, no later one on its connection is run. It's
+also proved that none of the server's own indexes or sums goes out of range, apart from a part's
+count of faults, which is checked as it rises.
 
 **The proofs stop** at a parsed command and an answer that isn't yet worded, and at the rows that
 are handed to Stet's state machine. They assume that memory doesn't run out, and that a start loads
 the rows that were saved. Each row's own limits are checked at run time as it's loaded, and `ORDER`
-checks that each part that it lists is known.
+and `HOLDS` check that each part that they list is known.
 
 **The rest is only tested:**
 
-- Reading the programs file, giving each part the right program, parsing requests, rounding angles,
-  timing strokes and wording replies. The tests compare the whole server with a plain model, through
-  restarts and edits to the programs file.
+- Reading the programs file, giving each part the right program and targets, parsing requests,
+  rounding angles, timing strokes and wording replies. The tests compare the whole server with a
+  plain model, through restarts and edits to the programs file.
+- That data from before there were holds gives the same answers. The tests open the folders in
+  test/before_holds, which that build wrote.
+- That `HOLDS` stays quick, which test/run.py tries with 100,000 held parts.
 - That a file with `total_steps` loads only whole programs. The tests cut generated files at every
   byte.
 - That what was confirmed reaches the disk and comes back, and that a request fails if it can't be
