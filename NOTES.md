@@ -1,7 +1,11 @@
 # Notes
 
 ## Open questions
-None.
+- **May a part take a program that doesn't begin with the bends that it has had?** The ticket for
+  `REPROGRAM` names only a scrapped part as one that can't take a program. For now this one gets
+  `ERR cannot_reprogram` too, since its count would stand for bends that were never made, and it
+  could be called finished without them (rules 1 and 14). The cost is that a wrong bend number or
+  orientation in the file can't be mended for a part that has already counted that step.
 
 ## Rules that must always hold
 1. A stroke counts only if its bend and orientation are the next ones in the part's program.
@@ -22,11 +26,17 @@ None.
 12. However late or often they're resent, a report makes at most one fault, and a release clears no
     fault above its number.
 13. A hold changes no verdict.
+14. The strokes that a part has counted are the first bends of its present program, by number and
+    orientation. So `REPROGRAM` refuses a program that's shorter than the count, or that differs
+    within it.
+15. `REPROGRAM` never changes a count, a fault or a hold, and leaves every other part alone.
+16. A part keeps its part number, program and targets through restarts and edits to the programs
+    file. Only `REPROGRAM` changes them.
 
 ## Other rules
 - A wrong stroke holds its part, which goes on expecting the same bend.
 - A part that was saved before there were holds has no targets and no faults, whatever `REJECTS` has
-  for it. Its new strokes can be faults.
+  for it. Its new strokes can be faults, and `REPROGRAM` gives it targets.
 - A tolerance is rounded before its sign is checked, so `-0.004` is 0. A target's or a tolerance's
   cell is blank only if it's empty, and one with a space in it stops the start.
 - A hold keeps its place in `HOLDS` through further faults, and through a release that leaves some
@@ -34,10 +44,14 @@ None.
 - A release can't be undone, and who made it isn't recorded.
 - A number in `RELEASE` that's negative or over 2^56 gets `ERR bad_number`, as it does elsewhere.
 - A malformed report gets its `ERR`, changes nothing, and isn't listed in `REJECTS`.
-- A serial keeps the order and part number that it was added with. One that was added wrongly can be
+- A serial keeps the order that it was added with. One that was added to the wrong order can be
   scrapped, but not corrected.
-- There's no sign-in, so anyone who can reach the port may send any request, including `SCRAP` and
-  `RELEASE`.
+- A part that takes a program with just the bends that it has had is finished, unless it's held.
+- A part's earlier part numbers and programs aren't recorded, and nor is who reprogrammed it.
+- A stroke that was rejected under a part's old program stays rejected under its new one. To count
+  it, report it again with a new id.
+- There's no sign-in, so anyone who can reach the port may send any request, including `SCRAP`,
+  `RELEASE` and `REPROGRAM`.
 - No old record is ever dropped. So one faulty client can fill the memory with rejected strokes, and
   then no brake's strokes count until the server is given more.
 - A finished part can be scrapped, and then counts as scrapped in its order. A scrap can't be
@@ -47,12 +61,14 @@ None.
   serial is added. To count it, report it again with a new id.
 - A program may repeat a bend number, as for a hem.
 - `REJECTS` lists each rejected report once, however often it's resent.
-- `ADD` needs its part number to be in the programs file, unless it's a repeat.
+- `ADD` needs its part number to be in the programs file, unless it's a repeat. `REPROGRAM` always
+  does.
 - A connection is closed after an hour of silence, or sooner if the server needs room for another.
   It's also closed if a line takes over 30 seconds to arrive. A line that's unfinished when its
   connection ends is ignored.
-- When memory is short, `SCRAP`, `RELEASE` and queries go on. Every `ADD` and `STROKE` gets
-  `ERR try_again`, even a resend. Under a limit as small as 32 MB, a long page of `ORDER` may be cut
-  off while a snapshot is being written, and has to be asked for again.
+- When memory is short, `SCRAP`, `RELEASE` and queries go on. Every `ADD`, `REPROGRAM` and `STROKE`
+  gets `ERR try_again`, even a resend, unless its part number isn't in the programs file. Under a
+  limit as small as 32 MB, a long page of `ORDER` may be cut off while a snapshot is being written,
+  and has to be asked for again.
 - When the disk is full, only queries go on.
 - Only the server's own user can read the files that it saves.
