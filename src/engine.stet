@@ -21,6 +21,7 @@ pub type Command =
   | stroke(report: Report, received_at: Moment)
   | scrap(Serial)
   | release(serial: Serial, number: Size)
+  | reprogram(serial: Serial, part_number: PartNumber, program: Program)
 
 pub Command is Bytes { is_saved = true }
 
@@ -158,6 +159,10 @@ pub fn execute(edit tally: Tally, command: Command) -> Answer fails Refusal {
     }
     :release(serial, number) => {
       tally.release(serial, number)
+      look_up(tally, :status(serial))
+    }
+    :reprogram(serial, part_number, program) => {
+      tally.reprogram(serial, part_number, program)
       look_up(tally, :status(serial))
     }
   }

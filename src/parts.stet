@@ -98,5 +98,15 @@ pub fn Part.release(edit self, number: Size) {
   }
 }
 
+// Returns false if the part can't take the program. Its count has to stand for the same bends in
+// the new one, or it could be called finished with bends that it never had.
+pub fn Part.reprogram(edit self, part_number: PartNumber, program: Program) -> Bool {
+  made = @program.bends[..@completed]
+  if @is_scrapped or program.bends.first_items(@completed) != made { return false }
+  @part_number = part_number
+  @program = program
+  true
+}
+
 // A finished part can be scrapped too, since a fault may not show until assembly.
 pub fn Part.scrap(edit self) { @is_scrapped = true }

@@ -16,6 +16,7 @@ pub type Request =
   | stroke(Report)
   | scrap(Serial)
   | release(Serial, number: Size)
+  | reprogram(Serial, PartNumber)
   | query(Query)
 
 // Why a line isn't a request. The client gets "ERR" and the case's name.
@@ -45,6 +46,8 @@ pub fn parse(line: [u8]) -> Request {
     })
     ["SCRAP", serial] => :scrap(Serial(parse_name(serial)))
     ["RELEASE", serial, number] => :release(Serial(parse_name(serial)), parse_number(number))
+    ["REPROGRAM", serial, part_number] =>
+      :reprogram(Serial(parse_name(serial)), PartNumber(parse_name(part_number)))
     ["ORDER", order] => :query(:order(OrderId(parse_name(order)), 0))
     ["ORDER", order, skip] => :query(:order(OrderId(parse_name(order)), parse_number(skip)))
     ["REJECTS"] => :query(:rejections(0))
@@ -53,7 +56,7 @@ pub fn parse(line: [u8]) -> Request {
     ["FAULTS", serial, skip] => :query(:faults(Serial(parse_name(serial)), parse_number(skip)))
     ["HOLDS"] => :query(:holds(0))
     ["HOLDS", skip] => :query(:holds(parse_number(skip)))
-    ["PROGRAM" | "ADD" | "STATUS" | "STROKE" | "SCRAP" | "RELEASE", ..]
+    ["PROGRAM" | "ADD" | "STATUS" | "STROKE" | "SCRAP" | "RELEASE" | "REPROGRAM", ..]
       | ["ORDER" | "REJECTS" | "FAULTS" | "HOLDS", ..] => fail Malformed.wrong_argument_count
     else => fail Malformed.unknown_command
   }

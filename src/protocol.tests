@@ -17,6 +17,8 @@ test "every name in a request is 1 to 64 printable ASCII characters" {
     "STATUS #",
     "SCRAP #",
     "RELEASE # 1",
+    "REPROGRAM # p",
+    "REPROGRAM s #",
     "PROGRAM #",
     "ORDER #",
     "ORDER # 1",
@@ -36,6 +38,7 @@ fn refusal_of(request: Str) -> Malformed? {
 
 test refusal_of {
   "RELEASE s1 1 2"  => :wrong_argument_count
+  "REPROGRAM s p q" => :wrong_argument_count
   "FAULTS"          => :wrong_argument_count
   "FAULTS s1 1 2"   => :wrong_argument_count
   "HOLDS 1 2"       => :wrong_argument_count

@@ -61,6 +61,10 @@ fn respond(request: Request, programs: Programs) -> Reply {
     :stroke(report) => execute(:stroke(report, Clock.now()))
     :scrap(serial) => execute(:scrap(serial))
     :release(serial, number) => execute(:release(serial, number))
+    :reprogram(serial, part_number) => {
+      program = programs.get(part_number) else return :answer(:refused(:unknown_part_number))
+      execute(:reprogram(serial, part_number, program))
+    }
     :query(query) => look_up(query)
   }
 }

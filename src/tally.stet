@@ -105,6 +105,7 @@ pub type Refusal =
   | unknown_part_number
   | serial_taken
   | unknown_fault
+  | cannot_reprogram
 
 pub fn Tally.new() -> Tally {
   claim is_sound(result)
@@ -234,6 +235,14 @@ pub fn Tally.release(edit self, serial: Serial, number: Size) {
   part.release(number)
   if held_since is some(since) and part.held_since() is none { _ = @holds.remove(since) }
   proof same_listings((old @parts).entry_list(), @parts.entry_list())
+}
+
+pub fn Tally.reprogram(edit self, serial: Serial, part_number: PartNumber, program: Program) {
+  edit part = @parts.get(serial) else fail Refusal.unknown_serial
+  if not part.reprogram(part_number, program) { fail Refusal.cannot_reprogram }
+
+  // A hold has its own copy of the part number.
+  if part.held_since() is some(since) { _ = @holds.put(since, hold_of(serial, part)) }
 }
 
 // ## Snapshots
