@@ -23,6 +23,7 @@ table Design | text: Str {
   bracket    | "BRACKET"
   clip       | "CLIP"
   hem        | "HEM"
+  hook       | "HOOK"
 }
 
 table Angle | sent: Str  | listed: Str {
@@ -59,6 +60,7 @@ type Step =
   | scrap(Serial)
   | release(Serial, number: FaultNumber)
   | release_all(Serial)
+  | reprogram(Serial, Design)
   | next_stroke(Serial, Angle)  // The right bend, with a new id.
   | right_stroke(Id, Serial, Angle)
   | any_stroke(Id, Serial, Angle, bend: u8, orientation: u8)
@@ -78,6 +80,8 @@ table program_in_file(design: Design, is_edited: Bool) -> List<PlannedBend> {
   :clip    | true  => []
   :hem     | false => []
   :hem     | true  => [planned("2", "up/0", :full_turn), planned("2", "up/0", :exact)]
+  :hook    | false => [planned("1", "up/0", :high), planned("3", "up/180", :exact)]
+  :hook    | true  => [planned("1", "up/0", :unjudged), planned("3", "up/0", :high)]
 }
 
 fn programs_file(is_edited: Bool) -> Text {
@@ -230,6 +234,24 @@ fn Model.release(edit self, serial: Serial, number: Int) -> Text {
   @status(serial)
 }
 
+fn Model.reprogram(edit self, serial: Serial, design: Design) -> Text {
+  program = program_in_file(design, @is_edited)
+  if program.is_empty() { return "ERR unknown_part_number" }
+  place = @added.find_where(piece => piece.serial == serial) else return "ERR unknown_serial"
+  if @scrapped.has(serial) { return "ERR cannot_reprogram" }
+
+  // Each stroke that has counted has to be one that the new program would have counted.
+  for at, entry in @history.filter(entry => entry.stroke.serial == serial and entry.reason == "") {
+    step = program.get(at) else return "ERR cannot_reprogram"
+    if (step.bend, step.orientation) != (entry.stroke.bend, entry.stroke.orientation) {
+      return "ERR cannot_reprogram"
+    }
+  }
+
+  @added[place] = Piece { ..@added[place], design, program }
+  @status(serial)
+}
+
 fn Model.right_stroke(self, id: Text, serial: Serial, angle: Angle) -> Stroke {
   next = @next_bend(serial) else planned("1", "up/0", :unjudged)
   Stroke { id, serial, bend: next.bend, angle: angle.listed, orientation: next.orientation }
@@ -329,6 +351,10 @@ fn check_step(edit model: Model, client: Str, step: Step) {
     }
     :release(serial, number) => check_release(edit model, client, serial, number)
     :release_all(serial) => check_release(edit model, client, serial, model.faults(serial).size)
+    :reprogram(serial, design) => {
+      reply = model.reprogram(serial, design)
+      expect send(client, "REPROGRAM {serial.text} {design.text}") == reply
+    }
     :next_stroke(serial, angle) => {
       stroke = model.right_stroke("new-{model.history.size}", serial, angle)
       check_stroke(edit model, client, stroke, angle.sent)

@@ -1,6 +1,7 @@
 // Putting a part on another program, as clients see it.
-import server/scenarios { write_file }
-import ./scene { file_with_targets, play, programs_file, restart_either_way, with_programs }
+import tasks
+import server/scenarios { power_loss, start, write_file }
+import ./scene { file_with_targets, play, programs_file, restart_either_way, send, with_programs }
 
 with scenarios
 
@@ -196,5 +197,46 @@ test "a stroke that was rejected under the old program doesn't count under the n
       > STROKE b s1 7 90 down/0
       ACCEPTED b 1/1 held 1
       """)
+  })
+}
+
+test "a stroke that races a new program is judged by just one of the two" {
+  with_programs(mended_file, () => {
+    _ = send("setup", "ADD s1 WO-1 BRACKET")
+    expect send("setup", "STROKE a s1 1 90 up/0") == "ACCEPTED a 1/3 next 3 up/180"
+    replies = simulate(only: [], () => {
+      tasks.all(
+        () => send("brake", "STROKE b s1 3 90 up/180"),
+        () => send("office", "REPROGRAM s1 HOOK"),
+      )
+    })
+
+    if replies.1 == "ERR cannot_reprogram" {
+      expect replies.0 == "ACCEPTED b 2/3 next 2 down/90"
+      expect send("office", "STATUS s1") == "OK 2/3 next 2 down/90"
+    } else {
+      expect replies == ("REJECTED b wrong_bend 1/2 next 2 down/0 held 1", "OK 1/2 next 2 down/0")
+      expect send("office", "HOLDS") == "OK 1 of 1\ns1 WO-1 HOOK 1/2 next 2 down/0 held 1"
+    }
+  })
+}
+
+test "whatever fails, a new program that was confirmed is kept, even if it leaves the file" {
+  with_programs(mended_file, () => {
+    _ = send("setup", "ADD s1 WO-1 CLIP")
+    expect send("setup", "STROKE a s1 1 50 up/0") == "ACCEPTED a 1/1 held 1"
+    reply = simulate(() => {
+      heard = send("office", "REPROGRAM s1 HOOK")
+      start([])
+      heard
+    })
+
+    power_loss()
+    write_file("programs.csv", file_without_hook)
+    start([])
+    holds = send("check", "HOLDS")
+    is_kept = holds == "OK 1 of 1\ns1 WO-1 HOOK 1/2 next 2 down/0 held 1"
+    is_undone = holds == "OK 1 of 1\ns1 WO-1 CLIP 1/1 held 1"
+    expect is_kept or (is_undone and not reply.starts_with("OK"))
   })
 }
