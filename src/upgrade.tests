@@ -1,5 +1,5 @@
-// Starts the server on data folders that the last build without holds wrote, and stopped cleanly
-// on. The answers about what it saved are the ones that it gave, apart from held=0.
+// Starts the server on data folders that earlier builds wrote, and stopped cleanly on. The answers
+// about what they saved are the ones that they gave, apart from held=0.
 import server/scenarios
 import ./main
 import ./scene { file_with_targets, play, send }
@@ -11,6 +11,9 @@ const one_part = embed "../test/before_holds/one_part/"
 
 // It has a part at each stage, and rejections for the other five reasons.
 const every_stage = embed "../test/before_holds/every_stage/"
+
+// It had only ADD c1 WO-1 CLIP, and STROKE a c1 1 50 up/0.
+const one_held_part = embed "../test/before_reprogram/"
 
 fn with_old_data(folder: [(Str, [u8])], scene: fn()) {
   paths = folder.map(file => "data/{file.0}")
@@ -60,6 +63,32 @@ test "a part that was saved before there were holds has no targets and no faults
       OK 2 of 2
       T a s1 3 90.00 up/180 wrong_bend WO-1 0/3 next 1 up/0
       T c s1 1 90.00 up/0 wrong_bend WO-1 1/3 next 3 up/180 held 1
+      """)
+  })
+}
+
+test "a part that was saved before there were holds takes targets from REPROGRAM" {
+  with_old_data(one_part, () => {
+    play("""
+      > REPROGRAM s1 BRACKET
+      OK 0/3 next 1 up/0
+      > STROKE b s1 1 12 up/0
+      ACCEPTED b 1/3 next 3 up/180 held 1
+      """)
+  })
+}
+
+test "a held part that was saved before there was REPROGRAM can take a new program" {
+  with_old_data(one_held_part, () => {
+    play("""
+      > HOLDS
+      OK 1 of 1
+      c1 WO-1 CLIP 1/1 held 1
+      > REPROGRAM c1 BRACKET
+      OK 1/3 next 3 up/180 held 1
+      > FAULTS c1
+      OK 1 of 1
+      T 1 a 1 50.00 up/0 out_of_tolerance open 45.00 0.00
       """)
   })
 }
