@@ -154,6 +154,15 @@ def miss_every_target():
     assert last.endswith(" 1000 m1000 1000 -360.00 up/0 out_of_tolerance open 360.00 360.00"), last
 
 
+# Every one of the part's bends is compared with the new program's.
+def reprogram_the_longest_program():
+    client = Client()
+    client.expect("REPROGRAM missed PANEL", "ERR cannot_reprogram")
+    client.expect(f"REPROGRAM missed {LONGEST}", "OK 1000/1000 held 1000")
+    client.expect(f"REPROGRAM {LONGEST} JUDGED", "OK 1000/1000 finished")
+    assert client.listing("HOLDS") == [f"missed WO-2 {LONGEST} 1000/1000 held 1000"]
+
+
 # A web page can make a browser post to a local port.
 def post_a_scrap():
     browser = Client()
@@ -205,6 +214,10 @@ def hold_many_parts():
             (f"STROKE {serial} {serial} 1 91 up/0", f"ACCEPTED {serial} {held(1, BENDS, 1)}"),
         ]])
 
+    def reprogram(serials):
+        progress_now = f"OK {held(1, BENDS, 1)}"
+        Client().expect_all([(f"REPROGRAM {serial} PLATE", progress_now) for serial in serials])
+
     def release(serials):
         released = f"OK {progress(1, BENDS)}"
         Client().expect_all([(f"RELEASE {serial} 1", released) for serial in serials])
@@ -225,6 +238,11 @@ def hold_many_parts():
     hold(["last"])
     holds = all_holds()
     assert len(set(holds)) == parts and (holds[0], holds[-1]) == (f"first {line}", f"last {line}")
+
+    with ThreadPoolExecutor(BRAKES) as pool:
+        list(pool.map(reprogram, shares))
+    holds[1:-1] = [hold.replace("PANEL", "PLATE") for hold in holds[1:-1]]
+    assert all_holds() == holds, "REPROGRAM should change only the holds' part numbers"
 
     for end in [kill, stop]:
         end(server)
@@ -269,6 +287,28 @@ def run_short_of_memory():
         end(server)
         server = start_small("small")
         Client().expect(f"ORDER WO-1 {added}", stages)
+    stop(server)
+
+
+# A longer program takes more memory, though no part is added.
+def reprogram_until_short_of_memory():
+    parts = 2_000
+    server, client = start_small("reprogrammed"), Client()
+    client.expect_all([(f"ADD p{part} WO-1 PANEL", f"OK {progress(0, BENDS)}")
+                       for part in range(parts)])
+    for changed in range(parts):
+        reply = client.ask(f"REPROGRAM p{changed} JUDGED")
+        if reply != f"OK {progress(0, 1000)}":
+            break
+    assert reply == "ERR try_again" and changed > 200, f"part {changed} got {reply}"
+
+    statuses = [(f"STATUS p{part}", f"OK {progress(0, 1000 if part < changed else BENDS)}")
+                for part in range(parts)]
+    Client().expect_all(statuses)
+    for end in [kill, stop]:
+        end(server)
+        server = start_small("reprogrammed")
+        Client().expect_all(statuses)
     stop(server)
 
 
@@ -344,7 +384,7 @@ def main():
     with open("programs.csv", "w") as file:
         file.write("part_number,step,total_steps,bend,orientation,target_angle,tolerance\n")
         for name, bends, target in [("PANEL", BENDS, "90,0.5"), (LONGEST, 1000, ","),
-                                    ("JUDGED", 1000, "360,360")]:
+                                    ("JUDGED", 1000, "360,360"), ("PLATE", BENDS, "91,0.5")]:
             for step in range(1, bends + 1):
                 file.write(f"{name},{step},{bends},{step},up/0,{target}\n")
         file.write(f"{WIDEST},1,1,{WIDEST_BEND},down/359,,\n")
@@ -353,6 +393,7 @@ def main():
     check_totals()
     bend_the_longest_program()
     miss_every_target()
+    reprogram_the_longest_program()
     post_a_scrap()
     assert start(PORT + 1).wait(30) == 3, "a second server on the same data should exit with 3"
     stop(server)
@@ -366,6 +407,7 @@ def main():
     refuse_a_cut_file()
     hold_many_parts()
     run_short_of_memory()
+    reprogram_until_short_of_memory()
     list_while_short_of_memory()
     run_short_of_connections()
 
