@@ -13,7 +13,8 @@ import ./rules {
 }
 import ./strokes { Report, Verdict }
 import ./tally {
-  Refusal, Tally, faults_of, is_fair_change, is_sound, latest_fault_of, released_of, serials_of,
+  Refusal, Tally, bends_made, faults_of, follows_each_program, is_fair_change, is_sound,
+  keeps_programs, latest_fault_of, released_of, serials_of,
 }
 
 pub type Command =
@@ -48,6 +49,8 @@ pub shared port Engine = state_machine.Machine<Tally, Command, Query, Answer, Re
 pub fn execute(edit tally: Tally, command: Command) -> Answer fails Refusal {
   claim is_fair_change(old tally, tally)
   claim if is_sound(old tally) { is_sound(tally) }
+  claim if follows_each_program(old tally) { follows_each_program(tally) }
+  claim if command is not :reprogram(_, _, _) { keeps_programs(old tally, tally) }
 
   // Every report is judged by the rules, and is answered with its verdict and its part's progress.
   claim if command is :stroke(report, _) {
@@ -131,6 +134,31 @@ pub fn execute(edit tally: Tally, command: Command) -> Answer fails Refusal {
     }
   }
 
+  // A part takes any program that begins with the bends that it has had, unless it's scrapped.
+  claim if follows_each_program(old tally) and command is :reprogram(serial, _, program) {
+    if (old tally).parts.get(serial) is some(was) {
+      if not was.is_scrapped and bends_made(old tally, serial).is_prefix_of(program.bends) {
+        succeeds
+      } else {
+        fails Refusal.cannot_reprogram
+      }
+    } else {
+      fails Refusal.unknown_serial
+    }
+  }
+
+  // That changes only its part number and its program, and leaves the other parts alone.
+  claim if succeeds and command is :reprogram(serial, part_number, program) {
+    (old tally).parts.get(serial) is some(was)
+      and tally.parts.get(serial) is some(part)
+      and (part.part_number, part.program) == (part_number, program)
+      and (part.order, part.completed, part.is_scrapped, part.standing)
+        == (was.order, was.completed, was.is_scrapped, was.standing)
+      and tally.orders == (old tally).orders
+      and is_status(result, tally, serial)
+      and keeps_other_parts(old tally, tally, serial)
+  }
+
   // Only a stroke uses up a stroke id, is listed as rejected or is a fault, and a refusal changes
   // nothing.
   claim if command is not :stroke(_, _) {
@@ -206,7 +234,7 @@ pub fn look_up(tally: Tally, query: Query) -> Answer {
     }
   }
 
-  // A part that was added can be added again, even if its part number has left the programs file.
+  // ADD can be repeated with a part's present part number, even if that has left the programs file.
   claim if query is :add_without_program(serial, order, part_number) {
     if tally.parts.get(serial) is some(was)
         and (was.order, was.part_number) == (order, part_number) {

@@ -58,7 +58,7 @@ spec fn rejected_for(tally: Tally, report: Report) -> Reason? {
   reason
 }
 
-// A stroke, a scrap or a release moves no part into or out of an order.
+// A stroke, a scrap, a release or a new program moves no part into or out of an order.
 proof fn same_listings(before: [MapEntry<Serial, Part>], after: [MapEntry<Serial, Part>]) {
   require before.size == after.size
   require every i in 0..before.size {
@@ -66,6 +66,40 @@ proof fn same_listings(before: [MapEntry<Serial, Part>], after: [MapEntry<Serial
   }
 
   claim every order: OrderId { serials_of(before, order) == serials_of(after, order) }
+}
+
+// ## The bends that were made
+
+// A part's program begins with the bends that were really made on it, however it came by that
+// program. So it's never finished with a bend missing, wrong or out of order. This is true of every
+// tally too, but the proofs are much slower with it inside `is_sound`.
+pub spec fn follows_each_program(tally: Tally) -> Bool {
+  opaque
+  every serial: Serial { bends_made(tally, serial) == bends_counted(tally, serial) }
+}
+
+// The bends of the strokes that were accepted for a part, oldest first.
+pub spec fn bends_made(tally: Tally, serial: Serial) -> [Bend] {
+  tally.receipts.values()
+    .filter(receipt => receipt.verdict is :accepted and receipt.report.serial == serial)
+    .map(receipt => receipt.report.bend)
+}
+
+spec fn bends_counted(tally: Tally, serial: Serial) -> [Bend] {
+  part = tally.parts.get(serial) else return []
+  part.program.bends[..part.completed]
+}
+
+// An accepted stroke adds the same bend to both sides, and a rejected one adds none.
+proof fn follows_after_stroke(before: Tally, after: Tally, report: Report, verdict: Verdict) {
+  require after.receipts.values() == before.receipts.values() + [Receipt { report, verdict }]
+  require every serial: Serial {
+    bends_counted(after, serial)
+      == bends_counted(before, serial)
+        + if verdict is :accepted and serial == report.serial { [report.bend] } else { [] }
+  }
+
+  claim if follows_each_program(before) { follows_each_program(after) }
 }
 
 // ## Faults and holds

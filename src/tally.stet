@@ -7,7 +7,7 @@ import server/state_machine
 import ./faults { Fault, fault_kind }
 import ./names { OrderId, PartNumber, Serial, StrokeId }
 import ./parts { Part, Progress }
-import ./programs { Program }
+import ./programs { Bend, Program }
 import ./strokes { Reason, Report, Verdict }
 
 // The first report that had a stroke id, and what became of it.
@@ -43,8 +43,12 @@ pub type Tally {
   reuses: Set<Report> = Set(),
 }
   claim every pub method except [restore] { is_fair_change(old self, self) }
+  claim every pub method except [restore, reprogram] { keeps_programs(old self, self) }
   claim every pub method except [restore] {
     if is_sound(old self) { is_sound(self) }
+  }
+  claim every pub method except [restore] {
+    if follows_each_program(old self) { follows_each_program(self) }
   }
 
 // What no command may ever do, including any that's added later.
@@ -53,7 +57,7 @@ pub spec fn is_fair_change(before: Tally, after: Tally) -> Bool {
     and only_extends_listings(before, after)
     and (every serial, was in before.parts {
       after.parts.get(serial) is some(now)
-        and (now.order, now.part_number, now.program) == (was.order, was.part_number, was.program)
+        and now.order == was.order
         and (if was.is_scrapped { now == was })
         and (now.completed == was.completed or has_new_stroke(before, after, serial, was, now))
         and keeps_standing(was, now, before.receipts.size)
@@ -61,6 +65,13 @@ pub spec fn is_fair_change(before: Tally, after: Tally) -> Bool {
     and (every serial, now in after.parts {
       before.parts.has(serial) or (now.completed == 0 and now.standing is none)
     })
+}
+
+pub spec fn keeps_programs(before: Tally, after: Tally) -> Bool {
+  every serial, was in before.parts {
+    after.parts.get(serial) is some(now)
+      and (now.part_number, now.program) == (was.part_number, was.program)
+  }
 }
 
 // A stroke id is never forgotten, and its verdict never changes.
@@ -108,7 +119,7 @@ pub type Refusal =
   | cannot_reprogram
 
 pub fn Tally.new() -> Tally {
-  claim is_sound(result)
+  claim is_sound(result) and follows_each_program(result)
   claim result.parts.is_empty() and result.receipts.is_empty()
 
   Tally {}
@@ -185,6 +196,7 @@ pub fn Tally.receive(edit self, report: Report, now: Moment) -> Verdict {
   proof same_listings((old @parts).entry_list(), @parts.entry_list())
   @receipts[report.id] = Receipt { report, verdict }
   if verdict is :rejected(reason) { @rejections.push(Frozen.of(@rejection(report, reason, now))) }
+  proof follows_after_stroke(old self, self, report, verdict)
   verdict
 }
 
@@ -243,6 +255,7 @@ pub fn Tally.reprogram(edit self, serial: Serial, part_number: PartNumber, progr
 
   // A hold has its own copy of the part number.
   if part.held_since() is some(since) { _ = @holds.put(since, hold_of(serial, part)) }
+  proof same_listings((old @parts).entry_list(), @parts.entry_list())
 }
 
 // ## Snapshots
