@@ -254,7 +254,7 @@ pub fn look_up(tally: Tally, query: Query) -> Answer {
       :faults(queries.faults(tally, serial, skip) else return :refused(:unknown_serial))
     :holds(skip) => :holds(queries.holds(tally, skip))
     :add_without_program(serial, order, part_number) => if tally.parts.get(serial) is some(part)
-        and part.was_added_as(order, part_number) {
+        and part.agrees_with(order, part_number) {
       :progress(part.progress())
     } else {
       :refused(:unknown_part_number)

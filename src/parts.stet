@@ -39,7 +39,7 @@ pub fn Part.new(take order: OrderId, take part_number: PartNumber, take program:
   Part { order, part_number, program }
 }
 
-pub fn Part.was_added_as(self, order: OrderId, part_number: PartNumber) -> Bool {
+pub fn Part.agrees_with(self, order: OrderId, part_number: PartNumber) -> Bool {
   @order == order and @part_number == part_number
 }
 

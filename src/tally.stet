@@ -134,7 +134,7 @@ pub fn Tally.add_part(
   program: Program,
 ) {
   if @parts.get(serial) is some(part) {
-    if not part.was_added_as(order, part_number) { fail Refusal.serial_taken }
+    if not part.agrees_with(order, part_number) { fail Refusal.serial_taken }
     return
   }
 
