@@ -27,8 +27,7 @@
     fault above its number.
 13. A hold changes no verdict.
 14. The strokes that a part has counted are the first bends of its present program, by number and
-    orientation. So `REPROGRAM` refuses a program that's shorter than the count, or that differs
-    within it.
+    orientation.
 15. `REPROGRAM` never changes a count, a fault or a hold, and leaves every other part alone.
 16. A part keeps its part number, program and targets through restarts and edits to the programs
     file. Only `REPROGRAM` changes them.

@@ -3,7 +3,8 @@
 A TCP server that follows each sheet part through its bend program. Press brake controllers report
 their strokes, and it counts one only if its bend and orientation are the next ones. A wrong stroke
 or a bad angle holds its part, until a supervisor releases or scraps it. Supervisors also ask for an
-order's progress and for rejected strokes. The tally survives restarts.
+order's progress and for rejected strokes, and can put a part on another program. The tally survives
+restarts.
 
 ## Running it
 
@@ -39,8 +40,8 @@ Then connect, as with `nc 127.0.0.1 7400`, and type the lines that are marked `>
 
 - There's no sign-in or encryption, so listen only on a network that you trust.
 - The whole tally is kept in memory, and only grows. A million strokes took about 260 MB of memory
-  and 90 MB of disk, and nearly twice that if every one was a fault. When either runs short, `ADD`
-  and `STROKE` get `ERR try_again`.
+  and 90 MB of disk, and nearly twice that if every one was a fault. When either runs short, `ADD`,
+  `REPROGRAM` and `STROKE` get `ERR try_again`.
 - Stop it with SIGTERM before you upgrade. After a crash, start the same build again first. Data
   from before there were holds takes up to about 10% more memory than it did, and once this build
   has saved it, the old build can't open it.
@@ -52,7 +53,7 @@ They're read at startup from a CSV file like [programs.example.csv](programs.exa
 columns may be in any order. Each part number's `step` counts up from 1, to at most 1,000. `bend` is
 the number that the controller reports. An orientation is the sheet's face, `up` or `down`, and its
 turn, from 0 to 359 degrees. A part keeps the program and the targets that it was added with, even
-if the file changes.
+if the file changes, until it's reprogrammed.
 
 **To judge angles, give it the columns `target_angle` and `tolerance`,** both or neither, and
 spelled just so. A row fills both, or leaves both blank for a bend that isn't judged. Each is read,
@@ -63,7 +64,7 @@ that's cut short. Every row then has to give the number of rows that its part nu
 file, and the file has to end with a line ending.
 
 - Without the column, a cut can go unnoticed. Parts that are added then keep a short or wrong
-  program for good, and may be called finished too soon.
+  program until they're reprogrammed, and may be called finished too soon.
 - With it, every program that loads is whole, but a cut can still drop whole programs. Their part
   numbers get `ERR unknown_part_number`.
 
@@ -80,6 +81,21 @@ tolerance, with no wrapping at 360. Such a stroke counts, and isn't in `REJECTS`
 Each part's faults are numbered from 1, and are `open` until they're `released`. A part is *held*
 while it has an open fault and isn't scrapped. A hold changes no verdict, so right strokes still
 count, and further faults are recorded.
+
+## Putting a part on the right program
+
+`REPROGRAM serial part-number` gives a part that part number, with the bends and targets that `ADD`
+would now give a new part. To pass on a mended target, restart the server on the mended file, and
+reprogram each part with the part number that it already has.
+
+The part keeps its order, its count, its faults and its place in `ORDER` and `HOLDS`, and carries on
+from that count. The new targets apply from its next stroke. Old lines of `FAULTS` and `REJECTS`
+stay as they are, and a repeated `ADD` is compared with the new part number.
+
+A refusal is the first that applies of `unknown_part_number`, `unknown_serial` and
+`cannot_reprogram`. The last is for a part that's scrapped, or a program that doesn't begin with the
+bends that the part has counted, with the same numbers and orientations. So a program that's shorter
+than the count is refused. Those bends' targets may differ, and their angles aren't judged again.
 
 ## The protocol
 
@@ -99,6 +115,7 @@ and it's what tells a resend from `id_reused`.
 | `STATUS serial` | `OK progress` |
 | `SCRAP serial` | `OK progress` |
 | `RELEASE serial number` | `OK progress`. It releases faults 1 to that number, unless the part is scrapped. Later ones stay open. |
+| `REPROGRAM serial part-number` | `OK progress`, in the new program |
 | `PROGRAM part-number` | `OK n`, and n lines of `bend orientation`, with `target tolerance` if the bend is judged |
 | `ORDER order [skip]` | `OK n of total waiting=… started=… finished=… scrapped=… held=…`, and n lines of `serial part-number progress` |
 | `REJECTS [skip]` | `OK n of total`, and n lines of `time id serial bend angle orientation reason order progress` |
@@ -120,11 +137,14 @@ and it's what tells a resend from `id_reused`.
   with the same id is rejected as `id_reused`.
 - **After `ERR try_again` or no reply,** the request may or may not have been saved. `ERR try_again`
   closes the connection, and the requests behind it aren't run. Reconnect, and send again from that
-  request on, in the same order. Every request is safe to repeat.
+  request on, in the same order. Every request is safe to repeat. But `REPROGRAM` has no id, so the
+  last to arrive wins, and a repeat goes by the programs file as of the latest start. If its part
+  number has left the file, it's refused even though the first try may have been saved.
 - **Any other `ERR` changes nothing.** They are `unknown_serial`, `unknown_order`,
   `unknown_part_number`, `serial_taken` (by another order or part number), `unknown_fault` (0, or
-  above the part's latest), `wrong_argument_count`, `bad_name`, `bad_number`, `bad_angle`,
-  `bad_orientation`, `unknown_command` and `too_long`. The last two close the connection.
+  above the part's latest), `cannot_reprogram`, `wrong_argument_count`, `bad_name`, `bad_number`,
+  `bad_angle`, `bad_orientation`, `unknown_command` and `too_long`. The last two close the
+  connection.
 
 ## What's proved, and what's tested
 
@@ -140,8 +160,14 @@ query on the tally. The claims' terms are in src/rules.stet, src/soundness.stet 
 - No command forgets a stroke id or changes its verdict. A resent report gets that verdict, and
   changes nothing.
 - Any known part can be scrapped, and no command changes a scrapped part.
-- A new serial is added as asked, and a known one is left as it is. No command removes a part, or
-  changes its order, part number, program or targets. A refused command changes nothing.
+- A new serial is added as asked, and a known one is left as it is. No command removes a part or
+  changes its order, and only `REPROGRAM` changes its part number, program or targets. A refused
+  command changes nothing.
+- A known part takes a new program exactly when it isn't scrapped, and the program begins with the
+  bends that it has had. That changes no count, fault or hold, no line of `REJECTS`, and no other
+  part.
+- A part's program always begins with the bends of its accepted strokes, in order. So however it's
+  reprogrammed, it's never finished with a bend missing, wrong or out of order.
 - A stroke is a fault in just the cases above, and is then filed as its part's next, and open. A
   report whose id is known makes none, so no report makes two.
 - A release is refused unless its number is one of the part's faults. It releases those up to that
@@ -166,11 +192,11 @@ and `HOLDS` check that each part that they list is known.
 
 **The rest is only tested:**
 
-- Reading the programs file, giving each part the right program and targets, parsing requests,
-  rounding angles, timing strokes and wording replies. The tests compare the whole server with a
-  plain model, through restarts and edits to the programs file.
-- That data from before there were holds gives the same answers. The tests open the folders in
-  test/before_holds, which that build wrote.
+- Reading the programs file, finding the right program and targets for `ADD` and `REPROGRAM`,
+  parsing requests, rounding angles, timing strokes and wording replies. The tests compare the whole
+  server with a plain model, through restarts and edits to the programs file.
+- That data from earlier builds gives the same answers. The tests open the folders in
+  test/before_holds and test/before_reprogram, which those builds wrote.
 - That `HOLDS` stays quick, which test/run.py tries with 100,000 held parts.
 - That a file with `total_steps` loads only whole programs. The tests cut generated files at every
   byte.
