@@ -154,9 +154,9 @@ query on the tally. The claims' terms are in src/rules.stet, src/soundness.stet 
 - A stroke with a new id is accepted exactly when its part is known and isn't scrapped, and its bend
   and orientation are the next ones in the part's program. Otherwise it gets the first reason that
   applies.
-- An accepted stroke adds one to that part's count. A count changes in no other way, always equals
-  the number of different stroke ids that were accepted for the part, and never passes the program's
-  length.
+- Accepting a new stroke adds one to its part's count. A count changes in no other way, always
+  equals the number of different stroke ids that were accepted for the part, and never passes the
+  program's length.
 - No command forgets a stroke id or changes its verdict. A resent report gets that verdict, and
   changes nothing.
 - Any known part can be scrapped, and no command changes a scrapped part.
@@ -164,16 +164,18 @@ query on the tally. The claims' terms are in src/rules.stet, src/soundness.stet 
   changes its order, and only `REPROGRAM` changes its part number, program or targets. A refused
   command changes nothing.
 - A known part takes a new program exactly when it isn't scrapped, and the program begins with the
-  bends that it has had. That changes no count, fault or hold, no line of `REJECTS`, and no other
-  part.
-- A part's program always begins with the bends of its accepted strokes, in order. So however it's
-  reprogrammed, it's never finished with a bend missing, wrong or out of order.
-- A stroke is a fault in just the cases above, and is then filed as its part's next, and open. A
-  report whose id is known makes none, so no report makes two.
+  bends that the part has counted. That changes no count, fault or hold, no line of `REJECTS`, and
+  no other part.
+- A part is finished only if its accepted strokes are all the bends of its present program, in
+  order. This goes by bend number and orientation, and not by angle. So a part that was bent before
+  it was reprogrammed can be finished with an angle that its new program wouldn't allow.
+- A stroke is a fault in just the cases under "Faults and holds". A new fault is open, and gets its
+  part's next number. A report whose id was already received makes no fault.
 - A release is refused unless its number is one of the part's faults. It releases those up to that
   number, unless the part is scrapped. Nothing else releases a fault, and none is ever reopened.
-- An answer has the part's own count, the bend that would be accepted next, and its latest fault if
-  it's held. A part with an open fault is never given or counted as finished.
+- A part's progress gives its count, the bend that would be accepted next, and its latest fault if
+  it's held. While a part has an open fault, it's never shown or counted as finished, except in old
+  lines of `REJECTS`.
 - `ORDER` counts and lists exactly that order's parts, oldest first. `REJECTS` lists each rejected
   report once, with its reason, its part's order, and the progress in its first reply. `FAULTS`
   lists a part's faults, with their numbers and states. These listings grow only at the end.
@@ -181,20 +183,22 @@ query on the tally. The claims' terms are in src/rules.stet, src/soundness.stet 
 - A page of a listing has the next 1,000 lines, or all that are left.
 
 src/restart.stet proves that restoring a snapshot's rows, in order, gives back the same tally.
-src/talk.stet proves that once a request has failed, no later one on its connection is run. It's
-also proved that none of the server's own indexes or sums goes out of range, apart from a part's
-count of faults, which is checked as it rises.
+src/talk.stet proves that after `ERR try_again`, no later request on that connection is run. Later
+requests do still run after a rejected stroke, or an error such as `ERR bad_angle`. It's also proved
+that none of the server's own indexes or sums goes out of range, apart from a part's count of
+faults, which is checked as it rises.
 
-**The proofs stop** at a parsed command and an answer that isn't yet worded, and at the rows that
-are handed to Stet's state machine. They assume that memory doesn't run out, and that a start loads
-the rows that were saved. Each row's own limits are checked at run time as it's loaded, and `ORDER`
-and `HOLDS` check that each part that they list is known.
+**The proofs stop** short of the protocol and the disk. They cover what the tally does with a
+command, but not how a request becomes that command or how its reply is worded. They assume that
+memory doesn't run out, that a start loads the rows that were saved, and that any data from an
+earlier build is consistent. Each row's own limits are checked at run time as it's loaded, and
+`ORDER` and `HOLDS` check that each part that they list is known.
 
 **The rest is only tested:**
 
 - Reading the programs file, finding the right program and targets for `ADD` and `REPROGRAM`,
-  parsing requests, rounding angles, timing strokes and wording replies. The tests compare the whole
-  server with a plain model, through restarts and edits to the programs file.
+  parsing requests, rounding angles, noting when a stroke arrived and wording replies. The tests
+  compare the whole server with a plain model, through restarts and edits to the programs file.
 - That data from earlier builds gives the same answers. The tests open the folders in
   test/before_holds and test/before_reprogram, which those builds wrote.
 - That `HOLDS` stays quick, which test/run.py tries with 100,000 held parts.
