@@ -46,3 +46,50 @@ and then bend 2 `down/0`.
    added to the wrong order gets `ERR serial_taken` in the right one, even after it's scrapped.
 9. **Paging through `HOLDS` can miss a held part.** With 1,001 holds, read the first page, release
    one of them, and ask for `HOLDS 1000`. It gives `OK 0 of 1000`, so the last hold is never shown.
+
+## 2027-01-07, of 30dc9be (the same code again)
+
+**No bug was found.** This looked where the review above didn't, again on the built server:
+
+- Failed writes and syncs, injected in nine patterns while 8 brakes pipelined and resent `ADD`,
+  `STROKE`, `REPROGRAM` and `RELEASE`, and then a kill. No stroke was lost or wrongly rejected.
+- Data from four earlier builds, with programs of 305 lengths. It was opened after stops and
+  crashes, reprogrammed, and then given back to the old build.
+- 30 million strokes, with stops, and SIGTERM while loading. Starts under too low a memory limit.
+- Up to 6,000 clients that asked for listings and didn't read them, with and without a memory limit.
+- A backlog of 100,000 requests on one connection, a slow disk, 500,000 reports with one id,
+  requests sent a byte at a time, and a second server on the same port.
+- Names that look like URLs or HTTP, and 26 programs files with a spreadsheet's or a typist's slips.
+
+### For the owner to decide
+
+Each was seen, and could hurt a user. The first three are the server library's way of holding off
+callers, stopping and starting, and the rest follow README.md or NOTES.md. The worst is first.
+
+1. **After a flood that reaches the memory limit, a brake can wait minutes on an idle server.** Set
+   `STET_MEMORY=128M`, and make 1,000 rejections with 64-character ids and serials. Have 1,500
+   clients each send `REJECTS` 30 times, read nothing, and close after 3 s. Then connect several
+   times, with one `STROKE` each. In most runs one of the first few got no reply for seconds or
+   minutes, and some for over 400 s. Connections that stayed open were still answered. A brake that
+   gave up after 5 s and reconnected got through. It didn't happen without a limit.
+2. **A very large tally can't be stopped cleanly for an upgrade.** With 30 million strokes (7 GB),
+   SIGTERM gave up on its snapshot after 20 s, twice running. It logged that, but exited with 0.
+   Another build then refused the data, with advice to stop the first by SIGTERM or to set
+   `DATA_NEW_RULES=1`, which README.md doesn't mention. With 10 million, the stop took 8 s and
+   worked.
+3. **With less memory than its tally needs, it says that it's listening, and answers nothing.** Fill
+   it at `STET_MEMORY=128M`, and restart it at `88M`. `STATUS` got no reply in 30 s, though NOTES.md
+   says that queries go on when memory is short. At `96M` they did. The data is unharmed.
+4. **Ditto marks can drop a bend, in a file without `total_steps`.** Give a program of three rows a
+   `note` column, with a lone `"` in rows 2 and 3. That's one quoted cell, so the server starts with
+   no warning, and two strokes give `2/2 finished`. With `total_steps`, the start stops.
+5. **A wrong stroke from before there were holds doesn't hold its part.** Have the old build reject
+   one as `wrong_orientation`, upgrade, and make the right stroke. It's `1/1 finished`, and only
+   `REJECTS` shows the wrong one.
+6. **A backlog is slow on a slow disk, even when it's all resends.** Each request on a connection
+   waits for its own sync. At 10 ms a sync, 2,000 took 21 s each time that they were sent, and the
+   first reply took 2 s. A controller with a shorter timeout would never see one.
+
+Two more are unlikely to matter. Paging through one order of a million parts took 71 s, against 0.5
+s for 100,000. And `REPROGRAM s1 HTTP/1.1` as a connection's first line is taken for a browser's,
+and closes it with no reply.
