@@ -2,7 +2,7 @@
 // about what they saved are the ones that they gave, apart from held=0.
 import server/scenarios
 import ./main
-import ./scene { file_with_targets, play, send }
+import ./scene { file_with_targets, play, restart_either_way, send }
 
 with scenarios
 
@@ -14,6 +14,12 @@ const every_stage = embed "../test/before_holds/every_stage/"
 
 // It had only ADD c1 WO-1 CLIP, and STROKE a c1 1 50 up/0.
 const one_held_part = embed "../test/before_reprogram/"
+
+// In order, it had:
+// - s1, a CLIP that was bent to 45 and then reprogrammed as a BRACKET
+// - s3, a finished CLIP, and then STROKE b s3 1 45 down/0, which reused an id
+// - s2, a BRACKET that's held for its first bend, of 45
+const unchecked = embed "../test/before_angle_checks/"
 
 fn with_old_data(folder: [(Str, [u8])], scene: fn()) {
   paths = folder.map(file => "data/{file.0}")
@@ -89,6 +95,35 @@ test "a held part that was saved before there was REPROGRAM can take a new progr
       > FAULTS c1
       OK 1 of 1
       T 1 a 1 50.00 up/0 out_of_tolerance open 45.00 0.00
+      """)
+  })
+}
+
+test "REPROGRAM judges the angles of strokes that were counted before there were targets" {
+  with_old_data(every_stage, () => {
+    for _ in 0..2 {
+      play("""
+        > REPROGRAM s2 BRACKET
+        ERR cannot_reprogram
+        > REPROGRAM c1 BRACKET
+        ERR cannot_reprogram
+        > REPROGRAM c1 CLIP
+        OK 1/1 finished
+        """)
+      restart_either_way()
+    }
+  })
+}
+
+test "a part that an earlier build let take a target that it had missed can keep it" {
+  with_old_data(unchecked, () => {
+    play("""
+      > REPROGRAM s1 BRACKET
+      OK 1/3 next 3 up/180
+      > REPROGRAM s1 CLIP
+      OK 1/1 finished
+      > REPROGRAM s1 BRACKET
+      ERR cannot_reprogram
       """)
   })
 }
