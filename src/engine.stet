@@ -14,7 +14,8 @@ import ./rules {
 import ./strokes { Report, Verdict }
 import ./tally {
   Refusal, Tally, bends_made, faults_of, follows_each_program, is_fair_change, is_sound,
-  keeps_programs, latest_fault_of, released_of, serials_of,
+  flags_bad_angles, has_bad_angles_in, keeps_bad_angles_flagged, strokes_made, keeps_programs,
+  latest_fault_of, released_of, serials_of,
 }
 
 pub type Command =
@@ -50,6 +51,7 @@ pub fn execute(edit tally: Tally, command: Command) -> Answer fails Refusal {
   claim is_fair_change(old tally, tally)
   claim if is_sound(old tally) { is_sound(tally) }
   claim if follows_each_program(old tally) { follows_each_program(tally) }
+  claim if is_sound(old tally) { keeps_bad_angles_flagged(old tally, tally) }
   claim if command is not :reprogram(_, _, _) { keeps_programs(old tally, tally) }
 
   // Every report is judged by the rules, and is answered with its verdict and its part's progress.
@@ -231,6 +233,19 @@ pub fn look_up(tally: Tally, query: Query) -> Answer {
   claim if is_sound(tally) and query is :status(serial) and result is :progress(progress) {
     if progress.next is :finished {
       tally.parts.get(serial) is some(part) and released_of(part) == faults_of(tally, serial).size
+    }
+  }
+
+  // Nor is it called finished with an angle that its program doesn't allow, unless that stroke was
+  // a fault and was released.
+  claim if is_sound(tally) and query is :status(serial) and result is :progress(progress) {
+    if progress.next is :finished and flags_bad_angles(tally, serial) {
+      tally.parts.get(serial) is some(part)
+        and has_bad_angles_in(
+          faults_of(tally, serial)[..released_of(part)],
+          part.program,
+          strokes_made(tally, serial),
+        )
     }
   }
 

@@ -246,6 +246,11 @@ fn Model.reprogram(edit self, serial: Serial, design: Design) -> Text {
     if (step.bend, step.orientation) != (entry.stroke.bend, entry.stroke.orientation) {
       return "ERR cannot_reprogram"
     }
+
+    is_judged_anew = step.target != @added[place].program[at].target
+    if is_judged_anew and not step.target.allowed.words().has(entry.stroke.angle) {
+      return "ERR cannot_reprogram"
+    }
   }
 
   @added[place] = Piece { ..@added[place], design, program }

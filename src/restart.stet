@@ -8,6 +8,7 @@ pub fn restarted(saved: Tally) -> Tally {
   // The tally is the same as before, so all that's proved of commands holds across restarts too.
   claim is_same(result, saved) and is_sound(result)
   claim if follows_each_program(saved) { follows_each_program(result) }
+  claim keeps_bad_angles_flagged(saved, result)
 
   proof maps_go_by_entries()
   rows = snapshot(saved)

@@ -78,11 +78,15 @@ pub spec fn follows_each_program(tally: Tally) -> Bool {
   every serial: Serial { bends_made(tally, serial) == bends_counted(tally, serial) }
 }
 
-// The bends of the strokes that were accepted for a part, oldest first.
-pub spec fn bends_made(tally: Tally, serial: Serial) -> [Bend] {
+// The strokes that were accepted for a part, oldest first.
+pub spec fn strokes_made(tally: Tally, serial: Serial) -> [Report] {
   tally.receipts.values()
     .filter(receipt => receipt.verdict is :accepted and receipt.report.serial == serial)
-    .map(receipt => receipt.report.bend)
+    .map(receipt => receipt.report)
+}
+
+pub spec fn bends_made(tally: Tally, serial: Serial) -> [Bend] {
+  strokes_made(tally, serial).map(report => report.bend)
 }
 
 spec fn bends_counted(tally: Tally, serial: Serial) -> [Bend] {
@@ -100,6 +104,41 @@ proof fn follows_after_stroke(before: Tally, after: Tally, report: Report, verdi
   }
 
   claim if follows_each_program(before) { follows_each_program(after) }
+}
+
+// ## The angles that were made
+
+// Each of a part's angles that its present program doesn't allow is on file as a fault. It's said
+// of one part, since it may be false of one that an earlier version reprogrammed.
+pub spec fn flags_bad_angles(tally: Tally, serial: Serial) -> Bool {
+  opaque
+  part = tally.parts.get(serial) else return true
+  has_bad_angles_in(faults_of(tally, serial), part.program, strokes_made(tally, serial))
+}
+
+pub spec fn keeps_bad_angles_flagged(before: Tally, after: Tally) -> Bool {
+  every serial: Serial {
+    if flags_bad_angles(before, serial) { flags_bad_angles(after, serial) }
+  }
+}
+
+pub spec fn has_bad_angles_in(faults: [Frozen<Fault>], program: Program, made: [Report]) -> Bool {
+  every at, report in made {
+    is_within(report.angle, target_of(program, at))
+      or any fault in faults { fault.report == report }
+  }
+}
+
+pub spec fn target_of(program: Program, at: Int) -> Target? {
+  targets = program.targets else return none
+  targets.value.get(at) else none
+}
+
+// Any angle will do for a bend that isn't judged.
+pub spec fn is_within(angle: Angle, judged: Target?) -> Bool {
+  target = judged else return true
+  (aim, tolerance) = (target.angle.units, target.tolerance.units)
+  aim - tolerance <= angle.units <= aim + tolerance
 }
 
 // ## Faults and holds

@@ -4,6 +4,7 @@ part soundness, restart
 import bytes { Bytes }
 import sorted { SortedMap }
 import server/state_machine
+import ./angles { Angle, Target }
 import ./faults { Fault, fault_kind }
 import ./names { OrderId, PartNumber, Serial, StrokeId }
 import ./parts { Part, Progress }
@@ -49,6 +50,9 @@ pub type Tally {
   }
   claim every pub method except [restore] {
     if follows_each_program(old self) { follows_each_program(self) }
+  }
+  claim every pub method except [restore] {
+    if is_sound(old self) { keeps_bad_angles_flagged(old self, self) }
   }
 
 // What no command may ever do, including any that's added later.
