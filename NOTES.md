@@ -1,11 +1,7 @@
 # Notes
 
 ## Open questions
-- **May a part take a program that doesn't begin with the bends that it has had?** The ticket for
-  `REPROGRAM` names only a scrapped part as one that can't take a program. For now this one gets
-  `ERR cannot_reprogram` too, since its count would stand for bends that were never made, and it
-  could be called finished without them (rules 1 and 14). The cost is that a wrong bend number or
-  orientation in the file can't be mended for a part that has already counted that step.
+None.
 
 ## Rules that must always hold
 1. A stroke counts only if its bend and orientation are the next ones in the part's program.
@@ -31,11 +27,13 @@
 15. `REPROGRAM` never changes a count, a fault or a hold, and leaves every other part alone.
 16. A part keeps its part number, program and targets through restarts and edits to the programs
     file. Only `REPROGRAM` changes them.
+17. No part becomes finished with an angle that its program doesn't allow, unless that stroke was a
+    fault and was released. Parts that earlier versions reprogrammed are exempt.
 
 ## Other rules
 - A wrong stroke holds its part, which goes on expecting the same bend.
 - A part that was saved before there were holds has no targets and no faults, whatever `REJECTS` has
-  for it. Its new strokes can be faults, and `REPROGRAM` gives it targets.
+  for it. Its new strokes can be faults, and `REPROGRAM` gives it targets, if its angles have met them.
 - A tolerance is rounded before its sign is checked, so `-0.004` is 0. A target's or a tolerance's
   cell is blank only if it's empty, and one with a space in it stops the start.
 - A hold keeps its place in `HOLDS` through further faults, and through a release that leaves some
@@ -46,6 +44,8 @@
 - A serial keeps the order that it was added with. One that was added to the wrong order can be
   scrapped, but not corrected.
 - A part that takes a program with just the bends that it has had is finished, unless it's held.
+- A wrong bend number or orientation in the programs file can't be mended for a part that has
+  already counted that step.
 - A part's earlier part numbers and programs aren't recorded, and nor is who reprogrammed it.
 - A stroke that was rejected under a part's old program stays rejected under its new one. To count
   it, report it again with a new id.

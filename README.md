@@ -93,9 +93,15 @@ from that count. The new targets apply from its next stroke. Old lines of `FAULT
 stay as they are, and a repeated `ADD` is compared with the new part number.
 
 A refusal is the first that applies of `unknown_part_number`, `unknown_serial` and
-`cannot_reprogram`. The last is for a part that's scrapped, or a program that doesn't begin with the
-bends that the part has counted, with the same numbers and orientations. So a program that's shorter
-than the count is refused. Those bends' targets may differ, and their angles aren't judged again.
+`cannot_reprogram`. It changes nothing, and the last is given in three cases:
+
+- The part is scrapped.
+- The program doesn't begin with the bends that the part has counted, with the same numbers and
+  orientations. So one that's shorter than the count is refused.
+- The program changes or adds the target or tolerance of a step that the part has counted, and that
+  stroke's angle is outside the new tolerance. This goes for the same part number too, and releases
+  make no difference. A step that it doesn't judge, or judges just as the present program does, is
+  never a reason.
 
 ## The protocol
 

@@ -9,13 +9,13 @@ import ./programs { Program }
 import ./queries { Faults, Holds, OrderProgress, Rejections }
 import ./rules {
   is_due, is_order_page, is_progress_of, keeps_other_parts, lists_if_rejected, page_of,
-  records_stroke, records_if_fault, is_faults_page, is_holds_page,
+  meets_new_targets, records_stroke, records_if_fault, is_faults_page, is_holds_page,
 }
 import ./strokes { Report, Verdict }
 import ./tally {
   Refusal, Tally, bends_made, faults_of, follows_each_program, is_fair_change, is_sound,
   flags_bad_angles, has_bad_angles_in, keeps_bad_angles_flagged, strokes_made, keeps_programs,
-  latest_fault_of, released_of, serials_of,
+  knows_each_angle, latest_fault_of, released_of, serials_of,
 }
 
 pub type Command =
@@ -51,7 +51,11 @@ pub fn execute(edit tally: Tally, command: Command) -> Answer fails Refusal {
   claim is_fair_change(old tally, tally)
   claim if is_sound(old tally) { is_sound(tally) }
   claim if follows_each_program(old tally) { follows_each_program(tally) }
-  claim if is_sound(old tally) { keeps_bad_angles_flagged(old tally, tally) }
+  claim if knows_each_angle(old tally) { knows_each_angle(tally) }
+  claim if is_sound(old tally) and knows_each_angle(old tally) {
+    keeps_bad_angles_flagged(old tally, tally)
+  }
+
   claim if command is not :reprogram(_, _, _) { keeps_programs(old tally, tally) }
 
   // Every report is judged by the rules, and is answered with its verdict and its part's progress.
@@ -136,10 +140,15 @@ pub fn execute(edit tally: Tally, command: Command) -> Answer fails Refusal {
     }
   }
 
-  // A part takes any program that begins with the bends that it has had, unless it's scrapped.
-  claim if follows_each_program(old tally) and command is :reprogram(serial, _, program) {
+  // A part takes any program that begins with the bends that it has had, unless it's scrapped or
+  // has missed one of the targets that would change.
+  claim if follows_each_program(old tally)
+      and knows_each_angle(old tally)
+      and command is :reprogram(serial, _, program) {
     if (old tally).parts.get(serial) is some(was) {
-      if not was.is_scrapped and bends_made(old tally, serial).is_prefix_of(program.bends) {
+      if not was.is_scrapped
+          and bends_made(old tally, serial).is_prefix_of(program.bends)
+          and meets_new_targets(strokes_made(old tally, serial), was.program, program) {
         succeeds
       } else {
         fails Refusal.cannot_reprogram

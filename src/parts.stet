@@ -1,5 +1,6 @@
 // One part, and its way through its bend program. Other modules can't write its fields.
 import bytes { Bytes }
+import ./angles { Angle }
 import ./names { OrderId, PartNumber }
 import ./programs { Bend, Program }
 import ./strokes { Verdict }
@@ -99,10 +100,23 @@ pub fn Part.release(edit self, number: Size) {
 }
 
 // Returns false if the part can't take the program. Its count has to stand for the same bends in
-// the new one, or it could be called finished with bends that it never had.
-pub fn Part.reprogram(edit self, part_number: PartNumber, program: Program) -> Bool {
+// the new one, or it could be called finished with bends that it never had. `angles` are those of
+// its counted strokes.
+pub fn Part.reprogram(
+  edit self,
+  part_number: PartNumber,
+  program: Program,
+  angles: [Angle],
+) -> Bool {
   made = @program.bends[..@completed]
   if @is_scrapped or program.bends.first_items(@completed) != made { return false }
+
+  // An angle that misses its present target was a fault. One that misses a new target never was.
+  for at, angle in angles {
+    target = program.target_at(at) else continue
+    if target != @program.target_at(at) and not target.allows(angle) { return false }
+  }
+
   @part_number = part_number
   @program = program
   true

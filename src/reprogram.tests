@@ -163,13 +163,15 @@ test "a part can't take a program that doesn't begin with the bends that it has 
 }
 
 test "a program that ends at a part's count finishes it, unless it's held" {
-  with_programs(mended_file, () => {
+  with_programs("{mended_file}TAB,1,1,1,up/0,90,1\n", () => {
     play("""
       > ADD s1 WO-1 BRACKET
       OK 0/3 next 1 up/0
       > STROKE a s1 1 90 up/0
       ACCEPTED a 1/3 next 3 up/180
       > REPROGRAM s1 CLIP
+      ERR cannot_reprogram
+      > REPROGRAM s1 TAB
       OK 1/1 finished
       > ADD s2 WO-1 BRACKET
       OK 0/3 next 1 up/0

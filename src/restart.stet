@@ -3,10 +3,10 @@ part of tally
 
 // What the state machine does across a clean restart, apart from writing and reading the rows.
 pub fn restarted(saved: Tally) -> Tally {
-  proved require is_sound(saved)
+  proved require is_sound(saved) and knows_each_angle(saved)
 
   // The tally is the same as before, so all that's proved of commands holds across restarts too.
-  claim is_same(result, saved) and is_sound(result)
+  claim is_same(result, saved) and is_sound(result) and knows_each_angle(result)
   claim if follows_each_program(saved) { follows_each_program(result) }
   claim keeps_bad_angles_flagged(saved, result)
 
@@ -26,6 +26,7 @@ pub fn restarted(saved: Tally) -> Tally {
     invariant lists_each_part_once(loaded)
     invariant lists_each_hold_once(loaded)
     invariant knows_reuses(loaded)
+    invariant knows_each_angle(loaded)
 
     prove if row is :part(serial, _) {
       at < saved.parts.size and saved.parts.entry_list()[at].key == serial

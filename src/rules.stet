@@ -3,9 +3,12 @@
 import ./faults { FaultKind }
 import ./names { Serial }
 import ./parts { Part, Progress }
+import ./programs { Program }
 import ./queries { Faults, Holds, OrderProgress }
 import ./strokes { Report, Verdict }
-import ./tally { Receipt, Tally, faults_of, is_held, latest_fault_of, released_of }
+import ./tally {
+  Receipt, Tally, faults_of, is_held, is_within, latest_fault_of, released_of, target_of,
+}
 
 // A resend gets its first verdict. Any other report is accepted unless there's a reason not to, and
 // then it gets the first reason that applies.
@@ -105,6 +108,13 @@ pub spec fn lists_if_rejected(
     and (added.at, added.report, added.reason) == (at, report, reason)
     and added.context?.order == part?.order
     and is_progress_of(added.context?.progress, part)
+}
+
+// Each stroke is within its step's new target, unless that step is judged just as it was.
+pub spec fn meets_new_targets(made: [Report], was: Program, now: Program) -> Bool {
+  every at, report in made {
+    target_of(now, at) == target_of(was, at) or is_within(report.angle, target_of(now, at))
+  }
 }
 
 pub spec fn keeps_other_parts(before: Tally, after: Tally, serial: Serial) -> Bool {

@@ -108,6 +108,37 @@ proof fn follows_after_stroke(before: Tally, after: Tally, report: Report, verdi
 
 // ## The angles that were made
 
+// The angles that are kept for a part are those of its accepted strokes.
+pub spec fn knows_each_angle(tally: Tally) -> Bool {
+  opaque
+  every serial: Serial { angles_kept(tally, serial) == angles_made(tally, serial) }
+}
+
+spec fn angles_kept(tally: Tally, serial: Serial) -> [Angle] {
+  position = tally.parts.position(serial) else return []
+  tally.angles.get(position) else []
+}
+
+spec fn angles_made(tally: Tally, serial: Serial) -> [Angle] {
+  strokes_made(tally, serial).map(report => report.angle)
+}
+
+// An accepted stroke adds the same angle to both sides, and a rejected one adds none.
+proof fn knows_after_stroke(before: Tally, after: Tally, receipt: Receipt) {
+  require after.receipts.values() == before.receipts.values() + [receipt]
+  require every serial: Serial {
+    angles_kept(after, serial)
+      == angles_kept(before, serial)
+        + if receipt.verdict is :accepted and serial == receipt.report.serial {
+          [receipt.report.angle]
+        } else {
+          []
+        }
+  }
+
+  claim if knows_each_angle(before) { knows_each_angle(after) }
+}
+
 // Each of a part's angles that its present program doesn't allow is on file as a fault. It's said
 // of one part, since it may be false of one that an earlier version reprogrammed.
 pub spec fn flags_bad_angles(tally: Tally, serial: Serial) -> Bool {

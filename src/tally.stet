@@ -42,7 +42,12 @@ pub type Tally {
 
   // The reports that were rejected for reusing an id, so that each is listed only once.
   reuses: Set<Report> = Set(),
+
+  // The angles of each part's counted strokes, oldest first. They go by the part's position in
+  // `parts`, since another copy of each serial would nearly double the room that they take.
+  angles: List<List<Angle>> = [],
 }
+  claim @angles.size == @parts.size
   claim every pub method except [restore] { is_fair_change(old self, self) }
   claim every pub method except [restore, reprogram] { keeps_programs(old self, self) }
   claim every pub method except [restore] {
@@ -52,7 +57,12 @@ pub type Tally {
     if follows_each_program(old self) { follows_each_program(self) }
   }
   claim every pub method except [restore] {
-    if is_sound(old self) { keeps_bad_angles_flagged(old self, self) }
+    if knows_each_angle(old self) { knows_each_angle(self) }
+  }
+  claim every pub method except [restore] {
+    if is_sound(old self) and knows_each_angle(old self) {
+      keeps_bad_angles_flagged(old self, self)
+    }
   }
 
 // What no command may ever do, including any that's added later.
@@ -123,7 +133,7 @@ pub type Refusal =
   | cannot_reprogram
 
 pub fn Tally.new() -> Tally {
-  claim is_sound(result) and follows_each_program(result)
+  claim is_sound(result) and follows_each_program(result) and knows_each_angle(result)
   claim result.parts.is_empty() and result.receipts.is_empty()
 
   Tally {}
@@ -143,6 +153,7 @@ pub fn Tally.add_part(
   }
 
   @parts[serial] = Part(order, part_number, program)
+  @angles.push([])
   @orders.get_or_insert(order, []).push(serial)
 }
 
@@ -198,7 +209,7 @@ pub fn Tally.receive(edit self, report: Report, now: Moment) -> Verdict {
 
   verdict = @judge(report, now)
   proof same_listings((old @parts).entry_list(), @parts.entry_list())
-  @receipts[report.id] = Receipt { report, verdict }
+  @keep(Receipt { report, verdict })
   if verdict is :rejected(reason) { @rejections.push(Frozen.of(@rejection(report, reason, now))) }
   proof follows_after_stroke(old self, self, report, verdict)
   verdict
@@ -216,6 +227,17 @@ fn Tally.judge(edit self, report: Report, now: Moment) -> Verdict {
   _ = @holds.put(held_since, hold_of(report.serial, part))
   @faults.get_or_insert(report.serial, []).push(Frozen.of(Fault { at: now, report, kind }))
   verdict
+}
+
+fn Tally.keep(edit self, receipt: Receipt) {
+  report = receipt.report
+  @receipts[report.id] = receipt
+  if receipt.verdict is :accepted {
+    position = @parts.position(report.serial) else panic("only a known part counts a stroke")
+    @angles[position].push(report.angle)
+  }
+
+  proof if not (old @receipts).has(report.id) { knows_after_stroke(old self, self, receipt) }
 }
 
 fn Tally.rejection(self, report: Report, reason: Reason, at: Moment) -> Rejection {
@@ -254,8 +276,9 @@ pub fn Tally.release(edit self, serial: Serial, number: Size) {
 }
 
 pub fn Tally.reprogram(edit self, serial: Serial, part_number: PartNumber, program: Program) {
-  edit part = @parts.get(serial) else fail Refusal.unknown_serial
-  if not part.reprogram(part_number, program) { fail Refusal.cannot_reprogram }
+  position = @parts.position(serial) else fail Refusal.unknown_serial
+  edit part = @parts.value_at(position)
+  if not part.reprogram(part_number, program, @angles[position]) { fail Refusal.cannot_reprogram }
 
   // A hold has its own copy of the part number.
   if part.held_since() is some(since) { _ = @holds.put(since, hold_of(serial, part)) }
@@ -281,7 +304,7 @@ pub Tally is state_machine.InRows {
   }
 
   fn restore(edit self, row: Row) {
-    // The orders and the holds aren't saved, since they can be worked out from the parts.
+    // The orders, the holds and the angles aren't saved, since they can be worked out.
     claim if lists_each_part_once(old self)
         and not (row is :part(serial, _) and (old @parts).has(serial)) {
       lists_each_part_once(self)
@@ -291,13 +314,18 @@ pub Tally is state_machine.InRows {
       lists_each_hold_once(self)
     }
 
+    claim if knows_each_angle(old self)
+        and not (row is :receipt(receipt) and (old @receipts).has(receipt.report.id)) {
+      knows_each_angle(self)
+    }
+
     match row {
       :part(serial, part) => {
-        @parts[serial] = part
+        if @parts.put(serial, part) is none { @angles.push([]) }
         @orders.get_or_insert(part.order, []).push(serial)
         if part.held_since() is some(since) { _ = @holds.put(since, hold_of(serial, part)) }
       }
-      :receipt(receipt) => @receipts[receipt.report.id] = receipt
+      :receipt(receipt) => @keep(receipt)
       :rejection(rejection) => {
         @rejections.push(Frozen.of(rejection))
         if rejection.reason is :id_reused { @reuses.add(rejection.report) }

@@ -21,9 +21,11 @@ const one_held_part = embed "../test/before_reprogram/"
 // - s2, a BRACKET that's held for its first bend, of 45
 const unchecked = embed "../test/before_angle_checks/"
 
+const programs_file = file_with_targets + "HOOK,1,2,1,up/0,50,1\nHOOK,2,2,2,down/0,,\n"
+
 fn with_old_data(folder: [(Str, [u8])], scene: fn()) {
   paths = folder.map(file => "data/{file.0}")
-  var files: List<(Str, [u8])> = [("programs.csv", file_with_targets.bytes)]
+  var files: List<(Str, [u8])> = [("programs.csv", programs_file.bytes)]
   for at, file in folder { files.push((paths[at], file.1)) }
   scenarios.run(
     main.main,
@@ -91,7 +93,9 @@ test "a held part that was saved before there was REPROGRAM can take a new progr
       OK 1 of 1
       c1 WO-1 CLIP 1/1 held 1
       > REPROGRAM c1 BRACKET
-      OK 1/3 next 3 up/180 held 1
+      ERR cannot_reprogram
+      > REPROGRAM c1 HOOK
+      OK 1/2 next 2 down/0 held 1
       > FAULTS c1
       OK 1 of 1
       T 1 a 1 50.00 up/0 out_of_tolerance open 45.00 0.00

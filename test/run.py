@@ -154,12 +154,14 @@ def miss_every_target():
     assert last.endswith(" 1000 m1000 1000 -360.00 up/0 out_of_tolerance open 360.00 360.00"), last
 
 
-# Every one of the part's bends is compared with the new program's.
+# Every one of the part's bends and angles is compared with the new program's.
 def reprogram_the_longest_program():
     client = Client()
     client.expect("REPROGRAM missed PANEL", "ERR cannot_reprogram")
     client.expect(f"REPROGRAM missed {LONGEST}", "OK 1000/1000 held 1000")
-    client.expect(f"REPROGRAM {LONGEST} JUDGED", "OK 1000/1000 finished")
+    client.expect(f"REPROGRAM {LONGEST} JUDGED", "ERR cannot_reprogram")
+    client.expect(f"REPROGRAM {LONGEST} LAST-MISSED", "ERR cannot_reprogram")
+    client.expect(f"REPROGRAM {LONGEST} ALL-MET", "OK 1000/1000 finished")
     assert client.listing("HOLDS") == [f"missed WO-2 {LONGEST} 1000/1000 held 1000"]
 
 
@@ -384,9 +386,12 @@ def main():
     with open("programs.csv", "w") as file:
         file.write("part_number,step,total_steps,bend,orientation,target_angle,tolerance\n")
         for name, bends, target in [("PANEL", BENDS, "90,0.5"), (LONGEST, 1000, ","),
-                                    ("JUDGED", 1000, "360,360"), ("PLATE", BENDS, "91,0.5")]:
+                                    ("JUDGED", 1000, "360,360"), ("PLATE", BENDS, "91,0.5"),
+                                    ("ALL-MET", 1000, "-360,0")]:
             for step in range(1, bends + 1):
                 file.write(f"{name},{step},{bends},{step},up/0,{target}\n")
+        for step in range(1, 1001):
+            file.write(f"LAST-MISSED,{step},1000,{step},up/0,{-360 if step < 1000 else 0},0\n")
         file.write(f"{WIDEST},1,1,{WIDEST_BEND},down/359,,\n")
 
     server = run_brakes_through_a_kill(start())
