@@ -98,6 +98,31 @@ test "the server doesn't start on a file that has only one of target_angle and t
   })
 }
 
+fn with_columns(file: Str, names: Str, cells: Str) -> Text {
+  lines = file.lines()
+  "{lines[0]},{names}\n" + lines[1..].map(line => "{line},{cells}\n").join("")
+}
+
+test "the server doesn't start on a column that it doesn't know, and names it" {
+  (file, named) = each(
+    (file_with_targets.replace("target_angle,tolerance", "Target_Angle,Tolerance"), "Target_Angle"),
+    (file_with_targets.replace("target_angle,tolerance", "target,tol"), "target"),
+    (file_with_targets.replace(",target_angle,", ", target_angle, "), "\" target_angle\""),
+    (file_with_targets.replace("total_steps", "Total_Steps"), "Total_Steps"),
+    (with_columns(file_with_targets, "die", "8"), "die"),
+    (with_columns(file_with_targets, "", ""), "\"\""),
+  )
+  scenarios.run(main, autostart: false, () => { expect refusal_to_start(file).contains(named) })
+}
+
+test "a column whose name begins with note is ignored" {
+  with_programs(with_columns(file_with_targets, "note,note_die", "deburr,8"), () => {
+    expect send("office", "PROGRAM BRACKET")
+      == "OK 3\n1 up/0 90.00 0.50\n3 up/180\n2 down/90 135.00 1.00"
+    expect send("office", "PROGRAM CLIP") == "OK 1\n1 up/0 45.00 0.00"
+  })
+}
+
 test "the server doesn't start on a bad target or tolerance" {
   (cells, problem) = each(
     ("45,", "both be filled"),
