@@ -107,14 +107,25 @@ fn true_totals(rows: [DrawnRow]) -> List<Text> {
   rows.map(row => "{program_of(rows, row.design.name).size}")
 }
 
-fn Layout.write(self, rows: [DrawnRow], totals: [Text]) -> Text {
-  columns = Column.all
+fn Layout.columns(self) -> List<Column> {
+  Column.all
     .filter(column => @has_targets or column is not (:target_angle | :tolerance))
     .sorted_by(column => @ranks[Int(column)])
+}
+
+// `renamed` has the names that the first line gives in place of the right ones.
+fn Layout.write(
+  self,
+  rows: [DrawnRow],
+  totals: [Text],
+  renamed: Map<Column, Text> = Map(),
+) -> Text {
+  columns = @columns()
   ending = if @is_crlf { "\r\n" } else { "\n" }
   quote = if @is_quoted { "\"" } else { "" }
   var file = if @has_byte_order_mark { "\u{feff}" } else { "" }
-  file.add(columns.map(column => "{quote}{column.name}{quote}").join(",") + ending)
+  names = columns.map(column => "{quote}{renamed.get(column) else column.name}{quote}")
+  file.add(names.join(",") + ending)
   for at, row in rows {
     cells = columns.map(column => match column {
       :part_number => "{quote}{row.design.name}{quote}"
@@ -162,4 +173,38 @@ test "a file is refused if any one row has a wrong total_steps" (rows: DrawnRows
       expect parse_file(layout.write(rows, changed)) fails _
     }
   }
+}
+
+// ## The columns' names
+
+type Slip = upper_case | capital | space_before | space_after | cut_short | doubled | prefixed
+
+fn Slip.of(self, name: Str) -> Text {
+  match self {
+    :upper_case => name.upper_ascii()
+    :capital => name.first_bytes(1).upper_ascii() + name.last_bytes(name.size - 1)
+    :space_before => " {name}"
+    :space_after => "{name} "
+    :cut_short => name.first_bytes(name.size - 1)
+    :doubled => name + name.last_bytes(1)
+    :prefixed => "my_{name}"
+  }
+}
+
+test "whichever columns are misspelled, the file is refused by their names, or they're notes" (
+  rows: DrawnRows,
+  layout: Layout,
+  slips: List<(Column, Slip)>,
+) {
+  renamed = Map.of(slips, ((column, slip)) => (column, slip.of(column.name)))
+  wrong = layout.columns()
+    .filter_map(column => renamed.get(column))
+    .filter(name => not name.starts_with("note"))
+  totals = true_totals(rows)
+  loaded = parse_file(layout.write(rows, totals, renamed)) catch e {
+    expect not wrong.is_empty() and wrong.all(name => "{e}".contains(name))
+    return
+  }
+
+  expect wrong.is_empty() and loaded == parse_file(layout.write(rows, totals))
 }
