@@ -55,13 +55,17 @@ the number that the controller reports. An orientation is the sheet's face, `up`
 turn, from 0 to 359 degrees. A part keeps the program and the targets that it was added with, even
 if the file changes, until it's reprogrammed.
 
-**To judge angles, give it the columns `target_angle` and `tolerance`,** both or neither, and
-spelled just so. A row fills both, or leaves both blank for a bend that isn't judged. Each is read,
-rounded and limited like a reported angle, and a tolerance can't be negative.
+**Each column's name has to be exactly** `part_number`, `step`, `total_steps`, `bend`,
+`orientation`, `target_angle` or `tolerance`, or else begin with `note`. A note's column is ignored.
+Any other name stops the start, even a blank one, and the message gives it.
 
-**Give the file a `total_steps` column,** spelled just so. It's optional, and guards against a file
-that's cut short. Every row then has to give the number of rows that its part number has in the
-file, and the file has to end with a line ending.
+**To judge angles, give it the columns `target_angle` and `tolerance`,** both or neither. A row
+fills both, or leaves both blank for a bend that isn't judged. Each is read, rounded and limited
+like a reported angle, and a tolerance can't be negative.
+
+**Give the file a `total_steps` column.** It's optional, and guards against a file that's cut short.
+Every row then has to give the number of rows that its part number has in the file, and the file has
+to end with a line ending.
 
 - Without the column, a cut can go unnoticed. Parts that are added then keep a short or wrong
   program until they're reprogrammed, and may be called finished too soon.

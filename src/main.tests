@@ -57,7 +57,7 @@ fn refusal_to_start(file: Str) -> Text {
 test "the server doesn't start on a programs file with no rows of bends" {
   file = each(
     "",
-    "garbage\n",
+    "note\n",
     "part_number,step,bend,orientation\n",
     "part_number,step,total_steps,bend,orientation\n",
   )
@@ -111,6 +111,7 @@ test "the server doesn't start on a column that it doesn't know, and names it" {
     (file_with_targets.replace("total_steps", "Total_Steps"), "Total_Steps"),
     (with_columns(file_with_targets, "die", "8"), "die"),
     (with_columns(file_with_targets, "", ""), "\"\""),
+    ("garbage\n", "garbage"),
   )
   scenarios.run(main, autostart: false, () => { expect refusal_to_start(file).contains(named) })
 }

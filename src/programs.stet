@@ -47,6 +47,13 @@ pub fn parse_orientation(text: Str) -> Orientation? {
 pub fn Orientation.text(self) -> Text { "{@face.name}/{@turn}" }
 pub fn Bend.text(self) -> Text { "{@number} {@orientation.text()}" }
 
+const column_names: List<Text> = [
+  "part_number", "step", "total_steps", "bend", "orientation", "target_angle", "tolerance",
+]
+
+// Any other column may be an optional one that's misspelled, which would turn its check off.
+fn is_known_column(name: Str) -> Bool { column_names.has(name) or name.starts_with("note") }
+
 data Row is csv.Csv { part_number: Name, step: Int, bend: u32, orientation: Text }
 
 // A file needn't have this column, but if it does, no row may leave it blank.
@@ -59,6 +66,7 @@ pub BadRow is Shown {
 }
 
 pub type BadFile =
+  | unknown_columns(List<Text>)
   | no_rows
   | no_last_line_ending
   | lone_target_column
@@ -67,6 +75,11 @@ pub type BadFile =
 pub BadFile is Shown {
   fn text(self) -> LogLine {
     match self {
+      :unknown_columns(names) => {
+        var message: LogLine = "these columns are unknown, and their names don't begin with note:"
+        for name in names { message.add(" {quoted_line(name)}") }
+        message
+      }
       :no_rows => "the file has no rows of bends"
       :no_last_line_ending => "the file has no line ending at its end, so it may be cut short"
       :lone_target_column => "the file should have both target_angle and tolerance, or neither"
@@ -81,6 +94,9 @@ pub BadFile is Shown {
 // to catch the loss of a program's last rows.
 pub fn parse_file(text: Str) -> Programs {
   var programs = Programs(), reader = csv.named_reader(text, ',')
+  unknown = reader.names.filter(name => not is_known_column(name))
+  if not unknown.is_empty() { fail BadFile.unknown_columns(unknown) }
+
   var totals = Map<PartNumber, Int>()
   has_totals = reader.names.has("total_steps")
 
