@@ -86,10 +86,67 @@ fn a_mended_file_is_judged_by_what_changed() {
     """)
 }
 
+fn a_reused_id_holds_the_part_that_it_names_once() {
+  play("""
+    > ADD s5 WO-3 CLIP
+    OK 0/1 next 1 up/0
+    > STROKE a1 s5 1 45 down/0
+    REJECTED a1 id_reused 0/1 next 1 up/0 held 1
+    > STROKE a1 s2 2 30 down/0
+    REJECTED a1 id_reused 1/1 held 1
+    > STROKE e1 s1 1 46 up/0
+    REJECTED e1 wrong_bend 1/2 next 2 down/0 held 1
+    > STROKE e2 s5 1 45 up/0
+    ACCEPTED e2 1/1 held 1
+    """)
+  restart_either_way()
+  play("""
+    > STROKE a1 s5 1 45 down/0
+    REJECTED a1 id_reused 1/1 held 1
+    > FAULTS s5
+    OK 1 of 1
+    T 1 a1 1 45.00 down/0 id_reused open
+    > HOLDS
+    OK 3 of 3
+    s5 WO-3 CLIP 1/1 held 1
+    s2 WO-1 CLIP 1/1 held 1
+    s1 WO-1 HOOK 1/2 next 2 down/0 held 1
+    > REJECTS 1
+    OK 3 of 4
+    T a1 s5 1 45.00 down/0 id_reused WO-3 0/1 next 1 up/0 held 1
+    T a1 s2 2 30.00 down/0 id_reused WO-1 1/1 held 1
+    T e1 s1 1 46.00 up/0 wrong_bend WO-1 1/2 next 2 down/0 held 1
+    """)
+}
+
+fn a_reused_id_is_no_fault_when_resent_or_for_a_scrapped_or_unknown_part() {
+  play("""
+    > RELEASE s5 1
+    OK 1/1 finished
+    > STROKE a1 s5 1 45.004 down/0
+    REJECTED a1 id_reused 1/1 finished
+    > SCRAP s3
+    OK 1/3 scrapped
+    > STROKE a1 s3 3 90 up/180
+    REJECTED a1 id_reused 1/3 scrapped
+    > FAULTS s3
+    OK 1 of 1
+    T 1 c1 1 92.00 up/0 out_of_tolerance released 90.00 0.50
+    > STROKE a1 s6 1 45 up/0
+    REJECTED a1 id_reused
+    > ADD s6 WO-3 CLIP
+    OK 0/1 next 1 up/0
+    > STROKE a1 s6 1 45 up/0
+    REJECTED a1 id_reused 0/1 next 1 up/0
+    """)
+}
+
 test "a bad part isn't called finished" {
   with_programs(programs_file, () => {
     a_part_cannot_take_a_target_that_it_has_missed()
     a_bad_angle_is_no_reason_if_it_is_judged_as_before_or_was_rejected()
     a_mended_file_is_judged_by_what_changed()
+    a_reused_id_holds_the_part_that_it_names_once()
+    a_reused_id_is_no_fault_when_resent_or_for_a_scrapped_or_unknown_part()
   })
 }

@@ -484,6 +484,23 @@ test "a report that arrives on several connections at once counts once" {
   })
 }
 
+test "reports that reuse an id on several connections at once each make one fault" {
+  with_server(() => {
+    for serial in ["s0", "s1"] { add_bracket(serial) }
+    expect send("setup", "STROKE a s9 1 90 up/0") == "REJECTED a unknown_serial"
+    replies = simulate(only: [], () => {
+      tasks.map_index(4, i => send("brake-{i}", "STROKE a s{i % 2} 1 90 up/0"))
+    })
+
+    expect replies.all(reply => reply == "REJECTED a id_reused 0/3 next 1 up/0 held 1")
+    expect send("office", "HOLDS").lines().sorted() == [
+      "OK 2 of 2",
+      "s0 WO-1 BRACKET 0/3 next 1 up/0 held 1",
+      "s1 WO-1 BRACKET 0/3 next 1 up/0 held 1",
+    ]
+  })
+}
+
 test "a stroke that can't be saved isn't counted until it's resent" {
   with_server(() => {
     add_bracket("s1")

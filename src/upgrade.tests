@@ -131,3 +131,24 @@ test "a part that an earlier build let take a target that it had missed can keep
       """)
   })
 }
+
+test "a reused id is a fault only if no earlier build got that report, and its hold comes last" {
+  with_old_data(unchecked, () => {
+    play("""
+      > STROKE b s3 1 45 down/0
+      REJECTED b id_reused 1/1 finished
+      > STROKE b s3 1 45 down/90
+      REJECTED b id_reused 1/1 held 1
+      > STROKE b s1 3 90 up/180
+      REJECTED b id_reused 1/3 next 3 up/180 held 1
+      """)
+    restart_either_way()
+    play("""
+      > HOLDS
+      OK 3 of 3
+      s2 WO-1 BRACKET 1/3 next 3 up/180 held 1
+      s3 WO-1 CLIP 1/1 held 1
+      s1 WO-1 BRACKET 1/3 next 3 up/180 held 1
+      """)
+  })
+}
