@@ -13,7 +13,7 @@ import ./rules {
 }
 import ./strokes { Report, Verdict }
 import ./tally {
-  Refusal, Tally, bends_made, faults_of, follows_each_program, is_fair_change, is_sound,
+  Refusal, Tally, bends_made, faults_of, follows_each_program, is_fair_change, is_held, is_sound,
   flags_bad_angles, has_bad_angles_in, keeps_bad_angles_flagged, strokes_made, keeps_programs,
   knows_each_angle, latest_fault_of, released_of, serials_of,
 }
@@ -79,6 +79,11 @@ pub fn execute(edit tally: Tally, command: Command) -> Answer fails Refusal {
     succeeds
       and result is :stroke(_, verdict, _)
       and lists_if_rejected(old tally, tally, report, verdict, received_at)
+  }
+
+  // Whatever a stroke is rejected for, it has been made. So its part is held, unless it's scrapped.
+  claim if command is :stroke(report, _) and tally.rejections != (old tally).rejections {
+    if tally.parts.get(report.serial) is some(part) { part.is_scrapped or is_held(part) }
   }
 
   // Any known part can be scrapped, and the others are left alone.

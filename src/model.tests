@@ -101,8 +101,9 @@ type Stroke { id: Text, serial: Serial, bend: Text, angle: Text, orientation: Te
 // A report as it first came.
 type Entry {
   stroke: Stroke,
-  reason: Text,     // It's "" if the report was accepted.
-  missed: Target?,  // The target of an accepted stroke whose angle was off.
+  reason: Text,         // It's "" if the report was accepted.
+  missed: Target?,      // The target of an accepted stroke whose angle was off.
+  has_live_part: Bool,  // Whether its part was known then, and wasn't scrapped.
   begins_hold: Bool = false,
   context: Text = "",
   sent_at: Moment,
@@ -133,6 +134,7 @@ fn Model.faults(self, serial: Serial) -> List<Entry> {
   @history.filter(entry => {
     entry.stroke.serial == serial
       and (entry.reason is "wrong_bend" | "wrong_orientation" | "part_finished"
+        or (entry.reason == "id_reused" and entry.has_live_part)
         or entry.missed is not none)
   })
 }
@@ -273,7 +275,15 @@ fn check_stroke(edit model: Model, client: Str, stroke: Stroke, angle: Str) {
   if not model.history.any(entry => entry.stroke == stroke) {
     missed = model.missed_target(stroke)
     was_held = model.is_held(serial)
-    model.history.push(Entry { stroke, reason, missed, sent_at, answered_at: Clock.now() })
+    has_live_part = model.piece(serial) is not none and not model.scrapped.has(serial)
+    model.history.push(Entry {
+      stroke,
+      reason,
+      missed,
+      has_live_part,
+      sent_at,
+      answered_at: Clock.now(),
+    })
 
     // REJECTS has the progress of the first reply, which counts this stroke's fault.
     context =
