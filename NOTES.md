@@ -20,7 +20,7 @@ None.
 11. While a part has an open fault, its present progress is never `finished`, and `ORDER` never
     counts it so, before or after a restart.
 12. However late or often they're resent, a report makes at most one fault, and a release clears no
-    fault above its number.
+    fault above its number. Every held part is in `HOLDS` once, before or after a restart.
 13. A hold changes no verdict.
 14. The strokes that a part has counted are the first bends of its present program, by number and
     orientation.
@@ -32,6 +32,7 @@ None.
 
 ## Other rules
 - A wrong stroke holds its part, which goes on expecting the same bend.
+- A report that an earlier version rejected as `id_reused` holds no part, even if it's resent.
 - A part that was saved before there were holds has no targets and no faults, whatever `REJECTS` has
   for it. Its new strokes can be faults, and `REPROGRAM` gives it targets, if its angles have met them.
 - A tolerance is rounded before its sign is checked, so `-0.004` is 0. A target's or a tolerance's

@@ -82,6 +82,10 @@ A stroke with a new id is a *fault* of its part if it's rejected as `wrong_bend`
 `out_of_tolerance` if it's accepted, and its angle differs from its step's target by more than the
 tolerance, with no wrapping at 360. Such a stroke counts, and isn't in `REJECTS`.
 
+When a report is first rejected as `id_reused`, it's a fault of that kind, whatever its bend. It
+belongs to the part that it names, and a part that's unknown or scrapped gets none. A resent report
+is never a fault, even if its serial has since been added.
+
 Each part's faults are numbered from 1, and are `open` until they're `released`. A part is *held*
 while it has an open fault and isn't scrapped. A hold changes no verdict, so right strokes still
 count, and further faults are recorded.

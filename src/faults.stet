@@ -2,12 +2,17 @@
 import ./angles { Angle, Target }
 import ./strokes { Report, Verdict }
 
-pub type FaultKind = wrong_bend | wrong_orientation | part_finished | out_of_tolerance(Target)
+pub type FaultKind =
+  | wrong_bend
+  | wrong_orientation
+  | part_finished
+  | out_of_tolerance(Target)
+  | id_reused
 
 // A fault's number is its place among its part's faults, counting from 1.
 pub data Fault { at: Moment, report: Report, kind: FaultKind }
 
-// Judges a stroke with a new id. The target is that of the bend that its part was expecting.
+// Judges a report when it first comes. The target is that of the bend that its part was expecting.
 pub fn fault_kind(verdict: Verdict, angle: Angle, target: Target?) -> FaultKind? {
   match verdict {
     :accepted => if target is some(judged) and not judged.allows(angle) {
@@ -18,6 +23,7 @@ pub fn fault_kind(verdict: Verdict, angle: Angle, target: Target?) -> FaultKind?
     :rejected(:wrong_bend) => :wrong_bend
     :rejected(:wrong_orientation) => :wrong_orientation
     :rejected(:part_finished) => :part_finished
-    :rejected(:part_scrapped | :unknown_serial | :id_reused) => none
+    :rejected(:id_reused) => :id_reused
+    :rejected(:part_scrapped | :unknown_serial) => none
   }
 }

@@ -43,7 +43,7 @@ fn a_bad_angle_counts_but_its_part_is_not_finished() {
     """)
 }
 
-fn a_wrong_stroke_holds_its_part_and_a_reused_id_does_not() {
+fn a_wrong_stroke_or_a_reused_id_holds_its_part() {
   play("""
     > ADD s3 WO-1 BRACKET
     OK 0/3 next 1 up/0
@@ -52,7 +52,9 @@ fn a_wrong_stroke_holds_its_part_and_a_reused_id_does_not() {
     > STROKE d1 s3 1 45 down/0
     REJECTED d1 wrong_orientation 0/3 next 1 up/0 held 1
     > STROKE d1 c1 1 45 up/0
-    REJECTED d1 id_reused 0/1 next 1 up/0
+    REJECTED d1 id_reused 0/1 next 1 up/0 held 1
+    > RELEASE c1 1
+    OK 0/1 next 1 up/0
     > STROKE a4 s1 2 135 down/90
     REJECTED a4 part_finished 3/3 held 1
     > ORDER WO-1
@@ -134,7 +136,7 @@ fn a_part_keeps_its_targets() {
     > ADD c2 WO-2 CLIP
     OK 0/1 next 1 up/0
     > STROKE e1 c1 1 45.01 up/0
-    ACCEPTED e1 1/1 held 1
+    ACCEPTED e1 1/1 held 2
     > STROKE e2 c2 1 45.01 up/0
     ACCEPTED e2 1/1 finished
     """)
@@ -144,7 +146,7 @@ test "a doubtful part is held until it's released or scrapped" {
   with_programs(file_with_targets, () => {
     a_part_at_the_edges_of_its_tolerances_is_good()
     a_bad_angle_counts_but_its_part_is_not_finished()
-    a_wrong_stroke_holds_its_part_and_a_reused_id_does_not()
+    a_wrong_stroke_or_a_reused_id_holds_its_part()
     resends_undo_no_release_and_clear_no_later_fault()
     a_hold_ends_in_a_release_or_a_scrap()
     a_part_keeps_its_targets()

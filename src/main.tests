@@ -369,7 +369,7 @@ test "an angle with more than two decimal places is rounded, and then only that 
     }
 
     for angle in ["89.974", "89.9651"] {
-      expect send("after", "STROKE a s1 1 {angle} up/0") == "REJECTED a id_reused 3/3 finished"
+      expect send("after", "STROKE a s1 1 {angle} up/0") == "REJECTED a id_reused 3/3 held 1"
     }
 
     expect listed_angles(send("after", "REJECTS")) == ["89.97"]
@@ -447,11 +447,15 @@ test "a resent report gets its first verdict, before and after a restart" {
 test "a different report with a used id is rejected, and the first one stands" {
   with_server(() => {
     for serial in ["s1", "s2"] { add_bracket(serial) }
-    expect send("brake", "STROKE a s1 1 90 up/0") == "ACCEPTED a 1/3 next 3 up/180"
-    expect send("brake", "STROKE a s1 3 90 up/180") == "REJECTED a id_reused 1/3 next 3 up/180"
-    expect send("brake", "STROKE a s1 1 91 up/0") == "REJECTED a id_reused 1/3 next 3 up/180"
-    expect send("brake", "STROKE a s2 1 90 up/0") == "REJECTED a id_reused 0/3 next 1 up/0"
-    expect send("brake", "STROKE a s1 1 90 up/0") == "ACCEPTED a 1/3 next 3 up/180"
+    for (request, reply) in [
+      ("STROKE a s1 1 90 up/0", "ACCEPTED a 1/3 next 3 up/180"),
+      ("STROKE a s1 3 90 up/180", "REJECTED a id_reused 1/3 next 3 up/180 held 1"),
+      ("STROKE a s1 1 91 up/0", "REJECTED a id_reused 1/3 next 3 up/180 held 2"),
+      ("STROKE a s2 1 90 up/0", "REJECTED a id_reused 0/3 next 1 up/0 held 1"),
+      ("STROKE a s1 1 90 up/0", "ACCEPTED a 1/3 next 3 up/180 held 2"),
+    ] {
+      expect send("brake", request) == reply
+    }
   })
 }
 
@@ -643,7 +647,7 @@ test "REJECTS lists each rejected stroke once, with its time and what was expect
     expect lines[1..].all(line => line.starts_with("2027-03-01T09:00:"))
     expect lines[1..].map(line => line.cut(' ').1 else "") == [
       "a s1 3 89.50 up/180 wrong_bend WO-1 0/3 next 1 up/0 held 1",
-      "b s1 3 90.00 up/180 id_reused WO-1 1/3 next 3 up/180 held 1",
+      "b s1 3 90.00 up/180 id_reused WO-1 1/3 next 3 up/180 held 2",
       "c s9 1 -0.25 down/0 unknown_serial",
     ]
     expect send("later", "REJECTS 2") == "OK 1 of 3\n{lines[3]}"

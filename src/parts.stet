@@ -27,8 +27,8 @@ pub data Standing {
   latest_fault: Size,
   released: Size,  // The faults up to this one are released, and the rest are open.
 
-  // When its latest hold began, as a count of the strokes received by then. The clock could tie or
-  // go back.
+  // When its latest hold began, as a count of the different reports received by then. The clock
+  // could tie or go back.
   held_since: Size,
 } where released <= latest_fault
 

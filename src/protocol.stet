@@ -170,6 +170,7 @@ fn fault_line(line: FaultLine) -> Text {
     :wrong_bend => "{stroke} wrong_bend {state}"
     :wrong_orientation => "{stroke} wrong_orientation {state}"
     :part_finished => "{stroke} part_finished {state}"
+    :id_reused => "{stroke} id_reused {state}"
     :out_of_tolerance(target) => "{stroke} out_of_tolerance {state} {target.text()}"
   }
 }

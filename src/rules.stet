@@ -7,7 +7,8 @@ import ./programs { Program }
 import ./queries { Faults, Holds, OrderProgress }
 import ./strokes { Report, Verdict }
 import ./tally {
-  Receipt, Tally, faults_of, is_held, is_within, latest_fault_of, released_of, target_of,
+  Receipt, Tally, faults_of, has_received, is_held, is_within, latest_fault_of, released_of,
+  target_of,
 }
 
 // A resend gets its first verdict. Any other report is accepted unless there's a reason not to, and
@@ -25,18 +26,18 @@ pub spec fn is_due(verdict: Verdict, tally: Tally, report: Report) -> Bool {
   verdict is :rejected(:wrong_orientation)
 }
 
-// A new stroke's verdict is kept, and it adds one to its part's count if it was accepted. No other
-// report changes a part, a receipt or a fault, and a resend changes nothing at all.
+// A new stroke's verdict is kept, and it adds one to its part's count if it was accepted. A report
+// that reuses an id changes no count and no receipt, and a resend changes nothing at all.
 pub spec fn records_stroke(before: Tally, after: Tally, report: Report, verdict: Verdict) -> Bool {
-  if before.receipts.get(report.id) is some(first) {
-    return after.parts == before.parts
-      and after.receipts == before.receipts
-      and after.faults == before.faults
-      and (if first.report == report { identical(after, before) })
-  }
+  if has_received(before, report) { return identical(after, before) }
 
-  after.receipts.get(report.id) == Receipt { report, verdict }
-    and (every id, _ in after.receipts { id == report.id or before.receipts.has(id) })
+  has_received(after, report)
+    and (if before.receipts.has(report.id) {
+      after.receipts == before.receipts
+    } else {
+      after.receipts.get(report.id) == Receipt { report, verdict }
+        and every id, _ in after.receipts { id == report.id or before.receipts.has(id) }
+    })
     and if before.parts.get(report.serial) is some(was) {
       after.parts.get(report.serial) is some(now)
         and now.completed == was.completed + (if verdict is :accepted { 1 } else { 0 })
@@ -49,17 +50,17 @@ pub spec fn records_stroke(before: Tally, after: Tally, report: Report, verdict:
 
 // Returns none if the report isn't a fault.
 spec fn fault_due(tally: Tally, report: Report, verdict: Verdict) -> FaultKind? {
-  if tally.receipts.has(report.id) { return none }
+  if has_received(tally, report) { return none }
+  part = tally.parts.get(report.serial) else return none
+  if part.is_scrapped { return none }
+  if verdict is :rejected(:id_reused) { return :id_reused }
   if verdict is :rejected(:wrong_bend) { return :wrong_bend }
   if verdict is :rejected(:wrong_orientation) { return :wrong_orientation }
   if verdict is :rejected(:part_finished) { return :part_finished }
   if verdict is not :accepted { return none }
 
-  part = tally.parts.get(report.serial) else return none
-  targets = part.program.targets else return none
-  some(some(target)) = targets.value.get(part.completed) else return none
-  (angle, aim, tolerance) = (report.angle.units, target.angle.units, target.tolerance.units)
-  if aim - tolerance <= angle <= aim + tolerance { none } else { :out_of_tolerance(target) }
+  target = target_of(part.program, part.completed) else return none
+  if is_within(report.angle, target) { none } else { :out_of_tolerance(target) }
 }
 
 // A fault is put on file for its part, open and with the next number. No other report adds one.

@@ -35,6 +35,13 @@ spec fn counts_each_stroke_once(tally: Tally) -> Bool {
   }
 }
 
+pub spec fn has_received(tally: Tally, report: Report) -> Bool {
+  tally.receipts.get(report.id) is some(first)
+    and (first.report == report or tally.reuses.has(report))
+}
+
+spec fn reports_received(tally: Tally) -> Int { tally.receipts.size + tally.reuses.size }
+
 // A report that was rejected is listed once, with the reason that it was given. No other is listed.
 spec fn lists_each_rejection_once(tally: Tally) -> Bool {
   (every report: Report {
@@ -153,6 +160,28 @@ pub spec fn keeps_bad_angles_flagged(before: Tally, after: Tally) -> Bool {
   }
 }
 
+// A stroke takes no fault off file, and one that's accepted with a bad angle is put there.
+proof fn flags_after_stroke(before: Tally, after: Tally, report: Report, verdict: Verdict) {
+  require after.receipts.values() == before.receipts.values() + [Receipt { report, verdict }]
+  require every serial: Serial {
+    after.parts.get(serial)?.program == before.parts.get(serial)?.program
+      and faults_of(before, serial).is_prefix_of(faults_of(after, serial))
+  }
+
+  require if verdict is :accepted and before.parts.get(report.serial) is some(part) {
+    is_within(report.angle, target_of(part.program, strokes_made(before, report.serial).size))
+      or faults_of(after, report.serial).last()?.report == report
+  }
+
+  claim keeps_bad_angles_flagged(before, after)
+
+  prove every serial: Serial {
+    strokes_made(after, serial)
+      == strokes_made(before, serial)
+        + if verdict is :accepted and serial == report.serial { [report] } else { [] }
+  }
+}
+
 pub spec fn has_bad_angles_in(faults: [Frozen<Fault>], program: Program, made: [Report]) -> Bool {
   every at, report in made {
     is_within(report.angle, target_of(program, at))
@@ -220,6 +249,6 @@ spec fn lists_each_hold_once(tally: Tally) -> Bool {
 // So a hold that begins now is listed last.
 spec fn holds_began_earlier(tally: Tally) -> Bool {
   every _, part in tally.parts {
-    if is_held(part) { hold_began(part) < tally.receipts.size }
+    if is_held(part) { hold_began(part) < reports_received(tally) }
   }
 }

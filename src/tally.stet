@@ -40,7 +40,8 @@ pub type Tally {
   // The parts that are held now, by their `held_since`, and shared likewise.
   pub readonly holds: SortedMap<Int, Frozen<Hold>> = SortedMap.new(),
 
-  // The reports that were rejected for reusing an id, so that each is listed only once.
+  // The reports that were rejected for reusing an id, so that each is listed, and is a fault, only
+  // once.
   reuses: Set<Report> = Set(),
 
   // The angles of each part's counted strokes, oldest first. They go by the part's position in
@@ -74,7 +75,7 @@ pub spec fn is_fair_change(before: Tally, after: Tally) -> Bool {
         and now.order == was.order
         and (if was.is_scrapped { now == was })
         and (now.completed == was.completed or has_new_stroke(before, after, serial, was, now))
-        and keeps_standing(was, now, before.receipts.size)
+        and keeps_standing(was, now, reports_received(before))
     })
     and (every serial, now in after.parts {
       before.parts.has(serial) or (now.completed == 0 and now.standing is none)
@@ -88,17 +89,18 @@ pub spec fn keeps_programs(before: Tally, after: Tally) -> Bool {
   }
 }
 
-// A stroke id is never forgotten, and its verdict never changes.
+// A report is never forgotten, and its verdict never changes.
 spec fn keeps_receipts(before: Tally, after: Tally) -> Bool {
-  every id, receipt in before.receipts { after.receipts.get(id) == receipt }
+  (every id, receipt in before.receipts { after.receipts.get(id) == receipt })
+    and every report in before.reuses { after.reuses.has(report) }
 }
 
 // No fault is forgotten or reopened. A hold keeps its place while it lasts, and a new one is last.
-spec fn keeps_standing(was: Part, now: Part, strokes_received: Int) -> Bool {
+spec fn keeps_standing(was: Part, now: Part, reports_before: Int) -> Bool {
   latest_fault_of(was) <= latest_fault_of(now)
     and released_of(was) <= released_of(now) <= latest_fault_of(was)
     and if is_held(now) {
-      hold_began(now) == if is_held(was) { hold_began(was) } else { strokes_received }
+      hold_began(now) == if is_held(was) { hold_began(was) } else { reports_before }
     }
 }
 
@@ -170,12 +172,12 @@ pub fn Tally.receive(edit self, report: Report, now: Moment) -> Verdict {
         and was.program.bends.get(was.completed) == report.bend)
   }
 
-  // It adds one to its part's count, and a rejected one can only give its part a fault. No other
-  // report changes any part.
+  // It adds one to its part's count, and a rejected report can only give its part a fault. No
+  // report changes any other part.
   claim every serial, was in old @parts {
     if is_new and result is :accepted and serial == report.serial {
       @parts.get(serial) is some(part) and part.completed == was.completed + 1
-    } else if is_new and serial == report.serial {
+    } else if serial == report.serial {
       @parts.get(serial) is some(part)
         and (part.completed, part.is_scrapped) == (was.completed, was.is_scrapped)
     } else {
@@ -189,22 +191,38 @@ pub fn Tally.receive(edit self, report: Report, now: Moment) -> Verdict {
   }
 
   claim if (old @receipts).get(report.id) is some(first) {
-    if first.report == report {
-      result == first.verdict and identical(self, old self)
-    } else {
-      result is :rejected(_)
-    }
+    if first.report == report { result == first.verdict } else { result is :rejected(_) }
   }
+
+  claim if has_received(old self, report) { identical(self, old self) }
 
   if @receipts.get(report.id) is some(first) {
     if first.report == report { return first.verdict }
-
-    // This may be a real stroke from a controller whose ids have started over.
-    if @reuses.add(report) {
-      @rejections.push(Frozen.of(@rejection(report, :id_reused, now)))
-    }
-
+    if not @reuses.has(report) { @receive_reuse(report, now) }
     return :rejected(:id_reused)
+  }
+
+  @receive_new(report, now)
+}
+
+// This may be a real stroke from a controller whose ids have started over.
+fn Tally.receive_reuse(edit self, report: Report, now: Moment) {
+  proved require @receipts.has(report.id) and not has_received(self, report)
+  claim if is_sound(old self) { is_sound(self) and keeps_bad_angles_flagged(old self, self) }
+
+  @record_if_fault(report, :rejected(:id_reused), none, now)
+  proof same_listings((old @parts).entry_list(), @parts.entry_list())
+  @reuses.add(report)
+  @rejections.push(Frozen.of(@rejection(report, :id_reused, now)))
+}
+
+fn Tally.receive_new(edit self, report: Report, now: Moment) -> Verdict {
+  proved require not @receipts.has(report.id)
+  claim if is_sound(old self) { is_sound(self) }
+  claim if is_sound(old self) { keeps_bad_angles_flagged(old self, self) }
+
+  prove if is_sound(self) and @parts.get(report.serial) is some(part) {
+    strokes_made(self, report.serial).size == part.completed
   }
 
   verdict = @judge(report, now)
@@ -212,21 +230,45 @@ pub fn Tally.receive(edit self, report: Report, now: Moment) -> Verdict {
   @keep(Receipt { report, verdict })
   if verdict is :rejected(reason) { @rejections.push(Frozen.of(@rejection(report, reason, now))) }
   proof follows_after_stroke(old self, self, report, verdict)
+  proof if is_sound(old self) { flags_after_stroke(old self, self, report, verdict) }
   verdict
 }
 
 // Counts a stroke with a new id if it's the right one, and records any fault that it is.
 fn Tally.judge(edit self, report: Report, now: Moment) -> Verdict {
+  claim if result is :accepted and (old @parts).get(report.serial) is some(was) {
+    is_within(report.angle, target_of(was.program, was.completed))
+      or faults_of(self, report.serial).last()?.report == report
+  }
+
   edit part = @parts.get(report.serial) else return :rejected(:unknown_serial)
   target = part.program.target_at(part.completed)
   verdict = part.count_stroke(report.bend)
-  kind = fault_kind(verdict, report.angle, target) else return verdict
+  @record_if_fault(report, verdict, target, now)
+  verdict
+}
 
-  held_since = part.held_since() else @receipts.size
+fn Tally.record_if_fault(
+  edit self,
+  report: Report,
+  verdict: Verdict,
+  target: Target?,
+  now: Moment,
+) {
+  claim if numbers_each_fault(old self) { numbers_each_fault(self) }
+  claim if lists_each_hold_once(old self) and holds_began_earlier(old self) {
+    lists_each_hold_once(self)
+  }
+
+  kind = fault_kind(verdict, report.angle, target) else return
+  edit part = @parts.get(report.serial) else return
+  if part.is_scrapped { return }
+
+  // A reuse gets no receipt, so reuses are counted too, or two holds could take the same place.
+  held_since = part.held_since() else (@receipts.size + @reuses.size)
   part.add_fault(held_since)
   _ = @holds.put(held_since, hold_of(report.serial, part))
   @faults.get_or_insert(report.serial, []).push(Frozen.of(Fault { at: now, report, kind }))
-  verdict
 }
 
 fn Tally.keep(edit self, receipt: Receipt) {
