@@ -124,6 +124,26 @@ test "a column whose name begins with note is ignored" {
   })
 }
 
+const file_with_dittos = """
+  part_number,step,bend,orientation,note
+  BRACKET,1,1,up/0,use the 8 mm die
+  BRACKET,2,3,up/180,"
+  BRACKET,3,2,down/90,"
+
+  """
+
+test "the server doesn't start if ditto marks run two rows together" {
+  scenarios.run(main, autostart: false, () => {
+    expect refusal_to_start(file_with_dittos).contains("line 3")
+  })
+}
+
+test "a cell may still have commas and quotes in it" {
+  with_programs(file_with_dittos.replace(`"`, `"deburr, then ""flip"""`), () => {
+    expect send("office", "PROGRAM BRACKET") == "OK 3\n1 up/0\n3 up/180\n2 down/90"
+  })
+}
+
 test "the server doesn't start on a bad target or tolerance" {
   (cells, problem) = each(
     ("45,", "both be filled"),
