@@ -79,11 +79,11 @@ type Column =
   | target_angle
   | tolerance
 
-// A column that the server ignores can still hold a line ending, between quotes.
-table Note  | cell: Str {
-  blank     | ""
-  plain     | "deburr"
-  two_lines | "\"flip\nslowly\""
+// A column that the server ignores can still hold a comma or a quote, between quotes.
+table Note | cell: Str {
+  blank    | ""
+  plain    | "deburr"
+  quoted   | `"flip, ""slowly"""`
 }
 
 // Rows of different programs may be mixed.
@@ -207,4 +207,42 @@ test "whichever columns are misspelled, the file is refused by their names, or t
   }
 
   expect wrong.is_empty() and loaded == parse_file(layout.write(rows, totals))
+}
+
+// ## Line breaks in cells
+
+// Any of these may be in the first line too, as its column's name.
+table Cell | text: Str              | is_one_line: Bool {
+  plain    | "notes"                | true
+  quoted   | `"note the 8"" die, "` | true
+  ditto    | `"`                    | false
+  lf       | "\"note\nthis\""       | false
+  crlf     | "\"note\r\nthis\""     | false
+  cr       | "\"note\rthis\""       | false
+}
+
+test "a file is refused at the first row that has a line break in a cell, and loads if none has" (
+  rows: DrawnRows,
+  layout: Layout,
+  changes: List<(u8, Cell)>,
+) {
+  whole = layout.write(rows, true_totals(rows))
+  lines = whole.lines()
+  var cells = List.filled(lines.size, Cell.plain)
+  for (at, cell) in changes { cells[at % cells.size] = cell }
+
+  ending = if layout.is_crlf { "\r\n" } else { "\n" }
+  file = List.filled_by(lines.size, at => "{lines[at]},{cells[at].text}{ending}").join("")
+  if cells.find_where(cell => not cell.is_one_line) is some(at) {
+    refused_line = {
+      _ = parse_file(file)
+      0
+    } catch BadRow(bad) {
+      bad.line
+    }
+
+    expect refused_line == at + 1
+  } else {
+    expect parse_file(file) == parse_file(whole)
+  }
 }
