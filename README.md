@@ -59,6 +59,10 @@ if the file changes, until it's reprogrammed.
 `orientation`, `target_angle` or `tolerance`, or else begin with `note`. A note's column is ignored.
 Any other name stops the start, even a blank one, and the message gives it.
 
+**No cell may have a line break in it,** even between quotes. One stops the start, and the message
+gives the line where its row begins. So don't use a lone `"` as a ditto mark. A cell with a comma or
+a quote is written as `"deburr, then ""flip"""`.
+
 **To judge angles, give it the columns `target_angle` and `tolerance`,** both or neither. A row
 fills both, or leaves both blank for a bend that isn't judged. Each is read, rounded and limited
 like a reported angle, and a tolerance can't be negative.
@@ -72,8 +76,8 @@ to end with a line ending.
 - With it, every program that loads is whole, but a cut can still drop whole programs. Their part
   numbers get `ERR unknown_part_number`.
 
-A bad row, a file with no rows of bends, or one that breaks the rules of these columns stops the
-start, with exit code 2 and a message that says what's wrong. The data folder is left untouched.
+A bad row, a file with no rows of bends, or one that breaks any of these rules stops the start,
+with exit code 2 and a message that says what's wrong. The data folder is left untouched.
 
 ## Faults and holds
 

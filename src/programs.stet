@@ -93,6 +93,7 @@ pub BadFile is Shown {
 // or sorted out of place, which would otherwise change the program unnoticed. It takes total_steps
 // to catch the loss of a program's last rows.
 pub fn parse_file(text: Str) -> Programs {
+  refuse_line_breaks(text)
   var programs = Programs(), reader = csv.named_reader(text, ',')
   unknown = reader.names.filter(name => not is_known_column(name))
   if not unknown.is_empty() { fail BadFile.unknown_columns(unknown) }
@@ -149,6 +150,16 @@ pub fn parse_file(text: Str) -> Programs {
   }
 
   programs
+}
+
+// A quote that's left open, such as a ditto mark, takes the next rows into its cell. This looks at
+// the lines, since the CSV reader may only complain of a later one, where that cell ends.
+fn refuse_line_breaks(text: Str) {
+  for at, line in text.lines() {
+    if line.count("\"") % 2 == 1 or line.has('\r') {
+      fail BadRow { line: at + 1, problem: "a cell has a line break or a lone quote in it" }
+    }
+  }
 }
 
 // Returns none if the row's bend isn't judged, as none is in a file without the two columns.
