@@ -24,13 +24,13 @@ servers = []
 def start(port=PORT, arguments=(), **options):
     command = [os.environ["PROGRAM"], "--listen", f"127.0.0.1:{port}", "--programs", "programs.csv"]
     servers.append(subprocess.Popen([*command, *arguments], stdout=subprocess.PIPE, **options))
-    servers[-1].stdout.readline()  # It prints a line once it's listening.
+    servers[-1].is_listening = bool(servers[-1].stdout.readline())  # That's all that it prints.
     return servers[-1]
 
 
 class Client:
-    def __init__(self):
-        self.socket = socket.create_connection(("127.0.0.1", PORT), timeout=60)
+    def __init__(self, timeout=60):
+        self.socket = socket.create_connection(("127.0.0.1", PORT), timeout=timeout)
         self.replies = self.socket.makefile()
 
     def ask(self, request):
@@ -257,8 +257,9 @@ def hold_many_parts():
     stop(server)
 
 
-def start_small(folder):
-    return start(arguments=["--data", folder], env={**os.environ, "STET_MEMORY": "32M"})
+def start_small(folder, megabytes=32, **options):
+    env = {**os.environ, "STET_MEMORY": f"{megabytes}M"}
+    return start(arguments=["--data", folder], env=env, **options)
 
 
 # Each part has its own copy of its program, so the longest one fills the memory quickly.
@@ -363,6 +364,46 @@ def list_while_short_of_memory():
     stop(server)
 
 
+# Returns the serials that were confirmed as finished.
+def finish_clips_until_full(brake):
+    client, finished = Client(), []
+    for part in range(10_000):
+        serial = f"c{brake}-{part}"
+        for request, wanted in [
+            (f"ADD {serial} WO-1 CLIP", f"OK {progress(0, 1)}"),
+            (f"STROKE {serial} {serial} 1 45 up/0", f"ACCEPTED {serial} {progress(1, 1)}"),
+        ]:
+            reply = client.ask(request)
+            if reply == "ERR try_again":
+                return finished
+            assert reply == wanted, f"{request} gave {reply}, and not {wanted}"
+        finished.append(serial)
+    raise AssertionError("the memory didn't fill")
+
+
+def answer_or_ask_for_memory(folder, megabytes, serial):
+    with open("log", "w") as log:
+        server = start_small(folder, megabytes, stderr=log)
+    if server.is_listening:
+        Client(timeout=5).expect(f"STATUS {serial}", f"OK {progress(1, 1)}")
+        kill(server)
+    else:
+        assert server.wait(30) != 0, f"it didn't start with {megabytes} MB, but exited with 0"
+        assert "needs more memory" in Path("log").read_text(), Path("log").read_text()
+
+
+def restart_with_less_memory():
+    server = start_small("clips")
+    with ThreadPoolExecutor(BRAKES) as pool:
+        finished = sum(pool.map(finish_clips_until_full, range(BRAKES)), [])
+    stop(server)
+    answer_or_ask_for_memory("clips", 22, finished[0])
+
+    server = start_small("clips")
+    Client().expect_all([(f"STATUS {serial}", f"OK {progress(1, 1)}") for serial in finished])
+    stop(server)
+
+
 # Controllers that lose power leave their connections open. Here there are more of those than the
 # server has file descriptors, so the last ones get in only if it closes idle ones.
 def run_short_of_connections():
@@ -387,7 +428,7 @@ def main():
         file.write("part_number,step,total_steps,bend,orientation,target_angle,tolerance\n")
         for name, bends, target in [("PANEL", BENDS, "90,0.5"), (LONGEST, 1000, ","),
                                     ("JUDGED", 1000, "360,360"), ("PLATE", BENDS, "91,0.5"),
-                                    ("ALL-MET", 1000, "-360,0")]:
+                                    ("ALL-MET", 1000, "-360,0"), ("CLIP", 1, "45,0.5")]:
             for step in range(1, bends + 1):
                 file.write(f"{name},{step},{bends},{step},up/0,{target}\n")
         for step in range(1, 1001):
@@ -414,6 +455,7 @@ def main():
     run_short_of_memory()
     reprogram_until_short_of_memory()
     list_while_short_of_memory()
+    restart_with_less_memory()
     run_short_of_connections()
 
 
