@@ -396,11 +396,14 @@ def restart_with_less_memory():
     server = start_small("clips")
     with ThreadPoolExecutor(BRAKES) as pool:
         finished = sum(pool.map(finish_clips_until_full, range(BRAKES)), [])
-    stop(server)
-    answer_or_ask_for_memory("clips", 22, finished[0])
 
-    server = start_small("clips")
-    Client().expect_all([(f"STATUS {serial}", f"OK {progress(1, 1)}") for serial in finished])
+    for end in [kill, stop]:
+        end(server)
+        for megabytes in range(31, 3, -1):
+            answer_or_ask_for_memory("clips", megabytes, finished[0])
+
+        server = start_small("clips")
+        Client().expect_all([(f"STATUS {serial}", f"OK {progress(1, 1)}") for serial in finished])
     stop(server)
 
 
