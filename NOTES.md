@@ -29,6 +29,8 @@ None.
     file. Only `REPROGRAM` changes them.
 17. No part becomes finished with an angle that its program doesn't allow, unless that stroke was a
     fault and was released. Parts that earlier versions reprogrammed are exempt.
+18. A server that's short of memory either answers once it says that it's listening, or exits
+    without saying so. One that filled up starts again under the same limit.
 
 ## Other rules
 - A wrong stroke holds its part, which goes on expecting the same bend.
@@ -69,6 +71,7 @@ None.
 - When memory is short, `SCRAP`, `RELEASE` and queries go on. Every `ADD`, `REPROGRAM` and `STROKE`
   gets `ERR try_again`, even a resend, unless its part number isn't in the programs file. Under a
   limit as small as 32 MB, a long page of `ORDER` may be cut off while a snapshot is being written,
-  and has to be asked for again.
+  and has to be asked for again. With over about 85% of the limit in use, as there can be when a
+  full server restarts, that page is cut off until the server is given more.
 - When the disk is full, only queries go on.
 - Only the server's own user can read the files that it saves.

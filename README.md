@@ -42,6 +42,10 @@ Then connect, as with `nc 127.0.0.1 7400`, and type the lines that are marked `>
 - The whole tally is kept in memory, and only grows. A million strokes took about 260 MB of memory
   and 90 MB of disk, and nearly twice that if every one was a fault. When either runs short, `ADD`,
   `REPROGRAM` and `STROKE` get `ERR try_again`.
+- `STET_MEMORY`, as in `STET_MEMORY=2G`, sets its memory limit, which is otherwise the container's
+  or the machine's. If the memory in use once the tally has loaded, plus half a megabyte, is over 93%
+  of that, it doesn't listen. It exits with 102 and asks for more memory, and the data stays whole.
+  It stops taking strokes at about 70%, so a server that filled up starts again under the same limit.
 - Stop it with SIGTERM before you upgrade. After a crash, start the same build again first. Data
   from before there were holds takes up to about 10% more memory than it did, and once this build
   has saved it, the old build can't open it.

@@ -8,6 +8,7 @@ must only panic explicitly
 import cli
 import io
 import net
+import runtime
 import system
 import server/config
 import server/listener
@@ -28,7 +29,21 @@ fn load_programs(file: Path) -> Programs {
   }
 }
 
+// From 93.75% of the memory limit, the runtime stops even the task that accepts connections, and
+// the first few of those take about half a megabyte. This can't ask for much more room: a tally
+// that filled up at 70% has taken 89% when it was loaded again, since its maps then have more to
+// spare.
+fn has_memory_to_answer() -> Bool {
+  limit = runtime.read(:memory_limit) else return true
+  in_use = runtime.read(:memory) else return true
+  in_use <= limit / 100 * 93 - (512 << 10)
+}
+
 fn serve(address: net.Address, loaded: Programs) {
+  if not has_memory_to_answer() {
+    fail config.exit_error(102, "the server needs more memory for its data, so raise STET_MEMORY")
+  }
+
   has_listened = listener.serve(
     address.host,
     address.port,

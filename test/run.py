@@ -399,7 +399,7 @@ def restart_with_less_memory():
 
     for end in [kill, stop]:
         end(server)
-        for megabytes in range(31, 3, -1):
+        for megabytes in range(31, 15, -1):  # The runtime takes no limit under 16 MB.
             answer_or_ask_for_memory("clips", megabytes, finished[0])
 
         server = start_small("clips")
