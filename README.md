@@ -39,16 +39,18 @@ Then connect, as with `nc 127.0.0.1 7400`, and type the lines that are marked `>
     s1 BRACKET 1/3 scrapped
 
 - There's no sign-in or encryption, so listen only on a network that you trust.
-- The whole tally is kept in memory, and only grows. A million strokes took about 260 MB of memory
+- The whole tally is kept in memory, and only grows. A million strokes took about 280 MB of memory
   and 90 MB of disk, and nearly twice that if every one was a fault. When either runs short, `ADD`,
   `REPROGRAM` and `STROKE` get `ERR try_again`.
 - `STET_MEMORY`, as in `STET_MEMORY=2G`, sets its memory limit, which is otherwise the container's
-  or the machine's. If the memory in use once the tally has loaded, plus half a megabyte, is over 93%
-  of that, it doesn't listen. It exits with 102 and asks for more memory, and the data stays whole.
-  It stops taking strokes at about 70%, so a server that filled up starts again under the same limit.
-- Stop it with SIGTERM before you upgrade. After a crash, start the same build again first. Data
-  from before there were holds takes up to about 10% more memory than it did, and once this build
-  has saved it, the old build can't open it.
+  or the machine's. If the memory in use once the tally has loaded, plus half a megabyte, is over
+  93% of that, it doesn't listen. It exits with 102 and asks for more memory, and the data stays
+  whole. It stops taking strokes at about 70%, so a server that filled up starts again under the
+  same limit.
+- Stop it with SIGTERM before you upgrade. After a crash, start the same build again first. An
+  earlier build's data takes up to about 15% more memory than it did, or 25% if it's from before
+  there were holds, so raise the limit of a server that's full. Once this build has saved the data,
+  an earlier one may refuse it.
 - Once it has data, set `DATA_THERE=1`, and it will refuse to start on an empty folder.
 
 ## Bend programs
@@ -185,14 +187,15 @@ query on the tally. The claims' terms are in src/rules.stet, src/soundness.stet 
 - A new serial is added as asked, and a known one is left as it is. No command removes a part or
   changes its order, and only `REPROGRAM` changes its part number, program or targets. A refused
   command changes nothing.
-- A known part takes a new program exactly when it isn't scrapped, and the program begins with the
-  bends that the part has counted. That changes no count, fault or hold, no line of `REJECTS`, and
-  no other part.
+- A known part takes a new program exactly when it isn't scrapped, the program begins with the bends
+  that the part has counted, and their angles meet any targets that would be changed or added. That
+  changes no count, fault or hold, no line of `REJECTS`, and no other part.
 - A part is finished only if its accepted strokes are all the bends of its present program, in
-  order. This goes by bend number and orientation, and not by angle. So a part that was bent before
-  it was reprogrammed can be finished with an angle that its new program wouldn't allow.
+  order, and each angle that the program doesn't allow was a fault and was released. A part that an
+  earlier version reprogrammed is exempt as to its angles.
 - A stroke is a fault in just the cases under "Faults and holds". A new fault is open, and gets its
-  part's next number. A report whose id was already received makes no fault.
+  part's next number. A report that has come before makes no fault. When a report is first rejected,
+  for any reason, its part is held afterward, unless it's unknown or scrapped.
 - A release is refused unless its number is one of the part's faults. It releases those up to that
   number, unless the part is scrapped. Nothing else releases a fault, and none is ever reopened.
 - A part's progress gives its count, the bend that would be accepted next, and its latest fault if
@@ -213,8 +216,8 @@ faults, which is checked as it rises.
 **The proofs stop** short of the protocol and the disk. They cover what the tally does with a
 command, but not how a request becomes that command or how its reply is worded. They assume that
 memory doesn't run out, that a start loads the rows that were saved, and that any data from an
-earlier build is consistent. Each row's own limits are checked at run time as it's loaded, and
-`ORDER` and `HOLDS` check that each part that they list is known.
+earlier build is consistent. Each row's own limits are checked at run time as it's loaded, and so
+is that an accepted stroke's part is known. `ORDER` and `HOLDS` check that of each part they list.
 
 **The rest is only tested:**
 
@@ -222,10 +225,14 @@ earlier build is consistent. Each row's own limits are checked at run time as it
   parsing requests, rounding angles, noting when a stroke arrived and wording replies. The tests
   compare the whole server with a plain model, through restarts and edits to the programs file.
 - That data from earlier builds gives the same answers. The tests open the folders in
-  test/before_holds and test/before_reprogram, which those builds wrote.
+  test/before_holds, test/before_reprogram and test/before_angle_checks, which those builds wrote.
 - That `HOLDS` stays quick, which test/run.py tries with 100,000 held parts.
 - That a file with `total_steps` loads only whole programs. The tests cut generated files at every
   byte.
+- That an unknown column or a line break in a cell stops the start, which is tried on generated
+  files too.
+- That a server with too little memory answers `STATUS` or doesn't start, and that a full one starts
+  under the same limit. test/run.py fills one at 32 MB, and restarts it at each limit down to 16 MB.
 - That what was confirmed reaches the disk and comes back, and that a request fails if it can't be
   saved. The tests simulate crashes, power cuts, bad disks, and controllers that disconnect and
   resend, while they watch the server's own tally. test/run.py kills the built server while 100

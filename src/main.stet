@@ -30,9 +30,8 @@ fn load_programs(file: Path) -> Programs {
 }
 
 // From 93.75% of the memory limit, the runtime stops even the task that accepts connections, and
-// the first few of those take about half a megabyte. This can't ask for much more room: a tally
-// that filled up at 70% has taken 89% when it was loaded again, since its maps then have more to
-// spare.
+// the first few connections take about half a megabyte. This can't ask for much more room, since a
+// tally that filled up at 70% can take 89% when it's loaded again, with more to spare in its maps.
 fn has_memory_to_answer() -> Bool {
   limit = runtime.read(:memory_limit) else return true
   in_use = runtime.read(:memory) else return true
