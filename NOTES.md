@@ -37,7 +37,8 @@ None.
 - A report that an earlier version rejected as `id_reused` holds no part, even if it's resent.
 - A lone CR in a cell counts as a line break, and the columns' names count as cells.
 - A part that was saved before there were holds has no targets and no faults, whatever `REJECTS` has
-  for it. Its new strokes can be faults, and `REPROGRAM` gives it targets, if its angles have met them.
+  for it. Its new strokes can be faults, and `REPROGRAM` gives it targets, if its angles have met
+  them.
 - A tolerance is rounded before its sign is checked, so `-0.004` is 0. A target's or a tolerance's
   cell is blank only if it's empty, and one with a space in it stops the start.
 - A hold keeps its place in `HOLDS` through further faults, and through a release that leaves some

@@ -203,7 +203,7 @@ test "a stroke that was rejected under the old program doesn't count under the n
 }
 
 test "a stroke that races a new program is judged by just one of the two" {
-  with_programs(mended_file, () => {
+  with_programs(file_without_hook + hook_rows.replace("45", "90"), () => {
     _ = send("setup", "ADD s1 WO-1 BRACKET")
     expect send("setup", "STROKE a s1 1 90 up/0") == "ACCEPTED a 1/3 next 3 up/180"
     replies = simulate(only: [], () => {
