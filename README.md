@@ -38,19 +38,13 @@ Then connect, as with `nc 127.0.0.1 7400`, and type the lines that are marked `>
     OK 1 of 1 waiting=0 started=0 finished=0 scrapped=1 held=0
     s1 BRACKET 1/3 scrapped
 
-- There's no sign-in or encryption, so listen only on a network that you trust.
-- The whole tally is kept in memory, and only grows. A million strokes took about 280 MB of memory
-  and 90 MB of disk, and nearly twice that if every one was a fault. When either runs short, `ADD`,
-  `REPROGRAM` and `STROKE` get `ERR try_again`.
 - `STET_MEMORY`, as in `STET_MEMORY=2G`, sets its memory limit, which is otherwise the container's
   or the machine's. If the memory in use once the tally has loaded, plus half a megabyte, is over
   93% of that, it doesn't listen. It exits with 102 and asks for more memory, and the data stays
   whole. It stops taking strokes at about 70%, so a server that filled up starts again under the
   same limit.
-- Stop it with SIGTERM before you upgrade. After a crash, start the same build again first. An
-  earlier build's data takes up to about 15% more memory than it did, or 25% if it's from before
-  there were holds, so raise the limit of a server that's full. Once this build has saved the data,
-  an earlier one may refuse it.
+- Stop it with SIGTERM before you upgrade. After a crash, start the same build again first, and stop
+  that with SIGTERM.
 - Once it has data, set `DATA_THERE=1`, and it will refuse to start on an empty folder.
 
 ## Bend programs
@@ -77,11 +71,6 @@ like a reported angle, and a tolerance can't be negative.
 Every row then has to give the number of rows that its part number has in the file, and the file has
 to end with a line ending.
 
-- Without the column, a cut can go unnoticed. Parts that are added then keep a short or wrong
-  program until they're reprogrammed, and may be called finished too soon.
-- With it, every program that loads is whole, but a cut can still drop whole programs. Their part
-  numbers get `ERR unknown_part_number`.
-
 A bad row, a file with no rows of bends, or one that breaks any of these rules stops the start,
 with exit code 2 and a message that says what's wrong. The data folder is left untouched.
 
@@ -97,8 +86,9 @@ belongs to the part that it names, and a part that's unknown or scrapped gets no
 is never a fault, even if its serial has since been added.
 
 Each part's faults are numbered from 1, and are `open` until they're `released`. A part is *held*
-while it has an open fault and isn't scrapped. A hold changes no verdict, so right strokes still
-count, and further faults are recorded.
+while it has an open fault and isn't scrapped. A hold changes no verdict, so the part goes on
+expecting the same bend after a wrong stroke, right strokes still count, and further faults are
+recorded.
 
 ## Putting a part on the right program
 
@@ -154,21 +144,78 @@ and it's what tells a resend from `id_reused`.
 - **A reason** is the first that applies of `id_reused`, `unknown_serial`, `part_scrapped`,
   `part_finished`, `wrong_bend` and `wrong_orientation`.
 - **Listings** are oldest first, with at most 1,000 lines. For more, pass how many to skip. A hold
-  dates from the fault that began it. `HOLDS` shrinks as holds end, so a client that pages through
-  it meanwhile may miss a part, and should begin again from the top.
+  dates from the fault that began it. `REJECTS` lists a report once, however often it's resent.
 - **Stroke ids** are shared by all brakes and never expire, so begin each with the brake's name. A
-  resent report gets its first verdict, with the part's progress as it is now. A different report
-  with the same id is rejected as `id_reused`.
+  resent report gets its first verdict, with the part's progress as it is now. So a rejected one
+  stays rejected, even once its part has been added or reprogrammed. To count that stroke, report it
+  again with a new id. A different report with a used id is rejected as `id_reused`.
 - **After `ERR try_again` or no reply,** the request may or may not have been saved. `ERR try_again`
   closes the connection, and the requests behind it aren't run. Reconnect, and send again from that
-  request on, in the same order. Every request is safe to repeat. But `REPROGRAM` has no id, so the
-  last to arrive wins, and a repeat goes by the programs file as of the latest start. If its part
-  number has left the file, it's refused even though the first try may have been saved.
+  request on, in the same order. Every request is safe to repeat, but see "Known limits" for a late
+  `REPROGRAM`.
 - **Any other `ERR` changes nothing.** They are `unknown_serial`, `unknown_order`,
   `unknown_part_number`, `serial_taken` (by another order or part number), `unknown_fault` (0, or
   above the part's latest), `cannot_reprogram`, `wrong_argument_count`, `bad_name`, `bad_number`,
   `bad_angle`, `bad_orientation`, `unknown_command` and `too_long`. The last two close the
   connection.
+
+## Known limits
+
+### Mistakes that it can't catch or mend
+
+- **There's no sign-in or encryption.** Anyone who can reach the port can scrap, release or
+  reprogram any part, so listen only on a network that you trust. Who did it isn't recorded, and nor
+  are a part's earlier part numbers and programs.
+- **A late resend of `REPROGRAM` can undo a correction,** and so finish a part too soon. It has no
+  id, so the last one to arrive wins. A resend also goes by the programs file as of the latest
+  start. If its part number has left the file, it's refused even though the first try may have been
+  saved.
+- **Good reports that are sent behind a malformed one can be rejected for good.** The malformed one
+  doesn't count, so their bends aren't next. They count only if they're sent again with new ids.
+- **Some wrong strokes hold no part.** A malformed report holds none, and isn't in `REJECTS`. One
+  that comes before its part's `ADD` is listed there, but doesn't hold the part.
+- **A programs file that's cut short can go unnoticed,** if it has no `total_steps` column. Parts
+  that are added then keep a short or wrong program until they're reprogrammed, and may be called
+  finished too soon. With the column, a cut can still drop whole programs, whose part numbers get
+  `ERR unknown_part_number`.
+- **Some slips are permanent.** A scrap or a release can't be undone. A serial that was added to the
+  wrong order can be scrapped, but not moved. A wrong bend number or orientation in the programs
+  file can't be mended for a part that has already counted that step.
+
+### Connections and listings
+
+- **Each request on a connection waits for its own sync to the disk.** At 10 ms a sync, 2,000
+  requests took 22 seconds.
+- **A flood can leave new connections unanswered.** After 1,500 clients that didn't read their
+  replies took a 128 MB server to its limit, some new connections got no reply. A brake should give
+  up after a few seconds and reconnect.
+- **A first line such as `REPROGRAM s1 HTTP/1.1` is taken for a browser's.** Its connection is
+  closed with no reply.
+- **Paging through `HOLDS` can miss a part,** since the listing shrinks as holds end. If any may
+  have ended meanwhile, begin again from the top.
+- **Paging through a very large order is slow.** One of a million parts took 71 seconds, and one of
+  100,000 took half a second.
+
+### Memory, stops and upgrades
+
+- **The whole tally is kept in memory, and only grows.** A million strokes took about 280 MB of
+  memory and 90 MB of disk, and nearly twice that if every one was a fault. When either runs short,
+  `ADD`, `REPROGRAM` and `STROKE` get `ERR try_again`. So one faulty client can fill the memory with
+  rejected strokes, and then no brake's strokes count until the server is given more.
+- **A full server may cut off a long page of `ORDER`.** Under a limit as small as 32 MB, that can
+  happen while a snapshot is being written, and the page has to be asked for again. With over about
+  85% of the limit in use, as there can be when a full server restarts, it happens until the server
+  is given more.
+- **A very large tally may not stop cleanly.** A stop saves a snapshot of the tally, which takes
+  about 10 seconds for 10 million strokes. After 20 seconds it gives up on the snapshot, and logs
+  that, but still exits with 0. The latest commands are then only in its log, as after a crash, so
+  another build may refuse the data.
+- **`DATA_NEW_RULES=1` makes another build accept such data, at a risk.** That build runs the logged
+  commands again by its own rules. If those differ, a stroke may end up with another verdict than
+  its brake was told, or a part with other faults. Set it for just one start.
+- **An upgrade can take more memory, and may not be undone.** An earlier build's data takes up to
+  about 15% more memory than it did, or 25% if it's from before there were holds, so raise the limit
+  of a server that's full. Once this build has saved the data, an earlier one may refuse it.
 
 ## What's proved, and what's tested
 
