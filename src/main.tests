@@ -3,24 +3,16 @@ import io
 import tasks
 import unix
 import server/scenarios {
-  checkpoint, close, set_disk_fault, power_loss, run_command, send_sigterm, start, start_build,
-  kill, wait, write_bytes, write_file,
+  checkpoint, close, set_disk_fault, power_loss, send_sigterm, start, start_build, kill, wait,
+  write_bytes,
 }
-import ./scene {
-  add_bracket, file_with_targets, programs_file, restart_either_way, send, with_programs,
-  with_server,
+import ./scenes/samples { file_with_targets, file_with_totals, plain_file }
+import ./scenes/scene {
+  add_bracket, arguments, failure_to_start, programs_path, restart_either_way, run_to_exit, send,
+  with_programs, with_server, without_server, write_programs,
 }
 
 with scenarios
-
-const file_with_totals = """
-  part_number,step,total_steps,bend,orientation
-  BRACKET,1,3,1,up/0
-  BRACKET,2,3,3,up/180
-  BRACKET,3,3,2,down/90
-  CLIP,1,1,1,up/0
-
-  """
 
 test "PROGRAM lists a part number's bends" {
   with_server(() => {
@@ -36,22 +28,17 @@ test "PROGRAM gives the target and tolerance of a bend that's judged" {
   })
 }
 
-test "the server doesn't start on a bad programs file" {
-  files = [("programs.csv", "part_number,step,bend,orientation\nCLIP,2,1,up/0\n".bytes)]
-  scenarios.run(main, autostart: false, files: files, () => {
-    result = run_command("--listen 127.0.0.1:8090 --programs programs.csv")
-    expect result.exit_code == 2
-    expect result.stderr.contains("line 2") and result.stderr.contains("the step should be 1")
-  })
+// Returns the message.
+fn refusal_to_start(file: Str) -> Text {
+  write_programs(file)
+  failure_to_start(2)
 }
 
-// Returns the message. The folder that's named doesn't exist, and mustn't be made.
-fn refusal_to_start(file: Str) -> Text {
-  write_file("programs.csv", file)
-  result = run_command("--listen 127.0.0.1:8090 --programs programs.csv --data untouched")
-  expect result.exit_code == 2
-  expect io.list_names("untouched") fails io.Error { reason: :missing, .. }
-  result.stderr
+test "the server doesn't start on a bad programs file" {
+  without_server(() => {
+    message = refusal_to_start("part_number,step,bend,orientation\nCLIP,2,1,up/0\n")
+    expect message.contains("line 2") and message.contains("the step should be 1")
+  })
 }
 
 test "the server doesn't start on a programs file with no rows of bends" {
@@ -61,9 +48,7 @@ test "the server doesn't start on a programs file with no rows of bends" {
     "part_number,step,bend,orientation\n",
     "part_number,step,total_steps,bend,orientation\n",
   )
-  scenarios.run(main, autostart: false, () => {
-    expect refusal_to_start(file).contains("no rows of bends")
-  })
+  without_server(() => { expect refusal_to_start(file).contains("no rows of bends") })
 }
 
 test "the server doesn't start on a file with total_steps that's cut short within a program" {
@@ -72,7 +57,7 @@ test "the server doesn't start on a file with total_steps that's cut short withi
     ("0\nCLIP,1,1,1,up/0\n", "line ending"),
     ("\n", "line ending"),
   )
-  scenarios.run(main, autostart: false, () => {
+  without_server(() => {
     expect refusal_to_start(file_with_totals.trim_suffix(lost)).contains(problem)
   })
 }
@@ -88,12 +73,12 @@ test "the server doesn't start if a row's total_steps isn't its part number's co
     CLIP,1,1,1,up/0
 
     """
-  scenarios.run(main, autostart: false, () => { expect refusal_to_start(file).contains(named) })
+  without_server(() => { expect refusal_to_start(file).contains(named) })
 }
 
 test "the server doesn't start on a file that has only one of target_angle and tolerance" {
   file = "part_number,step,bend,orientation,{each("target_angle", "tolerance")}\nCLIP,1,1,up/0,\n"
-  scenarios.run(main, autostart: false, () => {
+  without_server(() => {
     expect refusal_to_start(file).contains("both target_angle and tolerance")
   })
 }
@@ -113,7 +98,7 @@ test "the server doesn't start on a column that it doesn't know, and names it" {
     (with_columns(file_with_targets, "", ""), "\"\""),
     ("garbage\n", "garbage"),
   )
-  scenarios.run(main, autostart: false, () => { expect refusal_to_start(file).contains(named) })
+  without_server(() => { expect refusal_to_start(file).contains(named) })
 }
 
 test "a column whose name begins with note is ignored" {
@@ -133,9 +118,7 @@ const file_with_dittos = """
   """
 
 test "the server doesn't start if ditto marks run two rows together" {
-  scenarios.run(main, autostart: false, () => {
-    expect refusal_to_start(file_with_dittos).contains("line 3")
-  })
+  without_server(() => { expect refusal_to_start(file_with_dittos).contains("line 3") })
 }
 
 test "a cell may still have commas and quotes in it" {
@@ -152,7 +135,7 @@ test "the server doesn't start on a bad target or tolerance" {
     ("361,1", "target_angle should be"),
     ("square,1", "target_angle should be"),
   )
-  scenarios.run(main, autostart: false, () => {
+  without_server(() => {
     message = refusal_to_start(file_with_targets.replace("45,0", cells))
     expect message.contains("line 5") and message.contains(problem)
   })
@@ -160,7 +143,7 @@ test "the server doesn't start on a bad target or tolerance" {
 
 test "the server starts on a file that's cut between programs, or that has no total_steps" {
   with_server(() => {
-    write_file("programs.csv", file_with_totals.trim_suffix("CLIP,1,1,1,up/0\n"))
+    write_programs(file_with_totals.trim_suffix("CLIP,1,1,1,up/0\n"))
     start([])
     expect send("office", "PROGRAM BRACKET") == "OK 3\n1 up/0\n3 up/180\n2 down/90"
     expect send("office", "PROGRAM CLIP") == "ERR unknown_part_number"
@@ -169,7 +152,7 @@ test "the server starts on a file that's cut between programs, or that has no to
       expect send("brake", "STROKE {report}").starts_with("ACCEPTED")
     }
 
-    write_file("programs.csv", "part_number,step,bend,orientation\nCLIP,1,1,up/0")
+    write_programs("part_number,step,bend,orientation\nCLIP,1,1,up/0")
     start([])
     expect send("after", "ADD s2 WO-1 CLIP") == "OK 0/1 next 1 up/0"
     expect send("after", "STATUS s1") == "OK 3/3 finished"
@@ -253,7 +236,7 @@ test "ADD starts a part at its first bend, and can be repeated but not contradic
 test "a part outlasts a restart, and keeps the program that it was added with" {
   with_server(() => {
     expect send("before", "ADD s1 WO-1 BRACKET") == "OK 0/3 next 1 up/0"
-    write_file("programs.csv", "part_number,step,bend,orientation\nBRACKET,1,9,down/0\n")
+    write_programs("part_number,step,bend,orientation\nBRACKET,1,9,down/0\n")
     restart_either_way()
     expect send("after", "STATUS s1") == "OK 0/3 next 1 up/0"
     expect send("after", "ADD s1 WO-1 BRACKET") == "OK 0/3 next 1 up/0"
@@ -264,7 +247,7 @@ test "a part outlasts a restart, and keeps the program that it was added with" {
 test "ADD can be repeated after its part number has left the programs file" {
   with_server(() => {
     add_bracket("s1")
-    write_file("programs.csv", "part_number,step,bend,orientation\nCLIP,1,1,up/0\n")
+    write_programs("part_number,step,bend,orientation\nCLIP,1,1,up/0\n")
     restart_either_way()
     expect send("after", "ADD s1 WO-1 BRACKET") == "OK 0/3 next 1 up/0"
     expect send("after", "ADD s1 WO-2 BRACKET") == "ERR unknown_part_number"
@@ -279,7 +262,7 @@ test "with DATA_THERE=1, the server starts on its own data and not on an empty f
     expect send("office", "STATUS s1") == "OK 0/3 next 1 up/0"
 
     send_sigterm()
-    result = run_command("--listen 127.0.0.1:8090 --programs programs.csv --data elsewhere")
+    result = run_to_exit("elsewhere")
     expect result.exit_code == 2 and result.stderr.contains("DATA_THERE")
   })
 }
@@ -292,11 +275,10 @@ fn serve_and_save_a_file() -> u8 {
 }
 
 test "any file that the server's process saves is private to its user" {
-  settings = ["--listen", "127.0.0.1:8090", "--programs", "programs.csv"]
   scenarios.run(
     serve_and_save_a_file,
-    settings: settings,
-    files: [("programs.csv", programs_file)],
+    settings: arguments,
+    files: [(programs_path, plain_file)],
     () => {
       send_sigterm()
       expect unix.FileInfo.stat(:path("data/other"), true) is :ok(file) and file.mode == 0o600
@@ -343,7 +325,7 @@ test "a stroke counts only if its bend and orientation are next" {
 test "a malformed report isn't received, so its id stays free" {
   with_server(() => {
     add_bracket("s1")
-    for (arguments, refusal) in [
+    for (words, refusal) in [
       ("s1 1 90", "wrong_argument_count"),
       ("s1 1 90 up/0 x", "wrong_argument_count"),
       ("{"s".repeat(65)} 1 90 up/0", "bad_name"),
@@ -354,7 +336,7 @@ test "a malformed report isn't received, so its id stays free" {
       ("s1 1 NaN up/0", "bad_angle"),
       ("s1 1 90 up/360", "bad_orientation"),
     ] {
-      expect send("brake", "STROKE a {arguments}") == "ERR {refusal}"
+      expect send("brake", "STROKE a {words}") == "ERR {refusal}"
     }
 
     expect send("brake", "STROKE a s1 1 90 up/0") == "ACCEPTED a 1/3 next 3 up/180"
@@ -368,7 +350,7 @@ fn listed_angles(listing: Str) -> List<Text> {
 
 test "an angle with more than two decimal places is rounded, and then only that matters" {
   with_server(() => {
-    write_file("programs.csv", file_with_totals)
+    write_programs(file_with_totals)
     start([])
     add_bracket("s1")
     backlog = """
@@ -496,7 +478,7 @@ test "a report that arrives on several connections at once counts once" {
   with_server(() => {
     // The second bend is the same as the first, so only the id stops the report from counting
     // again.
-    write_file("programs.csv", "part_number,step,bend,orientation\nHEM,1,1,up/0\nHEM,2,1,up/0\n")
+    write_programs("part_number,step,bend,orientation\nHEM,1,1,up/0\nHEM,2,1,up/0\n")
     start([])
     expect send("office", "ADD s1 WO-1 HEM") == "OK 0/2 next 1 up/0"
     replies = simulate(only: [], () => {

@@ -11,8 +11,7 @@ const port = 8090
 const brakes: List<Text> = ["left", "right"]
 
 // The same bend three times over, so that only its id stops a resent stroke from counting again.
-const programs_file =
-  "part_number,step,bend,orientation\nHEM,1,1,up/0\nHEM,2,1,up/0\nHEM,3,1,up/0\n"
+const hem_file = "part_number,step,bend,orientation\nHEM,1,1,up/0\nHEM,2,1,up/0\nHEM,3,1,up/0\n"
 
 // What each controller sends about its own part, and the reply that it has to get in the end. The
 // controller's name stands in for each `#`.
@@ -150,7 +149,7 @@ fn watch_tally() {
 }
 
 fn run_server() {
-  loaded = programs.parse_file(programs_file)
+  loaded = programs.parse_file(hem_file)
   with Engine = state_machine.new() {
     engine.run("data", () => {
       _ = tasks.cancel_when(

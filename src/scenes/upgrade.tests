@@ -1,38 +1,41 @@
 // Starts the server on data folders that earlier builds wrote, and stopped cleanly on. The answers
 // about what they saved are the ones that they gave, apart from held=0.
 import server/scenarios
-import ./main
-import ./scene { file_with_targets, play, restart_either_way, send }
+import ./scene { play, programs_path, restart_either_way, send, with_files }
 
 with scenarios
 
 // It had only ADD s1 WO-1 BRACKET, and STROKE a s1 3 90 up/180.
-const one_part = embed "../test/before_holds/one_part/"
+const one_part = embed "../../test/before_holds/one_part/"
 
 // It has a part at each stage, and rejections for the other five reasons.
-const every_stage = embed "../test/before_holds/every_stage/"
+const every_stage = embed "../../test/before_holds/every_stage/"
 
 // It had only ADD c1 WO-1 CLIP, and STROKE a c1 1 50 up/0.
-const one_held_part = embed "../test/before_reprogram/"
+const one_held_part = embed "../../test/before_reprogram/"
 
 // In order, it had:
 // - s1, a CLIP that was bent to 45 and then reprogrammed as a BRACKET
 // - s3, a finished CLIP, and then STROKE b s3 1 45 down/0, which reused an id
 // - s2, a BRACKET that's held for its first bend, of 45
-const unchecked = embed "../test/before_angle_checks/"
+const unchecked = embed "../../test/before_angle_checks/"
 
-const programs_file = file_with_targets + "HOOK,1,2,1,up/0,50,1\nHOOK,2,2,2,down/0,,\n"
+const file_after_upgrade = """
+  part_number,step,total_steps,bend,orientation,target_angle,tolerance
+  BRACKET,1,3,1,up/0,90,0.5
+  BRACKET,2,3,3,up/180,,
+  BRACKET,3,3,2,down/90,135,1
+  CLIP,1,1,1,up/0,45,0
+  HOOK,1,2,1,up/0,50,1
+  HOOK,2,2,2,down/0,,
+
+  """
 
 fn with_old_data(folder: [(Str, [u8])], scene: fn()) {
   paths = folder.map(file => "data/{file.0}")
-  var files: List<(Str, [u8])> = [("programs.csv", programs_file.bytes)]
+  var files: List<(Str, [u8])> = [(programs_path, file_after_upgrade.bytes)]
   for at, file in folder { files.push((paths[at], file.1)) }
-  scenarios.run(
-    main.main,
-    settings: ["--listen", "127.0.0.1:8090", "--programs", "programs.csv"],
-    files: files,
-    scene,
-  )
+  with_files(files, scene)
 }
 
 test "data that was saved before there were holds gives the same answers" {

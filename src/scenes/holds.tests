@@ -1,6 +1,7 @@
 // A day's faults and holds, as clients see them. Each function goes on from the one before it.
-import server/scenarios { move_clock, write_file }
-import ./scene { file_with_targets, play, restart_either_way, send, with_programs }
+import server/scenarios { move_clock }
+import ./samples { file_with_targets }
+import ./scene { play, restart_either_way, send, with_programs, write_programs }
 
 with scenarios
 
@@ -130,7 +131,7 @@ fn a_hold_ends_in_a_release_or_a_scrap() {
 }
 
 fn a_part_keeps_its_targets() {
-  write_file("programs.csv", file_with_targets.replace("45,0", "45,5"))
+  write_programs(file_with_targets.replace("45,0", "45,5"))
   restart_either_way()
   play("""
     > ADD c2 WO-2 CLIP

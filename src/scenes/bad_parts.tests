@@ -1,11 +1,11 @@
 // Ways that a bad part might come to be called finished, as clients see them. Each function goes on
 // from the one before it.
-import server/scenarios { write_file }
-import ./scene { play, restart_either_way, with_programs }
+import server/scenarios
+import ./scene { play, restart_either_way, with_programs, write_programs }
 
 with scenarios
 
-const programs_file = """
+const file_with_other_targets = """
   part_number,step,total_steps,bend,orientation,target_angle,tolerance
   BRACKET,1,3,1,up/0,90,0.5
   BRACKET,2,3,3,up/180,,
@@ -69,14 +69,14 @@ fn a_bad_angle_is_no_reason_if_it_is_judged_as_before_or_was_rejected() {
 }
 
 fn a_mended_file_is_judged_by_what_changed() {
-  mended = programs_file.replace("135,1", "134,1")
-  write_file("programs.csv", mended)
+  mended = file_with_other_targets.replace("135,1", "134,1")
+  write_programs(mended)
   restart_either_way()
   play("""
     > REPROGRAM s3 BRACKET
     OK 1/3 next 3 up/180
     """)
-  write_file("programs.csv", mended.replace("90,0.5", "90,1"))
+  write_programs(mended.replace("90,0.5", "90,1"))
   restart_either_way()
   play("""
     > REPROGRAM s3 BRACKET
@@ -142,7 +142,7 @@ fn a_reused_id_is_no_fault_when_resent_or_for_a_scrapped_or_unknown_part() {
 }
 
 test "a bad part isn't called finished" {
-  with_programs(programs_file, () => {
+  with_programs(file_with_other_targets, () => {
     a_part_cannot_take_a_target_that_it_has_missed()
     a_bad_angle_is_no_reason_if_it_is_judged_as_before_or_was_rejected()
     a_mended_file_is_judged_by_what_changed()

@@ -1,8 +1,8 @@
 // Compares the whole server with a slow, plain model, which is written from SPEC.md and README.md.
 // The model keeps only a history, and works everything out from that.
 import time
-import server/scenarios { power_loss, send_sigterm, start, write_file }
-import ./scene { send, with_programs }
+import server/scenarios { power_loss, send_sigterm, start }
+import ./scene { send, with_programs, write_programs }
 
 with scenarios
 
@@ -84,7 +84,7 @@ table program_in_file(design: Design, is_edited: Bool) -> List<PlannedBend> {
   :hook    | true  => [planned("1", "up/0", :unjudged), planned("3", "up/0", :high)]
 }
 
-fn programs_file(is_edited: Bool) -> Text {
+fn edition_of_file(is_edited: Bool) -> Text {
   var file = "part_number,step,bend,orientation,target_angle,tolerance\n"
   for design in Design.all {
     for at, row in program_in_file(design, is_edited) {
@@ -390,7 +390,7 @@ fn check_step(edit model: Model, client: Str, step: Step) {
     :restart(is_clean, edits_programs) => {
       if edits_programs {
         model.is_edited = not model.is_edited
-        write_file("programs.csv", programs_file(model.is_edited))
+        write_programs(edition_of_file(model.is_edited))
       }
 
       if is_clean { send_sigterm() } else { power_loss() }
@@ -407,7 +407,7 @@ fn check_step(edit model: Model, client: Str, step: Step) {
 
 test "the server agrees with a plain model" (steps: List<Step>) {
   set_time_limit(120s)
-  with_programs(programs_file(false), () => {
+  with_programs(edition_of_file(false), () => {
     var model = Model {}
     check_step(edit model, "setup", :add(:first, :usual, :bracket))
     for i, step in steps { check_step(edit model, "client-{i}", step) }

@@ -1,7 +1,8 @@
 // Putting a part on another program, as clients see it.
 import tasks
-import server/scenarios { power_loss, start, write_file }
-import ./scene { file_with_targets, play, programs_file, restart_either_way, send, with_programs }
+import server/scenarios { power_loss, start }
+import ./samples { file_with_targets, plain_file }
+import ./scene { play, restart_either_way, send, with_programs, write_programs }
 
 with scenarios
 
@@ -43,7 +44,7 @@ fn a_started_part_takes_a_mended_target() {
     > STROKE b2 s2 3 90 up/180
     ACCEPTED b2 2/3 next 2 down/90
     """)
-  write_file("programs.csv", mended_file)
+  write_programs(mended_file)
   restart_either_way()
   play("""
     > REPROGRAM s1 BRACKET
@@ -94,7 +95,7 @@ fn a_held_part_keeps_its_place_and_a_finished_one_gains_a_bend() {
 }
 
 fn the_new_program_outlasts_its_removal_from_the_file() {
-  write_file("programs.csv", file_without_hook)
+  write_programs(file_without_hook)
   restart_either_way()
   play("""
     > REPROGRAM s3 HOOK
@@ -142,7 +143,7 @@ test "a part can't take a program that doesn't begin with the bends that it has 
     "X,1,1,up/0\nX,2,3,up/0\nX,3,2,down/90",
     "X,1,3,up/180\nX,2,1,up/0\nX,3,2,down/90",
   )
-  with_programs("{programs_file}\n{steps}", () => {
+  with_programs("{plain_file}\n{steps}", () => {
     play("""
       > ADD s1 WO-1 BRACKET
       OK 0/3 next 1 up/0
@@ -186,7 +187,7 @@ test "a program that ends at a part's count finishes it, unless it's held" {
 }
 
 test "a stroke that was rejected under the old program doesn't count under the new one" {
-  with_programs("{programs_file}\nLID,1,7,down/0", () => {
+  with_programs("{plain_file}\nLID,1,7,down/0", () => {
     play("""
       > ADD s1 WO-1 CLIP
       OK 0/1 next 1 up/0
@@ -234,7 +235,7 @@ test "whatever fails, a new program that was confirmed is kept, even if it leave
     })
 
     power_loss()
-    write_file("programs.csv", file_without_hook)
+    write_programs(file_without_hook)
     start([])
     holds = send("check", "HOLDS")
     is_kept = holds == "OK 1 of 1\ns1 WO-1 HOOK 1/2 next 2 down/0 held 1"
