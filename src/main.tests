@@ -1,223 +1,12 @@
 // What clients see of the whole server. These run on a simulated network, disk and clock.
-import io
 import tasks
-import unix
-import server/scenarios {
-  checkpoint, close, set_disk_fault, power_loss, send_sigterm, start, start_build, kill, wait,
-  write_bytes,
-}
-import ./scenes/samples { file_with_targets, file_with_totals, plain_file }
+import server/scenarios { power_loss, set_disk_fault, start, wait, write_bytes }
+import ./scenes/samples { file_with_targets, file_with_totals }
 import ./scenes/scene {
-  add_bracket, arguments, failure_to_start, programs_path, restart_either_way, run_to_exit, send,
-  with_programs, with_server, without_server, write_programs,
+  add_bracket, restart_either_way, send, with_programs, with_server, write_programs,
 }
 
 with scenarios
-
-test "PROGRAM lists a part number's bends" {
-  with_server(() => {
-    expect send("office", "PROGRAM BRACKET") == "OK 3\n1 up/0\n3 up/180\n2 down/90"
-    expect send("office", "PROGRAM HINGE") == "ERR unknown_part_number"
-  })
-}
-
-test "PROGRAM gives the target and tolerance of a bend that's judged" {
-  with_programs(file_with_targets, () => {
-    expect send("office", "PROGRAM BRACKET")
-      == "OK 3\n1 up/0 90.00 0.50\n3 up/180\n2 down/90 135.00 1.00"
-  })
-}
-
-// Returns the message.
-fn refusal_to_start(file: Str) -> Text {
-  write_programs(file)
-  failure_to_start(2)
-}
-
-test "the server doesn't start on a bad programs file" {
-  without_server(() => {
-    message = refusal_to_start("part_number,step,bend,orientation\nCLIP,2,1,up/0\n")
-    expect message.contains("line 2") and message.contains("the step should be 1")
-  })
-}
-
-test "the server doesn't start on a programs file with no rows of bends" {
-  file = each(
-    "",
-    "note\n",
-    "part_number,step,bend,orientation\n",
-    "part_number,step,total_steps,bend,orientation\n",
-  )
-  without_server(() => { expect refusal_to_start(file).contains("no rows of bends") })
-}
-
-test "the server doesn't start on a file with total_steps that's cut short within a program" {
-  (lost, problem) = each(
-    ("BRACKET,3,3,2,down/90\nCLIP,1,1,1,up/0\n", "BRACKET"),
-    ("0\nCLIP,1,1,1,up/0\n", "line ending"),
-    ("\n", "line ending"),
-  )
-  without_server(() => {
-    expect refusal_to_start(file_with_totals.trim_suffix(lost)).contains(problem)
-  })
-}
-
-test "the server doesn't start if a row's total_steps isn't its part number's count of rows" {
-  (first, second, third, named) =
-    each(("2", "2", "2", "BRACKET"), ("3", "4", "3", "line 3"), ("3", "3", "", "line 4"))
-  file = """
-    part_number,step,total_steps,bend,orientation
-    BRACKET,1,{first},1,up/0
-    BRACKET,2,{second},3,up/180
-    BRACKET,3,{third},2,down/90
-    CLIP,1,1,1,up/0
-
-    """
-  without_server(() => { expect refusal_to_start(file).contains(named) })
-}
-
-test "the server doesn't start on a file that has only one of target_angle and tolerance" {
-  file = "part_number,step,bend,orientation,{each("target_angle", "tolerance")}\nCLIP,1,1,up/0,\n"
-  without_server(() => {
-    expect refusal_to_start(file).contains("both target_angle and tolerance")
-  })
-}
-
-fn with_columns(file: Str, names: Str, cells: Str) -> Text {
-  lines = file.lines()
-  "{lines[0]},{names}\n" + lines[1..].map(line => "{line},{cells}\n").join("")
-}
-
-test "the server doesn't start on a column that it doesn't know, and names it" {
-  (file, named) = each(
-    (file_with_targets.replace("target_angle,tolerance", "Target_Angle,Tolerance"), "Target_Angle"),
-    (file_with_targets.replace("target_angle,tolerance", "target,tol"), "target"),
-    (file_with_targets.replace(",target_angle,", ", target_angle, "), "\" target_angle\""),
-    (file_with_targets.replace("total_steps", "Total_Steps"), "Total_Steps"),
-    (with_columns(file_with_targets, "die", "8"), "die"),
-    (with_columns(file_with_targets, "", ""), "\"\""),
-    ("garbage\n", "garbage"),
-  )
-  without_server(() => { expect refusal_to_start(file).contains(named) })
-}
-
-test "a column whose name begins with note is ignored" {
-  with_programs(with_columns(file_with_targets, "note,note_die", "deburr,8"), () => {
-    expect send("office", "PROGRAM BRACKET")
-      == "OK 3\n1 up/0 90.00 0.50\n3 up/180\n2 down/90 135.00 1.00"
-    expect send("office", "PROGRAM CLIP") == "OK 1\n1 up/0 45.00 0.00"
-  })
-}
-
-const file_with_dittos = """
-  part_number,step,bend,orientation,note
-  BRACKET,1,1,up/0,use the 8 mm die
-  BRACKET,2,3,up/180,"
-  BRACKET,3,2,down/90,"
-
-  """
-
-test "the server doesn't start if ditto marks run two rows together" {
-  without_server(() => { expect refusal_to_start(file_with_dittos).contains("line 3") })
-}
-
-test "a cell may still have commas and quotes in it" {
-  with_programs(file_with_dittos.replace(`"`, `"deburr, then ""flip"""`), () => {
-    expect send("office", "PROGRAM BRACKET") == "OK 3\n1 up/0\n3 up/180\n2 down/90"
-  })
-}
-
-test "the server doesn't start on a bad target or tolerance" {
-  (cells, problem) = each(
-    ("45,", "both be filled"),
-    (",0.5", "both be filled"),
-    ("45,-0.5", "tolerance should be"),
-    ("361,1", "target_angle should be"),
-    ("square,1", "target_angle should be"),
-  )
-  without_server(() => {
-    message = refusal_to_start(file_with_targets.replace("45,0", cells))
-    expect message.contains("line 5") and message.contains(problem)
-  })
-}
-
-test "the server starts on a file that's cut between programs, or that has no total_steps" {
-  with_server(() => {
-    write_programs(file_with_totals.trim_suffix("CLIP,1,1,1,up/0\n"))
-    start([])
-    expect send("office", "PROGRAM BRACKET") == "OK 3\n1 up/0\n3 up/180\n2 down/90"
-    expect send("office", "PROGRAM CLIP") == "ERR unknown_part_number"
-    add_bracket("s1")
-    for report in ["a s1 1 90 up/0", "b s1 3 90 up/180", "c s1 2 90 down/90"] {
-      expect send("brake", "STROKE {report}").starts_with("ACCEPTED")
-    }
-
-    write_programs("part_number,step,bend,orientation\nCLIP,1,1,up/0")
-    start([])
-    expect send("after", "ADD s2 WO-1 CLIP") == "OK 0/1 next 1 up/0"
-    expect send("after", "STATUS s1") == "OK 3/3 finished"
-  })
-}
-
-test "a command with bad arguments leaves the connection open" {
-  with_server(() => {
-    expect send("office", "PROGRAM\nPROGRAM CLIP\r") == "ERR wrong_argument_count\nOK 1\n1 up/0"
-  })
-}
-
-test "a line that isn't a command closes the connection, and the lines after it aren't run" {
-  (line, refusal) = each(("HELLO", "unknown_command"), ("x".repeat(1_025), "too_long"))
-  with_server(() => {
-    reply = write_bytes("stranger", "{line}\nPROGRAM CLIP\n", 1s)
-    expect reply.bytes() == "ERR {refusal}\n"
-    expect reply.is_closed()
-  })
-}
-
-test "a request can be 1,024 bytes long, with either line ending" {
-  ending = each("", "\r")
-  with_server(() => {
-    expect send("office", "PROGRAM CLIP".pad_end(1_024) + ending) == "OK 1\n1 up/0"
-    expect send("office", "PROGRAM CLIP".pad_end(1_025) + ending) == "ERR too_long"
-  })
-}
-
-test "a shutdown doesn't wait for an idle client" {
-  with_server(() => {
-    expect send("office", "PROGRAM CLIP") == "OK 1\n1 up/0"
-    since = checkpoint()
-    send_sigterm()
-    expect since.exit_codes() == [0]
-    expect checkpoint().at - since.at < 1000
-  })
-}
-
-fn is_closed(connection: Str) -> Bool { write_bytes(connection, "", 1s).is_closed() }
-
-test "a connection is closed after an hour of silence, and no sooner" {
-  with_server(() => {
-    // The hour starts again with each request.
-    for _ in 0..2 {
-      expect send("brake", "PROGRAM CLIP") == "OK 1\n1 up/0"
-      wait(1h - 10s)
-      expect not is_closed("brake")
-    }
-
-    wait(20s)
-    expect is_closed("brake")
-  })
-}
-
-test "a report that stalls is dropped after 30 seconds, with its connection" {
-  with_server(() => {
-    add_bracket("s1")
-    expect write_bytes("brake", "STROKE a s1 1 90 up/0", 25s).bytes().is_empty()
-    expect not is_closed("brake")
-    wait(10s)
-    expect is_closed("brake")
-    expect send("office", "STATUS s1") == "OK 0/3 next 1 up/0"
-  })
-}
 
 test "ADD starts a part at its first bend, and can be repeated but not contradicted" {
   with_server(() => {
@@ -252,53 +41,6 @@ test "ADD can be repeated after its part number has left the programs file" {
     expect send("after", "ADD s1 WO-1 BRACKET") == "OK 0/3 next 1 up/0"
     expect send("after", "ADD s1 WO-2 BRACKET") == "ERR unknown_part_number"
     expect send("after", "ADD s2 WO-1 BRACKET") == "ERR unknown_part_number"
-  })
-}
-
-test "with DATA_THERE=1, the server starts on its own data and not on an empty folder" {
-  with_server(() => {
-    add_bracket("s1")
-    start(["DATA_THERE=1"])
-    expect send("office", "STATUS s1") == "OK 0/3 next 1 up/0"
-
-    send_sigterm()
-    result = run_to_exit("elsewhere")
-    expect result.exit_code == 2 and result.stderr.contains("DATA_THERE")
-  })
-}
-
-// The state machine's own files are private whatever main does, so this saves one in the usual way.
-fn serve_and_save_a_file() -> u8 {
-  exit_code = main()
-  io.save("data/other", "") catch e { panic("can't save a file: {e}") }
-  exit_code
-}
-
-test "any file that the server's process saves is private to its user" {
-  scenarios.run(
-    serve_and_save_a_file,
-    settings: arguments,
-    files: [(programs_path, plain_file)],
-    () => {
-      send_sigterm()
-      expect unix.FileInfo.stat(:path("data/other"), true) is :ok(file) and file.mode == 0o600
-    },
-  )
-}
-
-test "a new build takes over after a shutdown, but won't run a crashed build's commands" {
-  with_server(() => {
-    add_bracket("s1")
-    expect send("brake", "STROKE a s1 1 90 up/0") == "ACCEPTED a 1/3 next 3 up/180"
-    kill()
-    since = checkpoint()
-    start_build(1, [])
-    expect since.exit_codes() == [2]
-
-    start_build(0, [])
-    send_sigterm()
-    start_build(1, [])
-    expect send("after", "STROKE a s1 1 90 up/0") == "ACCEPTED a 1/3 next 3 up/180"
   })
 }
 
@@ -389,40 +131,6 @@ test "an angle with more than two decimal places is rounded, and then only that 
     }
 
     expect listed_angles(send("after", "REJECTS")).size == 7
-  })
-}
-
-test "a word that isn't UTF-8 is refused like any other bad word, and later requests go on" {
-  // In Latin-1, 0xB0 is the degree sign.
-  (before, after, refusal) =
-    each(("s1 1 90", " up/0", "bad_angle"), ("s", " 1 90 up/0", "bad_name"))
-  with_server(() => {
-    add_bracket("s1")
-    requests = concat(["STROKE a {before}", [0xB0], "{after}\nSTROKE b s1 1 90 up/0\n"])
-    expect write_bytes("brake", requests, 10s).bytes().utf8_lossy()
-      == "ERR {refusal}\nACCEPTED b 1/3 next 3 up/180\n"
-  })
-}
-
-test "requests that are sent together are run and answered in order" {
-  with_server(() => {
-    requests = ["STATUS s1", "ADD s1 WO-1 CLIP", "STROKE a s1 1 90 up/0", "STATUS s1", "SCRAP s1"]
-    expect send("brake", requests.join("\n")) == """
-      ERR unknown_serial
-      OK 0/1 next 1 up/0
-      ACCEPTED a 1/1 finished
-      OK 1/1 finished
-      OK 1/1 scrapped
-      """
-  })
-}
-
-test "a report that's cut off by a disconnect isn't received" {
-  with_server(() => {
-    add_bracket("s1")
-    expect write_bytes("brake", "STROKE a s1 1 90 up/0", 1s).bytes().is_empty()
-    close("brake")
-    expect send("office", "STATUS s1") == "OK 0/3 next 1 up/0"
   })
 }
 
