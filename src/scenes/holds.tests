@@ -1,7 +1,10 @@
 // A day's faults and holds, as clients see them. Each function goes on from the one before it.
+import tasks
 import server/scenarios { move_clock }
 import ./samples { file_with_targets }
-import ./scene { play, restart_either_way, send, with_programs, write_programs }
+import ./scene {
+  add_bracket, play, restart_either_way, send, with_programs, with_server, write_programs,
+}
 
 with scenarios
 
@@ -182,5 +185,26 @@ test "a hold keeps its place until it ends, whatever the clock does" {
       c1 WO-c1 CLIP 1/1 held 1
       c4 WO-c4 CLIP 1/1 held 2
       """)
+  })
+}
+
+test "a release that races a new fault leaves that fault open" {
+  with_server(() => {
+    add_bracket("s1")
+    expect send("setup", "STROKE a s1 3 90 up/180").ends_with("held 1")
+    (stroke, first, second) = simulate(only: [], () => {
+      tasks.all(
+        () => send("brake", "STROKE b s1 3 90 up/180"),
+        () => send("office", "RELEASE s1 1"),
+        () => send("floor", "RELEASE s1 1"),
+      )
+    })
+
+    expect stroke == "REJECTED b wrong_bend 0/3 next 1 up/0 held 2"
+    for reply in [first, second] {
+      expect reply is "OK 0/3 next 1 up/0" | "OK 0/3 next 1 up/0 held 2"
+    }
+
+    expect send("office", "STATUS s1") == "OK 0/3 next 1 up/0 held 2"
   })
 }
