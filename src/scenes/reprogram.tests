@@ -243,3 +243,103 @@ test "whatever fails, a new program that was confirmed is kept, even if it leave
     expect is_kept or (is_undone and not reply.starts_with("OK"))
   })
 }
+
+// ## Angles that have already been made
+
+// Every program begins with the same bend, so only its target can be a reason to refuse.
+const file_of_first_targets = """
+  part_number,step,total_steps,bend,orientation,target_angle,tolerance
+  BRACKET,1,3,1,up/0,90,0.5
+  BRACKET,2,3,3,up/180,,
+  BRACKET,3,3,2,down/90,135,1
+  CLIP,1,1,1,up/0,45,0.5
+  HOOK,1,2,1,up/0,46,1
+  HOOK,2,2,2,down/0,30,0.5
+  PLAIN,1,1,1,up/0,,
+
+  """
+
+test "a part can't take a target that it has missed" {
+  with_programs(file_of_first_targets, () => {
+    play("""
+      > ADD s1 WO-1 CLIP
+      OK 0/1 next 1 up/0
+      > STROKE a1 s1 1 44.995 up/0
+      ACCEPTED a1 1/1 finished
+      > REPROGRAM s1 BRACKET
+      ERR cannot_reprogram
+      > REPROGRAM s1 PLAIN
+      OK 1/1 finished
+      """)
+    restart_either_way()
+    play("""
+      > REPROGRAM s1 BRACKET
+      ERR cannot_reprogram
+      > REPROGRAM s1 HOOK
+      OK 1/2 next 2 down/0
+      > ADD s2 WO-1 CLIP
+      OK 0/1 next 1 up/0
+      > STROKE b1 s2 1 44.99 up/0
+      ACCEPTED b1 1/1 finished
+      > REPROGRAM s2 HOOK
+      ERR cannot_reprogram
+      > FAULTS s2
+      OK 0 of 0
+      """)
+  })
+}
+
+test "a bad angle is no reason to refuse if it was rejected, or its step is judged as before" {
+  with_programs(file_of_first_targets, () => {
+    play("""
+      > ADD s3 WO-2 BRACKET
+      OK 0/3 next 1 up/0
+      > STROKE c1 s3 1 92 up/0
+      ACCEPTED c1 1/3 next 3 up/180 held 1
+      > REPROGRAM s3 BRACKET
+      OK 1/3 next 3 up/180 held 1
+      > RELEASE s3 1
+      OK 1/3 next 3 up/180
+      > ADD s4 WO-2 CLIP
+      OK 0/1 next 1 up/0
+      > STROKE d1 s4 1 10 down/0
+      REJECTED d1 wrong_orientation 0/1 next 1 up/0 held 1
+      > STROKE d2 s4 1 90 up/0
+      ACCEPTED d2 1/1 held 2
+      > REPROGRAM s4 BRACKET
+      OK 1/3 next 3 up/180 held 2
+      > RELEASE s4 2
+      OK 1/3 next 3 up/180
+      """)
+
+    // The last step's target is mended, and neither part has reached it.
+    write_programs("""
+      part_number,step,total_steps,bend,orientation,target_angle,tolerance
+      BRACKET,1,3,1,up/0,90,0.5
+      BRACKET,2,3,3,up/180,,
+      BRACKET,3,3,2,down/90,134,1
+
+      """)
+    restart_either_way()
+    play("""
+      > REPROGRAM s3 BRACKET
+      OK 1/3 next 3 up/180
+      """)
+
+    // The first step's tolerance is widened, but not as far as s3's angle.
+    write_programs("""
+      part_number,step,total_steps,bend,orientation,target_angle,tolerance
+      BRACKET,1,3,1,up/0,90,1
+      BRACKET,2,3,3,up/180,,
+      BRACKET,3,3,2,down/90,134,1
+
+      """)
+    restart_either_way()
+    play("""
+      > REPROGRAM s3 BRACKET
+      ERR cannot_reprogram
+      > REPROGRAM s4 BRACKET
+      OK 1/3 next 3 up/180
+      """)
+  })
+}

@@ -1,7 +1,10 @@
 // Reports whose id has come before: resends, and different reports that reuse it.
 import tasks
 import server/scenarios { start }
-import ./scene { add_bracket, restart_either_way, send, with_server, write_programs }
+import ./samples { file_with_targets }
+import ./scene {
+  add_bracket, play, restart_either_way, send, with_programs, with_server, write_programs,
+}
 
 with scenarios
 
@@ -70,5 +73,81 @@ test "reports that reuse an id on several connections at once each make one faul
       "s0 WO-1 BRACKET 0/3 next 1 up/0 held 1",
       "s1 WO-1 BRACKET 0/3 next 1 up/0 held 1",
     ]
+  })
+}
+
+test "a reused id holds the part that it names, once, however it's resent" {
+  with_programs(file_with_targets, () => {
+    play("""
+      > ADD s1 WO-1 BRACKET
+      OK 0/3 next 1 up/0
+      > STROKE a1 s1 1 90 up/0
+      ACCEPTED a1 1/3 next 3 up/180
+      > ADD s2 WO-1 CLIP
+      OK 0/1 next 1 up/0
+      > STROKE b1 s2 1 45 up/0
+      ACCEPTED b1 1/1 finished
+      > ADD s3 WO-3 CLIP
+      OK 0/1 next 1 up/0
+      > STROKE a1 s3 1 45 down/0
+      REJECTED a1 id_reused 0/1 next 1 up/0 held 1
+      > STROKE a1 s2 2 30 down/0
+      REJECTED a1 id_reused 1/1 held 1
+      > STROKE e1 s1 1 46 up/0
+      REJECTED e1 wrong_bend 1/3 next 3 up/180 held 1
+      > STROKE e2 s3 1 45 up/0
+      ACCEPTED e2 1/1 held 1
+      """)
+    restart_either_way()
+    play("""
+      > STROKE a1 s3 1 45 down/0
+      REJECTED a1 id_reused 1/1 held 1
+      > FAULTS s3
+      OK 1 of 1
+      T 1 a1 1 45.00 down/0 id_reused open
+      > HOLDS
+      OK 3 of 3
+      s3 WO-3 CLIP 1/1 held 1
+      s2 WO-1 CLIP 1/1 held 1
+      s1 WO-1 BRACKET 1/3 next 3 up/180 held 1
+      > REJECTS
+      OK 3 of 3
+      T a1 s3 1 45.00 down/0 id_reused WO-3 0/1 next 1 up/0 held 1
+      T a1 s2 2 30.00 down/0 id_reused WO-1 1/1 held 1
+      T e1 s1 1 46.00 up/0 wrong_bend WO-1 1/3 next 3 up/180 held 1
+      > RELEASE s3 1
+      OK 1/1 finished
+      > STROKE a1 s3 1 45.004 down/0
+      REJECTED a1 id_reused 1/1 finished
+      """)
+  })
+}
+
+test "a reused id is no fault of a part that's scrapped or unknown" {
+  with_programs(file_with_targets, () => {
+    play("""
+      > ADD s1 WO-1 BRACKET
+      OK 0/3 next 1 up/0
+      > STROKE a1 s1 1 92 up/0
+      ACCEPTED a1 1/3 next 3 up/180 held 1
+      > RELEASE s1 1
+      OK 1/3 next 3 up/180
+      """)
+    restart_either_way()
+    play("""
+      > SCRAP s1
+      OK 1/3 scrapped
+      > STROKE a1 s1 3 90 up/180
+      REJECTED a1 id_reused 1/3 scrapped
+      > FAULTS s1
+      OK 1 of 1
+      T 1 a1 1 92.00 up/0 out_of_tolerance released 90.00 0.50
+      > STROKE a1 s2 1 45 up/0
+      REJECTED a1 id_reused
+      > ADD s2 WO-3 CLIP
+      OK 0/1 next 1 up/0
+      > STROKE a1 s2 1 45 up/0
+      REJECTED a1 id_reused 0/1 next 1 up/0
+      """)
   })
 }
