@@ -1,4 +1,4 @@
-// A day's faults and holds, as clients see them. Each function goes on from the one before it.
+// Faults and holds, with RELEASE, FAULTS and HOLDS. stroke_ids.tests has more on reused ids.
 import tasks
 import server/scenarios { move_clock }
 import ./samples { file_with_targets }
@@ -8,6 +8,7 @@ import ./scene {
 
 with scenarios
 
+// Each of these functions goes on from the one before it.
 fn a_part_at_the_edges_of_its_tolerances_is_good() {
   play("""
     > PROGRAM BRACKET
@@ -134,7 +135,15 @@ fn a_hold_ends_in_a_release_or_a_scrap() {
 }
 
 fn a_part_keeps_its_targets() {
-  write_programs(file_with_targets.replace("45,0", "45,5"))
+  // CLIP's tolerance was 0.
+  write_programs("""
+    part_number,step,total_steps,bend,orientation,target_angle,tolerance
+    BRACKET,1,3,1,up/0,90,0.5
+    BRACKET,2,3,3,up/180,,
+    BRACKET,3,3,2,down/90,135,1
+    CLIP,1,1,1,up/0,45,5
+
+    """)
   restart_either_way()
   play("""
     > ADD c2 WO-2 CLIP

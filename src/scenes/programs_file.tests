@@ -1,6 +1,6 @@
 // Which programs files the server starts on, what it says of the others, and PROGRAM.
 import server/scenarios { start }
-import ./samples { file_with_targets, file_with_totals }
+import ./samples { file_with_targets }
 import ./scene {
   add_bracket, failure_to_start, send, with_programs, with_server, without_server, write_programs,
 }
@@ -52,8 +52,16 @@ test "the server doesn't start on a bad target or tolerance" {
     ("361,1", "target_angle should be"),
     ("square,1", "target_angle should be"),
   )
+  file = """
+    part_number,step,total_steps,bend,orientation,target_angle,tolerance
+    BRACKET,1,3,1,up/0,90,0.5
+    BRACKET,2,3,3,up/180,,
+    BRACKET,3,3,2,down/90,135,1
+    CLIP,1,1,1,up/0,{cells}
+
+    """
   without_server(() => {
-    message = refusal_to_start(file_with_targets.replace("45,0", cells))
+    message = refusal_to_start(file)
     expect message.contains("line 5") and message.contains(problem)
   })
 }
@@ -66,14 +74,18 @@ test "the server doesn't start on a file that has only one of target_angle and t
 }
 
 test "the server doesn't start on a file with total_steps that's cut short within a program" {
-  (lost, problem) = each(
-    ("BRACKET,3,3,2,down/90\nCLIP,1,1,1,up/0\n", "BRACKET"),
-    ("0\nCLIP,1,1,1,up/0\n", "line ending"),
-    ("\n", "line ending"),
+  (ending, problem) = each(
+    ("", "BRACKET"),
+    ("BRACKET,3,3,2,down/9", "line ending"),
+    ("BRACKET,3,3,2,down/90\nCLIP,1,1,1,up/0", "line ending"),
   )
-  without_server(() => {
-    expect refusal_to_start(file_with_totals.trim_suffix(lost)).contains(problem)
-  })
+  file = """
+    part_number,step,total_steps,bend,orientation
+    BRACKET,1,3,1,up/0
+    BRACKET,2,3,3,up/180
+    {ending}
+    """
+  without_server(() => { expect refusal_to_start(file).contains(problem) })
 }
 
 test "the server doesn't start if a row's total_steps isn't its part number's count of rows" {
@@ -92,7 +104,13 @@ test "the server doesn't start if a row's total_steps isn't its part number's co
 
 test "the server starts on a file that's cut between programs, or that has no total_steps" {
   with_server(() => {
-    write_programs(file_with_totals.trim_suffix("CLIP,1,1,1,up/0\n"))
+    write_programs("""
+      part_number,step,total_steps,bend,orientation
+      BRACKET,1,3,1,up/0
+      BRACKET,2,3,3,up/180
+      BRACKET,3,3,2,down/90
+
+      """)
     start([])
     expect send("office", "PROGRAM BRACKET") == "OK 3\n1 up/0\n3 up/180\n2 down/90"
     expect send("office", "PROGRAM CLIP") == "ERR unknown_part_number"
@@ -108,46 +126,60 @@ test "the server starts on a file that's cut between programs, or that has no to
   })
 }
 
-fn with_columns(file: Str, names: Str, cells: Str) -> Text {
-  lines = file.lines()
-  "{lines[0]},{names}\n" + lines[1..].map(line => "{line},{cells}\n").join("")
-}
-
 test "the server doesn't start on a column that it doesn't know, and names it" {
-  (file, named) = each(
-    (file_with_targets.replace("target_angle,tolerance", "Target_Angle,Tolerance"), "Target_Angle"),
-    (file_with_targets.replace("target_angle,tolerance", "target,tol"), "target"),
-    (file_with_targets.replace(",target_angle,", ", target_angle, "), "\" target_angle\""),
-    (file_with_targets.replace("total_steps", "Total_Steps"), "Total_Steps"),
-    (with_columns(file_with_targets, "die", "8"), "die"),
-    (with_columns(file_with_targets, "", ""), "\"\""),
-    ("garbage\n", "garbage"),
+  (names, cells, named) = each(
+    ("total_steps,Target_Angle,Tolerance", "1,45,0", "Target_Angle"),
+    ("total_steps,target,tol", "1,45,0", "target"),
+    ("total_steps, target_angle, tolerance", "1,45,0", `" target_angle"`),
+    ("Total_Steps,target_angle,tolerance", "1,45,0", "Total_Steps"),
+    ("total_steps,target_angle,tolerance,die", "1,45,0,8", "die"),
+    ("total_steps,target_angle,tolerance,", "1,45,0,", `""`),
   )
+  file = "part_number,step,bend,orientation,{names}\nCLIP,1,1,up/0,{cells}\n"
   without_server(() => { expect refusal_to_start(file).contains(named) })
 }
 
+test "the server doesn't start on a file that's just one unknown word, and names it" {
+  without_server(() => { expect refusal_to_start("garbage\n").contains("garbage") })
+}
+
 test "a column whose name begins with note is ignored" {
-  with_programs(with_columns(file_with_targets, "note,note_die", "deburr,8"), () => {
+  file = """
+    part_number,step,total_steps,bend,orientation,target_angle,tolerance,note,note_die
+    BRACKET,1,3,1,up/0,90,0.5,deburr,8
+    BRACKET,2,3,3,up/180,,,deburr,8
+    BRACKET,3,3,2,down/90,135,1,deburr,8
+    CLIP,1,1,1,up/0,45,0,deburr,8
+
+    """
+  with_programs(file, () => {
     expect send("office", "PROGRAM BRACKET")
       == "OK 3\n1 up/0 90.00 0.50\n3 up/180\n2 down/90 135.00 1.00"
     expect send("office", "PROGRAM CLIP") == "OK 1\n1 up/0 45.00 0.00"
   })
 }
 
-const file_with_dittos = """
-  part_number,step,bend,orientation,note
-  BRACKET,1,1,up/0,use the 8 mm die
-  BRACKET,2,3,up/180,"
-  BRACKET,3,2,down/90,"
-
-  """
-
 test "the server doesn't start if ditto marks run two rows together" {
-  without_server(() => { expect refusal_to_start(file_with_dittos).contains("line 3") })
+  file = """
+    part_number,step,bend,orientation,note
+    BRACKET,1,1,up/0,use the 8 mm die
+    BRACKET,2,3,up/180,"
+    BRACKET,3,2,down/90,"
+
+    """
+  without_server(() => { expect refusal_to_start(file).contains("line 3") })
 }
 
 test "a cell may still have commas and quotes in it" {
-  with_programs(file_with_dittos.replace(`"`, `"deburr, then ""flip"""`), () => {
+  note = `"deburr, then ""flip"""`
+  file = """
+    part_number,step,bend,orientation,note
+    BRACKET,1,1,up/0,use the 8 mm die
+    BRACKET,2,3,up/180,{note}
+    BRACKET,3,2,down/90,{note}
+
+    """
+  with_programs(file, () => {
     expect send("office", "PROGRAM BRACKET") == "OK 3\n1 up/0\n3 up/180\n2 down/90"
   })
 }

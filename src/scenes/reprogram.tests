@@ -1,15 +1,42 @@
 // Putting a part on another program, as clients see it.
 import tasks
 import server/scenarios { power_loss, start }
-import ./samples { file_with_targets, plain_file }
+import ./samples { plain_file }
 import ./scene { play, restart_either_way, send, with_programs, write_programs }
 
 with scenarios
 
-const hook_rows = "HOOK,1,2,1,up/0,45,0.5\nHOOK,2,2,2,down/0,30,0.5\n"
-const file_without_hook = file_with_targets.replace("45,0", "45,0.5")
-const mended_file = file_without_hook + hook_rows
-const file_with_a_slip = mended_file.replace("135", "153")
+// BRACKET's last target should be 135.
+const file_with_a_slip = """
+  part_number,step,total_steps,bend,orientation,target_angle,tolerance
+  BRACKET,1,3,1,up/0,90,0.5
+  BRACKET,2,3,3,up/180,,
+  BRACKET,3,3,2,down/90,153,1
+  CLIP,1,1,1,up/0,45,0.5
+  HOOK,1,2,1,up/0,45,0.5
+  HOOK,2,2,2,down/0,30,0.5
+
+  """
+
+const mended_file = """
+  part_number,step,total_steps,bend,orientation,target_angle,tolerance
+  BRACKET,1,3,1,up/0,90,0.5
+  BRACKET,2,3,3,up/180,,
+  BRACKET,3,3,2,down/90,135,1
+  CLIP,1,1,1,up/0,45,0.5
+  HOOK,1,2,1,up/0,45,0.5
+  HOOK,2,2,2,down/0,30,0.5
+
+  """
+
+const file_without_hook = """
+  part_number,step,total_steps,bend,orientation,target_angle,tolerance
+  BRACKET,1,3,1,up/0,90,0.5
+  BRACKET,2,3,3,up/180,,
+  BRACKET,3,3,2,down/90,135,1
+  CLIP,1,1,1,up/0,45,0.5
+
+  """
 
 // Each of these functions goes on from the one before it.
 fn a_serial_was_added_under_the_wrong_part_number() {
@@ -164,7 +191,16 @@ test "a part can't take a program that doesn't begin with the bends that it has 
 }
 
 test "a program that ends at a part's count finishes it, unless it's held" {
-  with_programs("{mended_file}TAB,1,1,1,up/0,90,1\n", () => {
+  file = """
+    part_number,step,total_steps,bend,orientation,target_angle,tolerance
+    BRACKET,1,3,1,up/0,90,0.5
+    BRACKET,2,3,3,up/180,,
+    BRACKET,3,3,2,down/90,135,1
+    CLIP,1,1,1,up/0,45,0.5
+    TAB,1,1,1,up/0,90,1
+
+    """
+  with_programs(file, () => {
     play("""
       > ADD s1 WO-1 BRACKET
       OK 0/3 next 1 up/0
@@ -204,7 +240,17 @@ test "a stroke that was rejected under the old program doesn't count under the n
 }
 
 test "a stroke that races a new program is judged by just one of the two" {
-  with_programs(file_without_hook + hook_rows.replace("45", "90"), () => {
+  // HOOK's first target is BRACKET's, so the part can take it until the second stroke counts.
+  file = """
+    part_number,step,total_steps,bend,orientation,target_angle,tolerance
+    BRACKET,1,3,1,up/0,90,0.5
+    BRACKET,2,3,3,up/180,,
+    BRACKET,3,3,2,down/90,135,1
+    HOOK,1,2,1,up/0,90,0.5
+    HOOK,2,2,2,down/0,30,0.5
+
+    """
+  with_programs(file, () => {
     _ = send("setup", "ADD s1 WO-1 BRACKET")
     expect send("setup", "STROKE a s1 1 90 up/0") == "ACCEPTED a 1/3 next 3 up/180"
     replies = simulate(only: [], () => {

@@ -1,8 +1,7 @@
 // Which strokes count, and how a report is read.
 import tasks
-import server/scenarios { start }
-import ./samples { file_with_totals }
-import ./scene { add_bracket, restart_either_way, send, with_server, write_programs }
+import server/scenarios
+import ./scene { add_bracket, restart_either_way, send, with_programs, with_server }
 
 with scenarios
 
@@ -60,15 +59,22 @@ test "a malformed report isn't received, so its id stays free" {
   })
 }
 
+const file_with_totals = """
+  part_number,step,total_steps,bend,orientation
+  BRACKET,1,3,1,up/0
+  BRACKET,2,3,3,up/180
+  BRACKET,3,3,2,down/90
+  CLIP,1,1,1,up/0
+
+  """
+
 // Each line of a REJECTS reply that's after its heading has the angle as its fifth word.
 fn listed_angles(listing: Str) -> List<Text> {
   listing.lines()[1..].map(line => line.words().get(4) else "")
 }
 
 test "an angle with more than two decimal places is rounded, and then only that matters" {
-  with_server(() => {
-    write_programs(file_with_totals)
-    start([])
+  with_programs(file_with_totals, () => {
     add_bracket("s1")
     backlog = """
       STROKE a s1 1 89.975 up/0
