@@ -1,6 +1,6 @@
 // How requests are read from a connection, and when it's closed.
 import server/scenarios { close, wait, write_bytes }
-import ./scene { add_bracket, send, with_server }
+import ./scene { add_bracket, play, send, with_server }
 
 with scenarios
 
@@ -23,6 +23,24 @@ test "a command with bad arguments leaves the connection open" {
   })
 }
 
+test "a request with several bad words gets one error, which comes before an unknown serial" {
+  with_server(() => {
+    add_bracket("s1")
+    play("""
+      > STROKE é s1 x nan left
+      ERR bad_name
+      > STROKE a2 s1 x nan left
+      ERR bad_number
+      > STROKE a2 s1 3 nan left
+      ERR bad_orientation
+      > RELEASE s9 x
+      ERR bad_number
+      > RELEASE s9 0
+      ERR unknown_serial
+      """)
+  })
+}
+
 test "a word that isn't UTF-8 is refused like any other bad word, and later requests go on" {
   // In Latin-1, 0xB0 is the degree sign.
   (before, after, refusal) =
@@ -41,6 +59,20 @@ test "a line that isn't a command closes the connection, and the lines after it 
     reply = write_bytes("stranger", "{line}\nPROGRAM CLIP\n", 1s)
     expect reply.bytes() == "ERR {refusal}\n"
     expect reply.is_closed()
+  })
+}
+
+test "nothing is run behind a first line that's empty, in lower case or like a browser's" {
+  (line, refusal) = each(
+    ("", "ERR unknown_command\n"),
+    ("status s1", "ERR unknown_command\n"),
+    ("REPROGRAM s1 HTTP/1.1", ""),
+  )
+  with_server(() => {
+    add_bracket("s1")
+    reply = write_bytes("stranger", "{line}\nSCRAP s1\n", 1s)
+    expect reply.bytes() == refusal and reply.is_closed()
+    expect send("office", "STATUS s1") == "OK 0/3 next 1 up/0"
   })
 }
 

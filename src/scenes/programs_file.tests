@@ -183,3 +183,35 @@ test "a cell may still have commas and quotes in it" {
     expect send("office", "PROGRAM BRACKET") == "OK 3\n1 up/0\n3 up/180\n2 down/90"
   })
 }
+
+test "the server doesn't start on a repeated or missing column, or a short row" {
+  (file, problem) = each(
+    ("part_number,step,bend,orientation,bend\nCLIP,1,1,up/0,1\n", "same name"),
+    ("part_number,step,bend\nCLIP,1,1\n", "orientation"),
+    ("part_number,step,bend,orientation\nCLIP,1,1,up/0\nHEM,1,1\n", "line 3"),
+  )
+  without_server(() => { expect refusal_to_start(file).contains(problem) })
+}
+
+test "a blank line counts in the number of a bad row's line" {
+  file = "part_number,step,bend,orientation\nCLIP,1,1,up/0\n\nHEM,2,1,up/0\n"
+  without_server(() => { expect refusal_to_start(file).contains("line 4") })
+}
+
+// Each file mends the mistake that the one before it was refused for.
+test "a file with several mistakes is refused for just one" {
+  (names, row, problem) = each(
+    ("die,tolerance,total_steps", "A,2,\",1,1", "lone quote"),
+    ("die,tolerance,total_steps", "A,2,8,1,1", "\"die\""),
+    ("bend,orientation,tolerance,total_steps", "A,2,1,up/0,1,1", "no line ending"),
+    (
+      "bend,orientation,tolerance,total_steps",
+      "A,2,1,up/0,1,1\n",
+      "both target_angle and tolerance",
+    ),
+    ("bend,orientation,target_angle,tolerance", "A,2,1,left,,1\n", "the orientation should"),
+  )
+  without_server(() => {
+    expect refusal_to_start("part_number,step,{names}\n{row}").contains(problem)
+  })
+}

@@ -4,9 +4,20 @@ import unix
 import server/scenarios { checkpoint, kill, send_sigterm, start, start_build }
 import ../main
 import ./samples { plain_file }
-import ./scene { add_bracket, arguments, programs_path, run_to_exit, send, with_server }
+import ./scene {
+  add_bracket, arguments, failure_to_start, programs_path, run_to_exit, send, with_server,
+  without_server,
+}
 
 with scenarios
+
+test "without its programs file, the server exits with 2 and names the file" {
+  without_server(() => { expect failure_to_start(2).contains(programs_path) })
+}
+
+test "with its port in use, the server exits with 1" {
+  with_server(() => { _ = failure_to_start(1) })
+}
 
 test "a shutdown doesn't wait for an idle client" {
   with_server(() => {

@@ -151,3 +151,65 @@ test "a reused id is no fault of a part that's scrapped or unknown" {
       """)
   })
 }
+
+test "extra spaces and leading zeros don't make a report a different one" {
+  with_programs(file_with_targets, () => {
+    play("""
+      > ADD s1 WO-1 BRACKET
+      OK 0/3 next 1 up/0
+      > STROKE   a1  s1 01 +9e1 up/000
+      ACCEPTED a1 1/3 next 3 up/180
+      > STROKE a1 s1 1 90 up/0
+      ACCEPTED a1 1/3 next 3 up/180
+      > REJECTS
+      OK 0 of 0
+      """)
+  })
+}
+
+test "a reused id leaves a held part in its place, and its angle is nothing to REPROGRAM" {
+  file = """
+    part_number,step,total_steps,bend,orientation,target_angle,tolerance
+    BRACKET,1,3,1,up/0,90,0.5
+    BRACKET,2,3,3,up/180,,
+    BRACKET,3,3,2,down/90,135,1
+    CLIP,1,1,1,up/0,45,0
+    HOOK,1,2,1,up/0,45,0.5
+    HOOK,2,2,2,down/0,30,0.5
+
+    """
+  with_programs(file, () => {
+    add_bracket("s1")
+    play("""
+      > STROKE a1 s1 1 90 up/0
+      ACCEPTED a1 1/3 next 3 up/180
+      > ADD s2 WO-1 CLIP
+      OK 0/1 next 1 up/0
+      > ADD s3 WO-1 CLIP
+      OK 0/1 next 1 up/0
+      > STROKE b1 s2 1 45.2 up/0
+      ACCEPTED b1 1/1 held 1
+      > STROKE b1 s3 1 90 up/0
+      REJECTED b1 id_reused 0/1 next 1 up/0 held 1
+      > STROKE a1 s2 1 90 up/0
+      REJECTED a1 id_reused 1/1 held 2
+      """)
+    restart_either_way()
+    play("""
+      > REPROGRAM s2 BRACKET
+      ERR cannot_reprogram
+      > REPROGRAM s2 HOOK
+      OK 1/2 next 2 down/0 held 2
+      > RELEASE s2 1
+      OK 1/2 next 2 down/0 held 2
+      > HOLDS
+      OK 2 of 2
+      s2 WO-1 HOOK 1/2 next 2 down/0 held 2
+      s3 WO-1 CLIP 0/1 next 1 up/0 held 1
+      > FAULTS s2
+      OK 2 of 2
+      T 1 b1 1 45.20 up/0 out_of_tolerance released 45.00 0.00
+      T 2 a1 1 90.00 up/0 id_reused open
+      """)
+  })
+}

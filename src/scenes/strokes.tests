@@ -1,7 +1,8 @@
 // Which strokes count, and how a report is read.
 import tasks
 import server/scenarios
-import ./scene { add_bracket, restart_either_way, send, with_programs, with_server }
+import ./samples { file_with_targets }
+import ./scene { add_bracket, play, restart_either_way, send, with_programs, with_server }
 
 with scenarios
 
@@ -56,6 +57,28 @@ test "a malformed report isn't received, so its id stays free" {
     }
 
     expect send("brake", "STROKE a s1 1 90 up/0") == "ACCEPTED a 1/3 next 3 up/180"
+  })
+}
+
+test "a good report behind a malformed one stays rejected, and counts only with a new id" {
+  with_programs(file_with_targets, () => {
+    add_bracket("s1")
+    play("""
+      > STROKE a1 s1 1 90 up/0
+      ACCEPTED a1 1/3 next 3 up/180
+      > STROKE a2 s1 3 nan up/180
+      ERR bad_angle
+      > STROKE a3 s1 2 135 down/90
+      REJECTED a3 wrong_bend 1/3 next 3 up/180 held 1
+      > STROKE a2 s1 3 90 up/180
+      ACCEPTED a2 2/3 next 2 down/90 held 1
+      > STROKE a3 s1 2 135 down/90
+      REJECTED a3 wrong_bend 2/3 next 2 down/90 held 1
+      > STROKE a4 s1 2 135 down/90
+      ACCEPTED a4 3/3 held 1
+      > RELEASE s1 1
+      OK 3/3 finished
+      """)
   })
 }
 
