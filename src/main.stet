@@ -15,6 +15,7 @@ import server/listener
 import server/state_machine
 import ./engine { Engine }
 import ./programs { Programs }
+import ./programs_file
 import ./talk
 
 data Options is cli.Cli {
@@ -24,7 +25,7 @@ data Options is cli.Cli {
 }
 
 fn load_programs(file: Path) -> Programs {
-  programs.parse_file(io.read_text(file)) catch e {
+  programs_file.parse(io.read_text(file)) catch e {
     fail config.exit_error(2, "can't load the bend programs: {e}")
   }
 }

@@ -6,6 +6,7 @@ import tasks
 import test_peers { Client, Step, with_peers }
 import server/fakes
 import ./names { Name, Serial }
+import ./programs_file
 
 const port = 8090
 const brakes: List<Text> = ["left", "right"]
@@ -149,7 +150,7 @@ fn watch_tally() {
 }
 
 fn run_server() {
-  loaded = programs.parse_file(hem_file)
+  loaded = programs_file.parse(hem_file)
   with Engine = state_machine.new() {
     engine.run("data", () => {
       _ = tasks.cancel_when(

@@ -5,7 +5,7 @@ fn bends_of(programs: Programs, part_number: Name) -> List<Text> {
 }
 
 test "a program has its own rows' bends, in the order of their steps" {
-  programs = parse_file("{header}A,1,7,up/0\r\nB,1,1,down/359\r\nA,2,3,down/90\r\nA,3,7,up/0\r\n")
+  programs = parse("{header}A,1,7,up/0\r\nB,1,1,down/359\r\nA,2,3,down/90\r\nA,3,7,up/0\r\n")
   expect programs.size == 2
   expect bends_of(programs, "A") == ["7 up/0", "3 down/90", "7 up/0"]
   expect bends_of(programs, "B") == ["1 down/359"]
@@ -13,7 +13,7 @@ test "a program has its own rows' bends, in the order of their steps" {
 
 test "a step that's repeated, skipped or out of place is refused" {
   step = each(0, 1, 3)
-  expect parse_file("{header}A,1,1,up/0\nA,{step},2,up/0\n") fails BadRow {
+  expect parse("{header}A,1,1,up/0\nA,{step},2,up/0\n") fails BadRow {
     line: 3,
     problem: "the step should be 2",
   }
@@ -21,18 +21,18 @@ test "a step that's repeated, skipped or out of place is refused" {
 
 test "a bad orientation is refused" {
   orientation = each("", "up", "up/", "up/360", "up/-90", "UP/0", "left/0", "up/0/0")
-  expect parse_file("{header}A,1,1,{orientation}\n") fails BadRow { line: 2, .. }
+  expect parse("{header}A,1,1,{orientation}\n") fails BadRow { line: 2, .. }
 }
 
 test "a part number that no request could name is refused" {
   part_number = each("", "A B", "Ä", "A".repeat(65))
-  expect parse_file("{header}{part_number},1,1,up/0\n") fails csv.RecordError { line: 2, .. }
+  expect parse("{header}{part_number},1,1,up/0\n") fails csv.RecordError { line: 2, .. }
 }
 
 test "a program can have 1,000 bends, and no more" {
   text = header + List.filled_by(1_000, i => "A,{i + 1},{i},up/0\n").join("")
-  expect bends_of(parse_file(text), "A").size == 1_000
-  expect parse_file("{text}A,1001,1,up/0\n") fails BadRow { line: 1_002, .. }
+  expect bends_of(parse(text), "A").size == 1_000
+  expect parse("{text}A,1001,1,up/0\n") fails BadRow { line: 1_002, .. }
 }
 
 // ## Targets
@@ -41,7 +41,7 @@ const judged_header = "part_number,step,bend,orientation,target_angle,tolerance\
 
 // Returns the target as PROGRAM would show it, or else what became of the row.
 fn target_in_row(cells: Str) -> Text {
-  programs = parse_file("{judged_header}A,1,1,up/0,{cells}\n") catch _ { return "refused" }
+  programs = parse("{judged_header}A,1,1,up/0,{cells}\n") catch _ { return "refused" }
   programs[PartNumber("A")].target_at(0)?.text() else "not judged"
 }
 
@@ -149,9 +149,9 @@ test "wherever a file with total_steps is cut, it's refused or loads only whole 
   layout: Layout,
 ) {
   file = layout.write(rows, true_totals(rows))
-  expect parse_file(file).size == Set.of(rows.map(row => row.design)).size
+  expect parse(file).size == Set.of(rows.map(row => row.design)).size
   for size in 0..=file.size {
-    loaded = parse_file(file.first_bytes(size)) catch _ { continue }
+    loaded = parse(file.first_bytes(size)) catch _ { continue }
     expect not loaded.is_empty()
     for part_number, program in loaded {
       written = program_of(rows, "{part_number}")
@@ -170,7 +170,7 @@ test "a file is refused if any one row has a wrong total_steps" (rows: DrawnRows
       if wrong == totals[at] { continue }
       var changed = copy totals
       changed[at] = wrong
-      expect parse_file(layout.write(rows, changed)) fails _
+      expect parse(layout.write(rows, changed)) fails _
     }
   }
 }
@@ -201,12 +201,12 @@ test "whichever columns are misspelled, the file is refused by their names, or t
     .filter_map(column => renamed.get(column))
     .filter(name => not name.starts_with("note"))
   totals = true_totals(rows)
-  loaded = parse_file(layout.write(rows, totals, renamed)) catch e {
+  loaded = parse(layout.write(rows, totals, renamed)) catch e {
     expect not wrong.is_empty() and wrong.all(name => "{e}".contains(name))
     return
   }
 
-  expect wrong.is_empty() and loaded == parse_file(layout.write(rows, totals))
+  expect wrong.is_empty() and loaded == parse(layout.write(rows, totals))
 }
 
 // ## Line breaks in cells
@@ -235,7 +235,7 @@ test "a file is refused at the first row that has a line break in a cell, and lo
   file = List.filled_by(lines.size, at => "{lines[at]},{cells[at].text}{ending}").join("")
   if cells.find_where(cell => not cell.is_one_line) is some(at) {
     refused_line = {
-      _ = parse_file(file)
+      _ = parse(file)
       0
     } catch BadRow(bad) {
       bad.line
@@ -243,6 +243,6 @@ test "a file is refused at the first row that has a line break in a cell, and lo
 
     expect refused_line == at + 1
   } else {
-    expect parse_file(file) == parse_file(whole)
+    expect parse(file) == parse(whole)
   }
 }
