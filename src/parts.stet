@@ -27,10 +27,12 @@ pub data Standing {
   latest_fault: Size,
   released: Size,  // The faults up to this one are released, and the rest are open.
 
-  // When its latest hold began, as a count of the different reports received by then. The clock
-  // could tie or go back.
-  held_since: Size,
+  // Its latest hold's place in the queue that HOLDS lists. That's the number of different reports
+  // that came before the hold began, and not a time, since the clock could tie or go back.
+  hold_place: Size,
 } where released <= latest_fault
+
+pub Standing is Bytes { hold_place as "held_since" }
 
 // A held part has a case of its own, so that it can't be taken for a finished one.
 pub type Next = bend(Bend) | finished | scrapped | held(latest_fault: Size, bend: Bend?)
@@ -48,17 +50,17 @@ pub fn Part.latest_fault(self) -> Size { @standing?.latest_fault else 0 }
 pub fn Part.released(self) -> Size { @standing?.released else 0 }
 
 // Returns none if the part isn't held.
-pub fn Part.held_since(self) -> Size? {
+pub fn Part.hold_place(self) -> Size? {
   standing = try @standing
   if @is_scrapped or standing.released == standing.latest_fault { return none }
-  standing.held_since
+  standing.hold_place
 }
 
 fn Part.next_bend(self) -> Bend? { @program.bends.get(@completed) }
 
 pub fn Part.next(self) -> Next {
   if @is_scrapped { return :scrapped }
-  if @held_since() is not none { return :held(@latest_fault(), @next_bend()) }
+  if @hold_place() is not none { return :held(@latest_fault(), @next_bend()) }
   :bend(@next_bend() else return :finished)
 }
 
@@ -85,9 +87,11 @@ pub fn Part.count_stroke(edit self, made: Bend) -> Verdict {
   :accepted
 }
 
-pub fn Part.add_fault(edit self, held_since: Size) {
+// A part that's held already keeps its place, and any other takes the last one.
+pub fn Part.add_fault(edit self, last_place: Size) {
   latest_fault = Size.of(@latest_fault() + 1) else panic("every fault is kept in memory")
-  @standing = Box.of(Standing { latest_fault, released: @released(), held_since })
+  hold_place = @hold_place() else last_place
+  @standing = Box.of(Standing { latest_fault, released: @released(), hold_place })
 }
 
 // A release that comes late mustn't reopen what a later one released.

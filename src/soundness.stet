@@ -8,7 +8,7 @@ pub spec fn is_sound(tally: Tally) -> Bool {
     and lists_each_rejection_once(tally)
     and numbers_each_fault(tally)
     and lists_each_hold_once(tally)
-    and holds_began_earlier(tally)
+    and leaves_last_place_free(tally)
 }
 
 // An order lists exactly the parts that were added to it, oldest first, and exists from the first.
@@ -210,7 +210,7 @@ pub spec fn is_held(part: Part) -> Bool {
   released_of(part) < latest_fault_of(part) and not part.is_scrapped
 }
 
-pub spec fn hold_began(part: Part) -> Int { part.standing?.held_since else 0 }
+pub spec fn hold_place_of(part: Part) -> Int { part.standing?.hold_place else 0 }
 
 pub spec fn faults_of(tally: Tally, serial: Serial) -> [Frozen<Fault>] {
   tally.faults.get(serial) else []
@@ -230,25 +230,25 @@ spec fn files_faults_by_serial(tally: Tally) -> Bool {
   }
 }
 
-// The holds are exactly the parts that are held, each under the time that its hold began.
+// The holds are exactly the parts that are held, each at its own place in the queue.
 spec fn lists_each_hold_once(tally: Tally) -> Bool {
   tally.holds.is_valid()
     and (every serial, part in tally.parts {
       if is_held(part) {
-        tally.holds.get(hold_began(part)) is some(hold) and hold.serial == serial
+        tally.holds.get(hold_place_of(part)) is some(hold) and hold.serial == serial
       }
     })
     and (every entry in tally.holds.entries() {
       tally.parts.get(entry.value.serial) is some(part)
         and is_held(part)
-        and hold_began(part) == entry.key
+        and hold_place_of(part) == entry.key
         and (entry.value.order, entry.value.part_number) == (part.order, part.part_number)
     })
 }
 
 // So a hold that begins now is listed last.
-spec fn holds_began_earlier(tally: Tally) -> Bool {
+spec fn leaves_last_place_free(tally: Tally) -> Bool {
   every _, part in tally.parts {
-    if is_held(part) { hold_began(part) < reports_received(tally) }
+    if is_held(part) { hold_place_of(part) < reports_received(tally) }
   }
 }

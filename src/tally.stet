@@ -37,7 +37,7 @@ pub type Tally {
   // there may be too many for one row of a snapshot.
   pub readonly faults: Map<Serial, List<Frozen<Fault>>> = Map(),
 
-  // The parts that are held now, by their `held_since`, and shared likewise.
+  // The parts that are held now, by their places in the queue, and shared likewise.
   pub readonly holds: SortedMap<Int, Frozen<Hold>> = SortedMap.new(),
 
   // The reports that were rejected for reusing an id, so that each is listed, and is a fault, only
@@ -100,7 +100,7 @@ spec fn keeps_standing(was: Part, now: Part, reports_before: Int) -> Bool {
   latest_fault_of(was) <= latest_fault_of(now)
     and released_of(was) <= released_of(now) <= latest_fault_of(was)
     and if is_held(now) {
-      hold_began(now) == if is_held(was) { hold_began(was) } else { reports_before }
+      hold_place_of(now) == if is_held(was) { hold_place_of(was) } else { reports_before }
     }
 }
 
@@ -256,7 +256,7 @@ fn Tally.record_if_fault(
   now: Moment,
 ) {
   claim if numbers_each_fault(old self) { numbers_each_fault(self) }
-  claim if lists_each_hold_once(old self) and holds_began_earlier(old self) {
+  claim if lists_each_hold_once(old self) and leaves_last_place_free(old self) {
     lists_each_hold_once(self)
   }
 
@@ -265,9 +265,8 @@ fn Tally.record_if_fault(
   if part.is_scrapped { return }
 
   // A reuse gets no receipt, so reuses are counted too, or two holds could take the same place.
-  held_since = part.held_since() else (@receipts.size + @reuses.size)
-  part.add_fault(held_since)
-  _ = @holds.put(held_since, hold_of(report.serial, part))
+  part.add_fault(@receipts.size + @reuses.size)
+  if part.hold_place() is some(place) { _ = @holds.put(place, hold_of(report.serial, part)) }
   @faults.get_or_insert(report.serial, []).push(Frozen.of(Fault { at: now, report, kind }))
 }
 
@@ -302,7 +301,7 @@ pub fn Tally.scrap(edit self, serial: Serial) {
   claim every other, was in old @parts { other == serial or @parts.get(other) == was }
 
   edit part = @parts.get(serial) else fail Refusal.unknown_serial
-  if part.held_since() is some(since) { _ = @holds.remove(since) }
+  if part.hold_place() is some(place) { _ = @holds.remove(place) }
   part.scrap()
   proof same_listings((old @parts).entry_list(), @parts.entry_list())
 }
@@ -311,9 +310,9 @@ pub fn Tally.scrap(edit self, serial: Serial) {
 pub fn Tally.release(edit self, serial: Serial, number: Size) {
   edit part = @parts.get(serial) else fail Refusal.unknown_serial
   if not (1 <= number <= part.latest_fault()) { fail Refusal.unknown_fault }
-  held_since = part.held_since()
+  hold_place = part.hold_place()
   part.release(number)
-  if held_since is some(since) and part.held_since() is none { _ = @holds.remove(since) }
+  if hold_place is some(place) and part.hold_place() is none { _ = @holds.remove(place) }
   proof same_listings((old @parts).entry_list(), @parts.entry_list())
 }
 
@@ -323,7 +322,7 @@ pub fn Tally.reprogram(edit self, serial: Serial, part_number: PartNumber, progr
   if not part.reprogram(part_number, program, @angles[position]) { fail Refusal.cannot_reprogram }
 
   // A hold has its own copy of the part number.
-  if part.held_since() is some(since) { _ = @holds.put(since, hold_of(serial, part)) }
+  if part.hold_place() is some(place) { _ = @holds.put(place, hold_of(serial, part)) }
   proof same_listings((old @parts).entry_list(), @parts.entry_list())
 }
 
@@ -365,7 +364,7 @@ pub Tally is state_machine.InRows {
       :part(serial, part) => {
         if @parts.put(serial, part) is none { @angles.push([]) }
         @orders.get_or_insert(part.order, []).push(serial)
-        if part.held_since() is some(since) { _ = @holds.put(since, hold_of(serial, part)) }
+        if part.hold_place() is some(place) { _ = @holds.put(place, hold_of(serial, part)) }
       }
       :receipt(receipt) => @keep(receipt)
       :rejection(rejection) => {
