@@ -5,7 +5,7 @@ import bytes { Bytes }
 import sorted { SortedMap }
 import server/state_machine
 import ./angles { Angle, Target }
-import ./faults { Fault, fault_kind }
+import ./faults { Fault, FaultKind, fault_kind }
 import ./names { OrderId, PartNumber, Serial, StrokeId }
 import ./parts { Part, Progress }
 import ./programs { Bend, Program }
@@ -21,13 +21,9 @@ pub data Context { order: OrderId, progress: Progress }
 // A held part, as HOLDS names it.
 pub data Hold { serial: Serial, order: OrderId, part_number: PartNumber }
 
-fn hold_of(serial: Serial, part: Part) -> Frozen<Hold> {
-  Frozen.of(Hold { serial, order: part.order, part_number: part.part_number })
-}
-
 pub type Tally {
+  // These four are saved.
   pub readonly parts: Map<Serial, Part> = Map(),
-  pub readonly orders: Map<OrderId, List<Serial>> = Map(),  // In the order that they were added.
   pub readonly receipts: Map<StrokeId, Receipt> = Map(),
 
   // Oldest first. A listing shares them, since a full server has no room to copy a page.
@@ -36,6 +32,9 @@ pub type Tally {
   // Each part's faults, oldest first, and shared likewise. They're kept apart from the part, since
   // there may be too many for one row of a snapshot.
   pub readonly faults: Map<Serial, List<Frozen<Fault>>> = Map(),
+
+  // The rest are indexes, which are worked out again as those four are restored.
+  pub readonly orders: Map<OrderId, List<Serial>> = Map(),  // In the order that they were added.
 
   // The parts that are held now, by their places in the queue, and shared likewise.
   pub readonly holds: SortedMap<Int, Frozen<Hold>> = SortedMap.new(),
@@ -154,9 +153,7 @@ pub fn Tally.add_part(
     return
   }
 
-  @parts[serial] = Part(order, part_number, program)
-  @angles.push([])
-  @orders.get_or_insert(order, []).push(serial)
+  @store_and_index_part(serial, Part(order, part_number, program))
 }
 
 // Rejected strokes get receipts too. Otherwise a stroke that was made too early would count if it
@@ -196,28 +193,17 @@ pub fn Tally.receive(edit self, report: Report, now: Moment) -> Verdict {
 
   claim if has_received(old self, report) { identical(self, old self) }
 
-  if @receipts.get(report.id) is some(first) {
-    if first.report == report { return first.verdict }
-    if not @reuses.has(report) { @receive_reuse(report, now) }
-    return :rejected(:id_reused)
-  }
+  first = @receipts.get(report.id) else return @receive_new(report, now, is_id_reused: false)
+  if first.report == report { return first.verdict }
+  if @reuses.has(report) { return :rejected(:id_reused) }
 
-  @receive_new(report, now)
+  // This may be a real stroke from a controller whose ids have started over.
+  @receive_new(report, now, is_id_reused: true)
 }
 
-// This may be a real stroke from a controller whose ids have started over.
-fn Tally.receive_reuse(edit self, report: Report, now: Moment) {
-  proved require @receipts.has(report.id) and not has_received(self, report)
-  claim if is_sound(old self) { is_sound(self) and keeps_bad_angles_flagged(old self, self) }
-
-  @record_if_fault(report, :rejected(:id_reused), none, now)
-  proof same_listings((old @parts).entry_list(), @parts.entry_list())
-  @reuses.add(report)
-  @rejections.push(Frozen.of(@rejection(report, :id_reused, now)))
-}
-
-fn Tally.receive_new(edit self, report: Report, now: Moment) -> Verdict {
-  proved require not @receipts.has(report.id)
+// Judges and records a report that isn't a resend.
+fn Tally.receive_new(edit self, report: Report, now: Moment, is_id_reused: Bool) -> Verdict {
+  proved require not has_received(self, report) and is_id_reused == @receipts.has(report.id)
   claim if is_sound(old self) { is_sound(self) }
   claim if is_sound(old self) { keeps_bad_angles_flagged(old self, self) }
 
@@ -225,60 +211,50 @@ fn Tally.receive_new(edit self, report: Report, now: Moment) -> Verdict {
     strokes_made(self, report.serial).size == part.completed
   }
 
-  verdict = @judge(report, now)
-  proof same_listings((old @parts).entry_list(), @parts.entry_list())
-  @keep(Receipt { report, verdict })
-  if verdict is :rejected(reason) { @rejections.push(Frozen.of(@rejection(report, reason, now))) }
-  proof follows_after_stroke(old self, self, report, verdict)
-  proof if is_sound(old self) { flags_after_stroke(old self, self, report, verdict) }
-  verdict
-}
-
-// Counts a stroke with a new id if it's the right one, and records any fault that it is.
-fn Tally.judge(edit self, report: Report, now: Moment) -> Verdict {
-  claim if result is :accepted and (old @parts).get(report.serial) is some(was) {
-    is_within(report.angle, target_of(was.program, was.completed))
-      or faults_of(self, report.serial).last()?.report == report
+  (verdict, target) = if is_id_reused {
+    (:rejected(:id_reused), none)
+  } else {
+    @count_if_next(report)
   }
 
-  edit part = @parts.get(report.serial) else return :rejected(:unknown_serial)
-  target = part.program.target_at(part.completed)
-  verdict = part.count_stroke(report.bend)
-  @record_if_fault(report, verdict, target, now)
+  // The fault has to come before the next two steps. A new hold's place is the number of reports
+  // that were stored before this one, and a rejection shows its part's progress with this hold.
+  if fault_kind(verdict, report.angle, target) is some(kind) { @record_fault(report, kind, now) }
+  proof same_listings((old @parts).entry_list(), @parts.entry_list())
+
+  // An id's receipt stays that of its first report, so a reuse is remembered by its rejection.
+  if not is_id_reused { @store_receipt_and_angle(Receipt { report, verdict }) }
+  if verdict is :rejected(reason) { @store_and_index_rejection(@rejection(report, reason, now)) }
+
+  proof if not is_id_reused { follows_after_stroke(old self, self, report, verdict) }
+  proof if not is_id_reused and is_sound(old self) {
+    flags_after_stroke(old self, self, report, verdict)
+  }
+
   verdict
 }
 
-fn Tally.record_if_fault(
-  edit self,
-  report: Report,
-  verdict: Verdict,
-  target: Target?,
-  now: Moment,
-) {
+// Returns the verdict, and the target of the bend that the part was expecting.
+fn Tally.count_if_next(edit self, report: Report) -> (Verdict, Target?) {
+  edit part = @parts.get(report.serial) else return (:rejected(:unknown_serial), none)
+  target = part.program.target_at(part.completed)
+  (part.count_stroke(report.bend), target)
+}
+
+// Holds the report's part, and puts the fault on file. A part that's unknown or scrapped gets none.
+fn Tally.record_fault(edit self, report: Report, kind: FaultKind, now: Moment) {
   claim if numbers_each_fault(old self) { numbers_each_fault(self) }
   claim if lists_each_hold_once(old self) and leaves_last_place_free(old self) {
     lists_each_hold_once(self)
   }
 
-  kind = fault_kind(verdict, report.angle, target) else return
   edit part = @parts.get(report.serial) else return
   if part.is_scrapped { return }
 
   // A reuse gets no receipt, so reuses are counted too, or two holds could take the same place.
   part.add_fault(@receipts.size + @reuses.size)
-  if part.hold_place() is some(place) { _ = @holds.put(place, hold_of(report.serial, part)) }
-  @faults.get_or_insert(report.serial, []).push(Frozen.of(Fault { at: now, report, kind }))
-}
-
-fn Tally.keep(edit self, receipt: Receipt) {
-  report = receipt.report
-  @receipts[report.id] = receipt
-  if receipt.verdict is :accepted {
-    position = @parts.position(report.serial) else panic("only a known part counts a stroke")
-    @angles[position].push(report.angle)
-  }
-
-  proof if not (old @receipts).has(report.id) { knows_after_stroke(old self, self, receipt) }
+  list_if_held(edit @holds, report.serial, part)
+  @store_fault(Fault { at: now, report, kind })
 }
 
 fn Tally.rejection(self, report: Report, reason: Reason, at: Moment) -> Rejection {
@@ -321,9 +297,43 @@ pub fn Tally.reprogram(edit self, serial: Serial, part_number: PartNumber, progr
   edit part = @parts.value_at(position)
   if not part.reprogram(part_number, program, @angles[position]) { fail Refusal.cannot_reprogram }
 
-  // A hold has its own copy of the part number.
-  if part.hold_place() is some(place) { _ = @holds.put(place, hold_of(serial, part)) }
+  list_if_held(edit @holds, serial, part)  // A hold has its own copy of the part number.
   proof same_listings((old @parts).entry_list(), @parts.entry_list())
+}
+
+// ## Storing
+//
+// Commands and `restore` both store through these, so the indexes come out the same either way.
+
+fn Tally.store_and_index_part(edit self, serial: Serial, take part: Part) {
+  @orders.get_or_insert(part.order, []).push(serial)
+  list_if_held(edit @holds, serial, part)
+  if @parts.put(serial, part) is none { @angles.push([]) }
+}
+
+fn list_if_held(edit holds: SortedMap<Int, Frozen<Hold>>, serial: Serial, part: Part) {
+  place = part.hold_place() else return
+  _ = holds.put(place, Frozen.of(Hold { serial, order: part.order, part_number: part.part_number }))
+}
+
+fn Tally.store_receipt_and_angle(edit self, receipt: Receipt) {
+  report = receipt.report
+  @receipts[report.id] = receipt
+  if receipt.verdict is :accepted {
+    position = @parts.position(report.serial) else panic("only a known part counts a stroke")
+    @angles[position].push(report.angle)
+  }
+
+  proof if not (old @receipts).has(report.id) { knows_after_stroke(old self, self, receipt) }
+}
+
+fn Tally.store_and_index_rejection(edit self, take rejection: Rejection) {
+  if rejection.reason is :id_reused { @reuses.add(rejection.report) }
+  @rejections.push(Frozen.of(rejection))
+}
+
+fn Tally.store_fault(edit self, take fault: Fault) {
+  @faults.get_or_insert(fault.report.serial, []).push(Frozen.of(fault))
 }
 
 // ## Snapshots
@@ -345,7 +355,6 @@ pub Tally is state_machine.InRows {
   }
 
   fn restore(edit self, row: Row) {
-    // The orders, the holds and the angles aren't saved, since they can be worked out.
     claim if lists_each_part_once(old self)
         and not (row is :part(serial, _) and (old @parts).has(serial)) {
       lists_each_part_once(self)
@@ -361,17 +370,10 @@ pub Tally is state_machine.InRows {
     }
 
     match row {
-      :part(serial, part) => {
-        if @parts.put(serial, part) is none { @angles.push([]) }
-        @orders.get_or_insert(part.order, []).push(serial)
-        if part.hold_place() is some(place) { _ = @holds.put(place, hold_of(serial, part)) }
-      }
-      :receipt(receipt) => @keep(receipt)
-      :rejection(rejection) => {
-        @rejections.push(Frozen.of(rejection))
-        if rejection.reason is :id_reused { @reuses.add(rejection.report) }
-      }
-      :fault(fault) => @faults.get_or_insert(fault.report.serial, []).push(Frozen.of(fault))
+      :part(serial, part) => @store_and_index_part(serial, part)
+      :receipt(receipt) => @store_receipt_and_angle(receipt)
+      :rejection(rejection) => @store_and_index_rejection(rejection)
+      :fault(fault) => @store_fault(fault)
     }
   }
 }
