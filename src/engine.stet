@@ -7,16 +7,22 @@ import ./names { OrderId, PartNumber, Serial, StrokeId }
 import ./parts { Progress }
 import ./programs { Program }
 import ./queries { Faults, Holds, OrderProgress, Rejections }
-import ./rules {
-  is_due, is_order_page, is_progress_of, keeps_other_parts, lists_if_rejected, page_of,
-  meets_new_targets, records_stroke, records_if_fault, is_faults_page, is_holds_page,
+import ./rules/answers {
+  is_faults_page, is_holds_page, is_order_page, is_progress_of, is_status, page_of,
+}
+import ./rules/changes {
+  is_due, is_fair_change, keeps_other_parts, keeps_programs, lists_if_rejected, meets_new_targets,
+  records_if_fault, records_stroke,
+}
+import ./rules/invariants {
+  flags_bad_angles, follows_each_program, is_sound, keeps_bad_angles_flagged, knows_each_angle,
+}
+import ./rules/terms {
+  bends_made, faults_of, has_bad_angles_in, is_held, latest_fault_of, released_of, serials_of,
+  strokes_made,
 }
 import ./strokes { Report, Verdict }
-import ./tally {
-  Refusal, Tally, bends_made, faults_of, follows_each_program, is_fair_change, is_held, is_sound,
-  flags_bad_angles, has_bad_angles_in, keeps_bad_angles_flagged, strokes_made, keeps_programs,
-  knows_each_angle, latest_fault_of, released_of, serials_of,
-}
+import ./tally { Refusal, Tally }
 
 pub type Command =
   | add_part(serial: Serial, order: OrderId, part_number: PartNumber, program: Program)
@@ -288,14 +294,6 @@ pub fn look_up(tally: Tally, query: Query) -> Answer {
     } else {
       :refused(:unknown_part_number)
     }
-  }
-}
-
-spec fn is_status(answer: Answer, tally: Tally, serial: Serial) -> Bool {
-  if tally.parts.has(serial) {
-    answer is :progress(progress) and is_progress_of(progress, tally.parts.get(serial))
-  } else {
-    answer is :refused(:unknown_serial)
   }
 }
 

@@ -2,7 +2,7 @@
 import ./faults { Fault }
 import ./names { OrderId, PartNumber, Serial }
 import ./parts { Part, Progress }
-import ./rules { count_at, is_faults_page, is_holds_page, is_order_page, is_progress_of }
+import ./rules/answers { count_at, is_faults_page, is_holds_page, is_order_page, is_progress_of }
 import ./tally { Hold, Rejection, Tally }
 
 const page_size = 1_000

@@ -1,5 +1,5 @@
 // All that the server remembers, and the rules for changing it. Nothing here waits or uses a port.
-part soundness, restart
+part rules/restart
 
 import bytes { Bytes }
 import sorted { SortedMap }
@@ -9,6 +9,16 @@ import ./faults { Fault, FaultKind, fault_kind }
 import ./names { OrderId, PartNumber, Serial, StrokeId }
 import ./parts { Part, Progress }
 import ./programs { Bend, Program }
+import ./rules/changes { is_fair_change, keeps_programs }
+import ./rules/invariants {
+  files_faults_by_serial, follows_each_program, is_sound, keeps_bad_angles_flagged,
+  knows_each_angle, leaves_last_place_free, lists_each_hold_once, lists_each_part_once,
+  lists_each_rejection_once, numbers_each_fault,
+}
+import ./rules/lemmas {
+  flags_after_stroke, follows_after_stroke, knows_after_stroke, same_listings,
+}
+import ./rules/terms { clashes, faults_of, has_received, strokes_made }
 import ./strokes { Reason, Report, Verdict }
 
 // The first report that had a stroke id, and what became of it.
@@ -41,11 +51,11 @@ pub type Tally {
 
   // The reports that were rejected for reusing an id, so that each is listed, and is a fault, only
   // once.
-  reuses: Set<Report> = Set(),
+  pub readonly reuses: Set<Report> = Set(),
 
   // The angles of each part's counted strokes, oldest first. They go by the part's position in
   // `parts`, since another copy of each serial would nearly double the room that they take.
-  angles: List<List<Angle>> = [],
+  pub readonly angles: List<List<Angle>> = [],
 }
   claim @angles.size == @parts.size
   claim every pub method except [restore] { is_fair_change(old self, self) }
@@ -64,65 +74,6 @@ pub type Tally {
       keeps_bad_angles_flagged(old self, self)
     }
   }
-
-// What no command may ever do, including any that's added later.
-pub spec fn is_fair_change(before: Tally, after: Tally) -> Bool {
-  keeps_receipts(before, after)
-    and only_extends_listings(before, after)
-    and (every serial, was in before.parts {
-      after.parts.get(serial) is some(now)
-        and now.order == was.order
-        and (if was.is_scrapped { now == was })
-        and (now.completed == was.completed or has_new_stroke(before, after, serial, was, now))
-        and keeps_standing(was, now, reports_received(before))
-    })
-    and (every serial, now in after.parts {
-      before.parts.has(serial) or (now.completed == 0 and now.standing is none)
-    })
-}
-
-pub spec fn keeps_programs(before: Tally, after: Tally) -> Bool {
-  every serial, was in before.parts {
-    after.parts.get(serial) is some(now)
-      and (now.part_number, now.program) == (was.part_number, was.program)
-  }
-}
-
-// A report is never forgotten, and its verdict never changes.
-spec fn keeps_receipts(before: Tally, after: Tally) -> Bool {
-  (every id, receipt in before.receipts { after.receipts.get(id) == receipt })
-    and every report in before.reuses { after.reuses.has(report) }
-}
-
-// No fault is forgotten or reopened. A hold keeps its place while it lasts, and a new one is last.
-spec fn keeps_standing(was: Part, now: Part, reports_before: Int) -> Bool {
-  latest_fault_of(was) <= latest_fault_of(now)
-    and released_of(was) <= released_of(now) <= latest_fault_of(was)
-    and if is_held(now) {
-      hold_place_of(now) == if is_held(was) { hold_place_of(was) } else { reports_before }
-    }
-}
-
-// These listings only grow at the end, so a client that skips what it has seen misses nothing.
-spec fn only_extends_listings(before: Tally, after: Tally) -> Bool {
-  before.rejections.is_prefix_of(after.rejections)
-    and (every order, was in before.orders {
-      after.orders.get(order) is some(now) and was.is_prefix_of(now)
-    })
-    and (every serial, was in before.faults {
-      after.faults.get(serial) is some(now) and was.is_prefix_of(now)
-    })
-}
-
-// The count rose by one, for a stroke whose id is new and whose bend was next.
-spec fn has_new_stroke(before: Tally, after: Tally, serial: Serial, was: Part, now: Part) -> Bool {
-  now.completed == was.completed + 1 and any id, receipt in after.receipts {
-    not before.receipts.has(id)
-      and receipt.verdict is :accepted
-      and receipt.report.serial == serial
-      and was.program.bends.get(was.completed) == receipt.report.bend
-  }
-}
 
 // The client gets "ERR" and the case's name.
 pub type Refusal =

@@ -1,15 +1,84 @@
-// The rules of SPEC.md, NOTES.md and README.md, in the terms that claims use. None of this is
-// built, and it calls none of the code that it judges.
-import ./faults { FaultKind }
-import ./names { Serial }
-import ./parts { Part, Progress }
-import ./programs { Program }
-import ./queries { Faults, Holds, OrderProgress }
-import ./strokes { Report, Verdict }
-import ./tally {
-  Receipt, Tally, faults_of, has_received, is_held, is_within, latest_fault_of, released_of,
-  target_of,
+// What a command may do to the tally. Each rule compares the tally before with the one after.
+import ../faults { FaultKind }
+import ../names { Serial }
+import ../parts { Part }
+import ../programs { Program }
+import ../strokes { Report, Verdict }
+import ../tally { Receipt, Tally }
+import ./answers { is_progress_of }
+import ./terms {
+  faults_of, has_received, hold_place_of, is_held, is_within, latest_fault_of, released_of,
+  reports_received, target_of,
 }
+
+// ## Any command
+
+// What no command may ever do, including any that's added later.
+pub spec fn is_fair_change(before: Tally, after: Tally) -> Bool {
+  keeps_receipts(before, after)
+    and only_extends_listings(before, after)
+    and (every serial, was in before.parts {
+      after.parts.get(serial) is some(now)
+        and now.order == was.order
+        and (if was.is_scrapped { now == was })
+        and (now.completed == was.completed or has_new_stroke(before, after, serial, was, now))
+        and keeps_standing(was, now, reports_received(before))
+    })
+    and (every serial, now in after.parts {
+      before.parts.has(serial) or (now.completed == 0 and now.standing is none)
+    })
+}
+
+// A report is never forgotten, and its verdict never changes.
+spec fn keeps_receipts(before: Tally, after: Tally) -> Bool {
+  (every id, receipt in before.receipts { after.receipts.get(id) == receipt })
+    and every report in before.reuses { after.reuses.has(report) }
+}
+
+// These listings only grow at the end, so a client that skips what it has seen misses nothing.
+spec fn only_extends_listings(before: Tally, after: Tally) -> Bool {
+  before.rejections.is_prefix_of(after.rejections)
+    and (every order, was in before.orders {
+      after.orders.get(order) is some(now) and was.is_prefix_of(now)
+    })
+    and (every serial, was in before.faults {
+      after.faults.get(serial) is some(now) and was.is_prefix_of(now)
+    })
+}
+
+// The count rose by one, for a stroke whose id is new and whose bend was next.
+spec fn has_new_stroke(before: Tally, after: Tally, serial: Serial, was: Part, now: Part) -> Bool {
+  now.completed == was.completed + 1 and any id, receipt in after.receipts {
+    not before.receipts.has(id)
+      and receipt.verdict is :accepted
+      and receipt.report.serial == serial
+      and was.program.bends.get(was.completed) == receipt.report.bend
+  }
+}
+
+// No fault is forgotten or reopened. A hold keeps its place while it lasts, and a new one is last.
+spec fn keeps_standing(was: Part, now: Part, reports_before: Int) -> Bool {
+  latest_fault_of(was) <= latest_fault_of(now)
+    and released_of(was) <= released_of(now) <= latest_fault_of(was)
+    and if is_held(now) {
+      hold_place_of(now) == if is_held(was) { hold_place_of(was) } else { reports_before }
+    }
+}
+
+pub spec fn keeps_programs(before: Tally, after: Tally) -> Bool {
+  every serial, was in before.parts {
+    after.parts.get(serial) is some(now)
+      and (now.part_number, now.program) == (was.part_number, was.program)
+  }
+}
+
+pub spec fn keeps_other_parts(before: Tally, after: Tally, serial: Serial) -> Bool {
+  every other: Serial {
+    other == serial or after.parts.get(other) == before.parts.get(other)
+  }
+}
+
+// ## STROKE
 
 // A resend gets its first verdict. Any other report is accepted unless there's a reason not to, and
 // then it gets the first reason that applies.
@@ -111,94 +180,11 @@ pub spec fn lists_if_rejected(
     and is_progress_of(added.context?.progress, part)
 }
 
+// ## REPROGRAM
+
 // Each stroke is within its step's new target, unless that step is judged just as it was.
 pub spec fn meets_new_targets(made: [Report], was: Program, now: Program) -> Bool {
   every at, report in made {
     target_of(now, at) == target_of(was, at) or is_within(report.angle, target_of(now, at))
   }
-}
-
-pub spec fn keeps_other_parts(before: Tally, after: Tally, serial: Serial) -> Bool {
-  every other: Serial {
-    other == serial or after.parts.get(other) == before.parts.get(other)
-  }
-}
-
-// An answer gives a known part's own count, the bend that would be accepted next, and its latest
-// fault if it's held.
-pub spec fn is_progress_of(shown: Progress?, known: Part?) -> Bool {
-  part = known else return shown is none
-  progress = shown else return false
-  progress.completed == part.completed
-    and progress.total == part.program.bends.size
-    and (progress.next is :held(_, _)) == is_held(part)
-    and match progress.next {
-      :scrapped => part.is_scrapped
-      :finished => not part.is_scrapped and part.completed == part.program.bends.size
-      :bend(bend) => not part.is_scrapped and part.program.bends.get(part.completed) == bend
-      :held(number, bend) =>
-        number == latest_fault_of(part) and part.program.bends.get(part.completed) == bend
-    }
-}
-
-// A listing gives up to 1,000 lines, after those that the client skips.
-pub spec fn page_of<T: Exact>(items: [T], skip: Size) -> [T] {
-  items[min(skip, items.size)..min(skip + 1_000, items.size)]
-}
-
-// The counts cover all of `serials`, and there's a line for each one on the page.
-pub spec fn is_order_page(
-  shown: OrderProgress,
-  tally: Tally,
-  serials: [Serial],
-  skip: Size,
-) -> Bool {
-  stages = shown.stages
-  shown.total == serials.size
-    and stages.waiting == count_at(:waiting, tally, serials)
-    and stages.started == count_at(:started, tally, serials)
-    and stages.finished == count_at(:finished, tally, serials)
-    and stages.scrapped == count_at(:scrapped, tally, serials)
-    and stages.held == count_at(:held, tally, serials)
-    and shown.lines.map(line => line.serial) == page_of(serials, skip)
-    and every line in shown.lines {
-      tally.parts.get(line.serial) is some(part)
-        and line.part_number == part.part_number
-        and is_progress_of(line.progress, part)
-    }
-}
-
-pub spec fn is_faults_page(shown: Faults, tally: Tally, serial: Serial, skip: Size) -> Bool {
-  page = page_of(faults_of(tally, serial), skip)
-  tally.parts.get(serial) is some(part)
-    and shown.total == faults_of(tally, serial).size
-    and shown.lines.size == page.size
-    and every at, line in shown.lines {
-      line.fault == page[at]
-        and line.number == skip + at + 1
-        and line.is_open == (line.number > released_of(part))
-    }
-}
-
-pub spec fn is_holds_page(shown: Holds, tally: Tally, skip: Size) -> Bool {
-  page = page_of(tally.holds.entries(), skip)
-  shown.total == tally.holds.entries().size
-    and shown.lines.size == page.size
-    and every at, line in shown.lines {
-      line.hold == page[at].value
-        and is_progress_of(line.progress, tally.parts.get(line.hold.serial))
-    }
-}
-
-pub spec type Stage = waiting | started | finished | scrapped | held
-
-pub spec fn count_at(stage: Stage, tally: Tally, serials: [Serial]) -> Int {
-  serials.count(serial => tally.parts.get(serial) is some(part) and stage_of(part) == stage)
-}
-
-spec fn stage_of(part: Part) -> Stage {
-  if part.is_scrapped { return :scrapped }
-  if is_held(part) { return :held }
-  if part.completed == 0 { return :waiting }
-  if part.completed < part.program.bends.size { :started } else { :finished }
 }

@@ -94,12 +94,6 @@ spec fn own_faults(faults: [Frozen<Fault>], serial: Serial) -> [Frozen<Fault>] {
   faults.filter(fault => fault.report.serial == serial)
 }
 
-// The row's part would take the place of one that's there, or of its hold.
-spec fn clashes(row: Row, tally: Tally) -> Bool {
-  row is :part(serial, part)
-    and (tally.parts.has(serial) or (is_held(part) and tally.holds.has(hold_place_of(part))))
-}
-
 spec fn knows_reuses(tally: Tally) -> Bool {
   every report: Report {
     tally.reuses.has(report)
