@@ -11,15 +11,15 @@ import ./rules/answers {
   is_faults_page, is_holds_page, is_order_page, is_progress_of, is_status, page_of,
 }
 import ./rules/changes {
-  is_due, is_fair_change, keeps_other_parts, keeps_programs, lists_if_rejected, meets_new_targets,
-  records_if_fault, records_stroke,
+  adds_part, can_take_program, is_due, is_fair_change, keeps_programs, lists_if_rejected,
+  records_if_fault, records_no_report, records_stroke, releases_faults, releases_only_as_asked,
+  reprograms_part, scraps_part,
 }
 import ./rules/invariants {
-  flags_bad_angles, follows_each_program, is_sound, keeps_bad_angles_flagged, knows_each_angle,
+  flags_bad_angles, follows_each_program, is_sound, keeps_invariants, knows_each_angle,
 }
 import ./rules/terms {
-  bends_made, faults_of, has_bad_angles_in, is_held, latest_fault_of, released_of, serials_of,
-  strokes_made,
+  faults_of, has_bad_angles_in, is_held, latest_fault_of, released_of, serials_of, strokes_made,
 }
 import ./strokes { Report, Verdict }
 import ./tally { Refusal, Tally }
@@ -54,37 +54,39 @@ pub type Answer =
 pub shared port Engine = state_machine.Machine<Tally, Command, Query, Answer, Refusal, Answer>
 
 pub fn execute(edit tally: Tally, command: Command) -> Answer fails Refusal {
+  // ## Every command
   claim is_fair_change(old tally, tally)
-  claim if is_sound(old tally) { is_sound(tally) }
-  claim if follows_each_program(old tally) { follows_each_program(tally) }
-  claim if knows_each_angle(old tally) { knows_each_angle(tally) }
-  claim if is_sound(old tally) and knows_each_angle(old tally) {
-    keeps_bad_angles_flagged(old tally, tally)
-  }
-
+  claim keeps_invariants(old tally, tally)
+  claim if fails { identical(tally, old tally) }
+  claim releases_only_as_asked(old tally, tally, command)
+  claim if command is not :stroke(_, _) { records_no_report(old tally, tally) }
   claim if command is not :reprogram(_, _, _) { keeps_programs(old tally, tally) }
 
+  // ## ADD
+  claim if command is :add_part(serial, order, part_number, program) {
+    if (old tally).parts.get(serial) is some(was)
+        and (was.order, was.part_number) != (order, part_number) {
+      fails Refusal.serial_taken
+    } else {
+      succeeds
+        and adds_part(old tally, tally, serial, order, part_number, program)
+        and is_status(result, tally, serial)
+    }
+  }
+
+  // ## STROKE
   // Every report is judged by the rules, and is answered with its verdict and its part's progress.
-  claim if command is :stroke(report, _) {
+  claim if command is :stroke(report, received_at) {
     succeeds
       and result is :stroke(id, verdict, progress)
       and id == report.id
       and is_due(verdict, old tally, report)
       and records_stroke(old tally, tally, report, verdict)
-      and is_progress_of(progress, tally.parts.get(report.serial))
-  }
-
-  claim if command is :stroke(report, received_at) {
-    succeeds
-      and result is :stroke(_, verdict, _)
       and records_if_fault(old tally, tally, report, verdict, received_at)
-  }
-
-  // A rejected report is listed for supervisors, once.
-  claim if is_sound(old tally) and command is :stroke(report, received_at) {
-    succeeds
-      and result is :stroke(_, verdict, _)
-      and lists_if_rejected(old tally, tally, report, verdict, received_at)
+      and (if is_sound(old tally) {
+        lists_if_rejected(old tally, tally, report, verdict, received_at)
+      })
+      and is_progress_of(progress, tally.parts.get(report.serial))
   }
 
   // Whatever a stroke is rejected for, it has been made. So its part is held, unless it's scrapped.
@@ -92,30 +94,22 @@ pub fn execute(edit tally: Tally, command: Command) -> Answer fails Refusal {
     if tally.parts.get(report.serial) is some(part) { part.is_scrapped or is_held(part) }
   }
 
-  // Any known part can be scrapped, and the others are left alone.
+  // ## SCRAP
   claim if command is :scrap(serial) {
     if (old tally).parts.has(serial) {
-      succeeds
-        and tally.parts.get(serial) is some(part)
-        and part.is_scrapped
-        and is_status(result, tally, serial)
-        and keeps_other_parts(old tally, tally, serial)
+      succeeds and scraps_part(old tally, tally, serial) and is_status(result, tally, serial)
     } else {
       fails Refusal.unknown_serial
     }
   }
 
-  // A release covers the faults from 1 to its number, unless the part is scrapped.
+  // ## RELEASE
   claim if command is :release(serial, number) {
     if (old tally).parts.get(serial) is some(was) {
       if 1 <= number <= latest_fault_of(was) {
         succeeds
-          and tally.parts.get(serial) is some(part)
-          and released_of(part)
-            == (if was.is_scrapped { released_of(was) } else { max(released_of(was), number) })
-          and part.is_scrapped == was.is_scrapped
+          and releases_faults(old tally, tally, serial, number)
           and is_status(result, tally, serial)
-          and keeps_other_parts(old tally, tally, serial)
       } else {
         fails Refusal.unknown_fault
       }
@@ -124,75 +118,23 @@ pub fn execute(edit tally: Tally, command: Command) -> Answer fails Refusal {
     }
   }
 
-  // No fault gets past a supervisor: an open one stays open unless a release has its number or a
-  // later one.
-  claim every serial, was in (old tally).parts {
-    tally.parts.get(serial) is some(part)
-      and (released_of(part) == released_of(was)
-        or (command is :release(named, number) and named == serial and released_of(part) <= number))
-  }
-
-  // A new serial is added as asked. A known one is left as it is, and refused if it's contradicted.
-  claim if command is :add_part(serial, order, part_number, program) {
-    if (old tally).parts.get(serial) is some(was) {
-      identical(tally, old tally)
-        and if was.order == order and was.part_number == part_number {
-          succeeds and is_status(result, tally, serial)
-        } else {
-          fails Refusal.serial_taken
-        }
-    } else {
-      succeeds
-        and tally.parts.get(serial) is some(part)
-        and (part.order, part.part_number, part.program) == (order, part_number, program)
-        and not part.is_scrapped
-        and is_status(result, tally, serial)
-        and keeps_other_parts(old tally, tally, serial)
-    }
-  }
-
-  // A part takes any program that begins with the bends that it has had, unless it's scrapped or
-  // has missed one of the targets that would change.
-  claim if follows_each_program(old tally)
-      and knows_each_angle(old tally)
-      and command is :reprogram(serial, _, program) {
-    if (old tally).parts.get(serial) is some(was) {
-      if not was.is_scrapped
-          and bends_made(old tally, serial).is_prefix_of(program.bends)
-          and meets_new_targets(strokes_made(old tally, serial), was.program, program) {
-        succeeds
-      } else {
-        fails Refusal.cannot_reprogram
-      }
-    } else {
+  // ## REPROGRAM
+  claim if command is :reprogram(serial, _, program)
+      and follows_each_program(old tally)
+      and knows_each_angle(old tally) {
+    if not (old tally).parts.has(serial) {
       fails Refusal.unknown_serial
+    } else if can_take_program(old tally, serial, program) {
+      succeeds
+    } else {
+      fails Refusal.cannot_reprogram
     }
   }
 
-  // That changes only its part number and its program, and leaves the other parts alone.
-  claim if succeeds and command is :reprogram(serial, part_number, program) {
-    (old tally).parts.get(serial) is some(was)
-      and tally.parts.get(serial) is some(part)
-      and (part.part_number, part.program) == (part_number, program)
-      and (part.order, part.completed, part.is_scrapped, part.standing)
-        == (was.order, was.completed, was.is_scrapped, was.standing)
-      and tally.orders == (old tally).orders
+  claim if command is :reprogram(serial, part_number, program) and succeeds {
+    reprograms_part(old tally, tally, serial, part_number, program)
       and is_status(result, tally, serial)
-      and keeps_other_parts(old tally, tally, serial)
   }
-
-  // Only a stroke uses up a stroke id, is listed as rejected or is a fault, and a refusal changes
-  // nothing.
-  claim if command is not :stroke(_, _) {
-    tally.receipts == (old tally).receipts
-      and tally.rejections == (old tally).rejections
-      and tally.faults == (old tally).faults
-      and every serial, was in (old tally).parts {
-        tally.parts.get(serial) is some(part) and latest_fault_of(part) == latest_fault_of(was)
-      }
-  }
-
-  claim if fails { identical(tally, old tally) }
 
   match command {
     :add_part(serial, order, part_number, program) => {

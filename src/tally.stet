@@ -11,9 +11,9 @@ import ./parts { Part, Progress }
 import ./programs { Bend, Program }
 import ./rules/changes { is_fair_change, keeps_programs }
 import ./rules/invariants {
-  files_faults_by_serial, follows_each_program, is_sound, keeps_bad_angles_flagged,
-  knows_each_angle, leaves_last_place_free, lists_each_hold_once, lists_each_part_once,
-  lists_each_rejection_once, numbers_each_fault,
+  files_faults_by_serial, flags_bad_angles, follows_each_program, is_sound,
+  keeps_bad_angles_flagged, keeps_invariants, knows_each_angle, leaves_last_place_free,
+  lists_each_hold_once, lists_each_part_once, lists_each_rejection_once, numbers_each_fault,
 }
 import ./rules/lemmas {
   flags_after_stroke, follows_after_stroke, knows_after_stroke, same_listings,
@@ -60,20 +60,7 @@ pub type Tally {
   claim @angles.size == @parts.size
   claim every pub method except [restore] { is_fair_change(old self, self) }
   claim every pub method except [restore, reprogram] { keeps_programs(old self, self) }
-  claim every pub method except [restore] {
-    if is_sound(old self) { is_sound(self) }
-  }
-  claim every pub method except [restore] {
-    if follows_each_program(old self) { follows_each_program(self) }
-  }
-  claim every pub method except [restore] {
-    if knows_each_angle(old self) { knows_each_angle(self) }
-  }
-  claim every pub method except [restore] {
-    if is_sound(old self) and knows_each_angle(old self) {
-      keeps_bad_angles_flagged(old self, self)
-    }
-  }
+  claim every pub method except [restore] { keeps_invariants(old self, self) }
 
 // The client gets "ERR" and the case's name.
 pub type Refusal =
@@ -86,6 +73,7 @@ pub type Refusal =
 
 pub fn Tally.new() -> Tally {
   claim is_sound(result) and follows_each_program(result) and knows_each_angle(result)
+  claim every serial: Serial { flags_bad_angles(result, serial) }
   claim result.parts.is_empty() and result.receipts.is_empty()
 
   Tally {}
@@ -110,40 +98,6 @@ pub fn Tally.add_part(
 // Rejected strokes get receipts too. Otherwise a stroke that was made too early would count if it
 // were resent once the part had reached its bend.
 pub fn Tally.receive(edit self, report: Report, now: Moment) -> Verdict {
-  spec is_new = not (old @receipts).has(report.id)
-
-  // A new stroke is accepted exactly when it's the next bend of a part that isn't scrapped.
-  claim if is_new {
-    (result is :accepted)
-      == ((old @parts).get(report.serial) is some(was)
-        and not was.is_scrapped
-        and was.program.bends.get(was.completed) == report.bend)
-  }
-
-  // It adds one to its part's count, and a rejected report can only give its part a fault. No
-  // report changes any other part.
-  claim every serial, was in old @parts {
-    if is_new and result is :accepted and serial == report.serial {
-      @parts.get(serial) is some(part) and part.completed == was.completed + 1
-    } else if serial == report.serial {
-      @parts.get(serial) is some(part)
-        and (part.completed, part.is_scrapped) == (was.completed, was.is_scrapped)
-    } else {
-      @parts.get(serial) == was
-    }
-  }
-
-  // A new stroke's verdict is kept, and a resend gets that verdict and changes nothing.
-  claim if is_new {
-    @receipts.get(report.id) == Receipt { report, verdict: result }
-  }
-
-  claim if (old @receipts).get(report.id) is some(first) {
-    if first.report == report { result == first.verdict } else { result is :rejected(_) }
-  }
-
-  claim if has_received(old self, report) { identical(self, old self) }
-
   first = @receipts.get(report.id) else return @receive_new(report, now, is_id_reused: false)
   if first.report == report { return first.verdict }
   if @reuses.has(report) { return :rejected(:id_reused) }
@@ -219,14 +173,6 @@ fn Tally.rejection(self, report: Report, reason: Reason, at: Moment) -> Rejectio
 }
 
 pub fn Tally.scrap(edit self, serial: Serial) {
-  // Any part can be scrapped, and that leaves the others alone.
-  claim succeeds == (old @parts).has(serial)
-  claim if succeeds {
-    @parts.get(serial) is some(scrapped) and scrapped.is_scrapped
-  }
-
-  claim every other, was in old @parts { other == serial or @parts.get(other) == was }
-
   edit part = @parts.get(serial) else fail Refusal.unknown_serial
   if part.hold_place() is some(place) { _ = @holds.remove(place) }
   part.scrap()

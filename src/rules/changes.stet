@@ -1,14 +1,15 @@
 // What a command may do to the tally. Each rule compares the tally before with the one after.
+import ../engine { Command }
 import ../faults { FaultKind }
-import ../names { Serial }
+import ../names { OrderId, PartNumber, Serial }
 import ../parts { Part }
 import ../programs { Program }
 import ../strokes { Report, Verdict }
 import ../tally { Receipt, Tally }
 import ./answers { is_progress_of }
 import ./terms {
-  faults_of, has_received, hold_place_of, is_held, is_within, latest_fault_of, released_of,
-  reports_received, target_of,
+  bends_made, faults_of, has_received, hold_place_of, is_held, is_within, latest_fault_of,
+  released_of, reports_received, strokes_made, target_of,
 }
 
 // ## Any command
@@ -72,10 +73,49 @@ pub spec fn keeps_programs(before: Tally, after: Tally) -> Bool {
   }
 }
 
-pub spec fn keeps_other_parts(before: Tally, after: Tally, serial: Serial) -> Bool {
+spec fn keeps_other_parts(before: Tally, after: Tally, serial: Serial) -> Bool {
   every other: Serial {
     other == serial or after.parts.get(other) == before.parts.get(other)
   }
+}
+
+// No fault gets past a supervisor: an open one stays open unless a release has its number or a
+// later one.
+pub spec fn releases_only_as_asked(before: Tally, after: Tally, command: Command) -> Bool {
+  every serial, was in before.parts {
+    after.parts.get(serial) is some(now)
+      and (released_of(now) == released_of(was)
+        or (command is :release(named, number) and named == serial and released_of(now) <= number))
+  }
+}
+
+// Only a stroke uses up a stroke id, is listed as rejected or is a fault.
+pub spec fn records_no_report(before: Tally, after: Tally) -> Bool {
+  after.receipts == before.receipts
+    and after.rejections == before.rejections
+    and after.faults == before.faults
+    and every serial, was in before.parts {
+      after.parts.get(serial) is some(now) and latest_fault_of(now) == latest_fault_of(was)
+    }
+}
+
+// ## ADD
+
+// A known serial is left as it is.
+pub spec fn adds_part(
+  before: Tally,
+  after: Tally,
+  serial: Serial,
+  order: OrderId,
+  part_number: PartNumber,
+  program: Program,
+) -> Bool {
+  if before.parts.has(serial) { return identical(after, before) }
+
+  after.parts.get(serial) is some(now)
+    and (now.order, now.part_number, now.program) == (order, part_number, program)
+    and not now.is_scrapped
+    and keeps_other_parts(before, after, serial)
 }
 
 // ## STROKE
@@ -180,11 +220,57 @@ pub spec fn lists_if_rejected(
     and is_progress_of(added.context?.progress, part)
 }
 
+// ## SCRAP
+
+pub spec fn scraps_part(before: Tally, after: Tally, serial: Serial) -> Bool {
+  after.parts.get(serial) is some(now)
+    and now.is_scrapped
+    and keeps_other_parts(before, after, serial)
+}
+
+// ## RELEASE
+
+// A release covers the faults from 1 to its number, unless the part is scrapped.
+pub spec fn releases_faults(before: Tally, after: Tally, serial: Serial, number: Size) -> Bool {
+  before.parts.get(serial) is some(was)
+    and after.parts.get(serial) is some(now)
+    and released_of(now)
+      == (if was.is_scrapped { released_of(was) } else { max(released_of(was), number) })
+    and now.is_scrapped == was.is_scrapped
+    and keeps_other_parts(before, after, serial)
+}
+
 // ## REPROGRAM
 
+// A part takes any program that begins with the bends that it has had, unless it's scrapped or has
+// missed one of the targets that would change.
+pub spec fn can_take_program(tally: Tally, serial: Serial, program: Program) -> Bool {
+  tally.parts.get(serial) is some(part)
+    and not part.is_scrapped
+    and bends_made(tally, serial).is_prefix_of(program.bends)
+    and meets_new_targets(strokes_made(tally, serial), part.program, program)
+}
+
 // Each stroke is within its step's new target, unless that step is judged just as it was.
-pub spec fn meets_new_targets(made: [Report], was: Program, now: Program) -> Bool {
+spec fn meets_new_targets(made: [Report], was: Program, now: Program) -> Bool {
   every at, report in made {
     target_of(now, at) == target_of(was, at) or is_within(report.angle, target_of(now, at))
   }
+}
+
+// Only the part's part number and its program change.
+pub spec fn reprograms_part(
+  before: Tally,
+  after: Tally,
+  serial: Serial,
+  part_number: PartNumber,
+  program: Program,
+) -> Bool {
+  before.parts.get(serial) is some(was)
+    and after.parts.get(serial) is some(now)
+    and (now.part_number, now.program) == (part_number, program)
+    and (now.order, now.completed, now.is_scrapped, now.standing)
+      == (was.order, was.completed, was.is_scrapped, was.standing)
+    and after.orders == before.orders
+    and keeps_other_parts(before, after, serial)
 }

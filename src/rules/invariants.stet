@@ -8,7 +8,18 @@ import ./terms {
   is_held, latest_fault_of, rejected_for, reports_received, serials_of, strokes_made,
 }
 
-// ## It's sound
+// These are all of them. Tally.new begins with each, and every command and restart keeps each. The
+// last three are apart from `is_sound`, since proofs are much slower with them inside it.
+pub spec fn keeps_invariants(before: Tally, after: Tally) -> Bool {
+  (if is_sound(before) { is_sound(after) })
+    and (if follows_each_program(before) { follows_each_program(after) })
+    and (if knows_each_angle(before) { knows_each_angle(after) })
+    and (if is_sound(before) and knows_each_angle(before) {
+      keeps_bad_angles_flagged(before, after)
+    })
+}
+
+// ## Its counts and its listings agree
 
 pub spec fn is_sound(tally: Tally) -> Bool {
   lists_each_part_once(tally)
@@ -92,8 +103,7 @@ pub spec fn leaves_last_place_free(tally: Tally) -> Bool {
 // ## It agrees with the strokes that were made
 
 // A part's program begins with the bends that were really made on it, however it came by that
-// program. So it's never finished with a bend missing, wrong or out of order. This is true of every
-// tally too, but the proofs are much slower with it inside `is_sound`.
+// program. So it's never finished with a bend missing, wrong or out of order.
 pub spec fn follows_each_program(tally: Tally) -> Bool {
   opaque
   every serial: Serial { bends_made(tally, serial) == bends_counted(tally, serial) }

@@ -6,9 +6,7 @@ pub fn restarted(saved: Tally) -> Tally {
   proved require is_sound(saved) and knows_each_angle(saved)
 
   // The tally is the same as before, so all that's proved of commands holds across restarts too.
-  claim is_same(result, saved) and is_sound(result) and knows_each_angle(result)
-  claim if follows_each_program(saved) { follows_each_program(result) }
-  claim keeps_bad_angles_flagged(saved, result)
+  claim is_same(result, saved) and keeps_invariants(saved, result)
 
   proof maps_go_by_entries()
   rows = snapshot(saved)
