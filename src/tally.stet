@@ -9,16 +9,22 @@ import ./faults { Fault, FaultKind, fault_kind }
 import ./names { OrderId, PartNumber, Serial, StrokeId }
 import ./parts { Part, Progress }
 import ./programs { Bend, Program }
-import ./rules/changes { is_fair_change, keeps_programs }
+import ./rules/changes {
+  is_due, is_fair_change, keeps_programs, keeps_standing, lists_if_rejected, only_extends_listings,
+  records_if_fault, records_stroke,
+}
 import ./rules/invariants {
-  files_faults_by_serial, flags_bad_angles, follows_each_program, is_sound,
+  counts_each_stroke_once, files_faults_by_serial, flags_bad_angles, follows_each_program, is_sound,
   keeps_bad_angles_flagged, keeps_invariants, knows_each_angle, leaves_last_place_free,
   lists_each_hold_once, lists_each_part_once, lists_each_rejection_once, numbers_each_fault,
 }
 import ./rules/lemmas {
-  flags_after_stroke, follows_after_stroke, knows_after_stroke, same_listings,
+  flags_after_stroke, follows_after_stroke, knows_after_stroke, same_after_reuse, same_listings,
 }
-import ./rules/terms { clashes, faults_of, has_received, strokes_made }
+import ./rules/terms {
+  angles_kept, bends_counted, clashes, faults_of, has_received, hold_place_of, is_held,
+  reports_received, strokes_made,
+}
 import ./strokes { Reason, Report, Verdict }
 
 // The first report that had a stroke id, and what became of it.
@@ -111,6 +117,14 @@ fn Tally.receive_new(edit self, report: Report, now: Moment, is_id_reused: Bool)
   proved require not has_received(self, report) and is_id_reused == @receipts.has(report.id)
   claim if is_sound(old self) { is_sound(self) }
   claim if is_sound(old self) { keeps_bad_angles_flagged(old self, self) }
+  claim if follows_each_program(old self) { follows_each_program(self) }
+  claim if knows_each_angle(old self) { knows_each_angle(self) }
+  claim is_fair_change(old self, self)
+  claim keeps_programs(old self, self)
+  claim is_due(result, old self, report)
+  claim records_stroke(old self, self, report, result)
+  claim records_if_fault(old self, self, report, result, now)
+  claim if is_sound(old self) { lists_if_rejected(old self, self, report, result, now) }
 
   prove if is_sound(self) and @parts.get(report.serial) is some(part) {
     strokes_made(self, report.serial).size == part.completed
@@ -126,21 +140,65 @@ fn Tally.receive_new(edit self, report: Report, now: Moment, is_id_reused: Bool)
   // that were stored before this one, and a rejection shows its part's progress with this hold.
   if fault_kind(verdict, report.angle, target) is some(kind) { @record_fault(report, kind, now) }
   proof same_listings((old @parts).entry_list(), @parts.entry_list())
+  prove if leaves_last_place_free(old self) {
+    every _, part in @parts {
+      if is_held(part) { hold_place_of(part) <= reports_received(old self) }
+    }
+  }
+
+  prove keeps_programs(old self, self)
+  prove only_extends_listings(old self, self)
+  prove every serial, was in old @parts {
+    @parts.get(serial) is some(part)
+      and part.order == was.order
+      and (if was.is_scrapped { part == was })
+      and keeps_standing(was, part, reports_received(old self))
+  }
+
+  prove every serial, was in old @parts {
+    @parts.get(serial) is some(part)
+      and (part.completed == was.completed
+        or (part.completed == was.completed + 1
+          and verdict is :accepted
+          and serial == report.serial
+          and was.program.bends.get(was.completed) == report.bend))
+  }
+
+  prove if knows_each_angle(old self) { knows_each_angle(self) }
 
   // An id's receipt stays that of its first report, so a reuse is remembered by its rejection.
   if not is_id_reused { @store_receipt_and_angle(Receipt { report, verdict }) }
   if verdict is :rejected(reason) { @store_and_index_rejection(@rejection(report, reason, now)) }
 
-  proof if not is_id_reused { follows_after_stroke(old self, self, report, verdict) }
-  proof if not is_id_reused and is_sound(old self) {
-    flags_after_stroke(old self, self, report, verdict)
+  proof if is_id_reused {
+    same_after_reuse(old self, self)
+  } else {
+    follows_after_stroke(old self, self, report, verdict)
+    if is_sound(old self) { flags_after_stroke(old self, self, report, verdict) }
   }
 
+  prove only_extends_listings(old self, self)
+  prove if not is_id_reused { @receipts.get(report.id) == Receipt { report, verdict } }
+  prove reports_received(self) == reports_received(old self) + 1
+  prove if is_sound(old self) { lists_each_part_once(self) }
+  prove if is_sound(old self) { numbers_each_fault(self) }
+  prove if is_sound(old self) { lists_each_hold_once(self) }
+  prove if is_sound(old self) { leaves_last_place_free(self) }
+  prove if is_sound(old self) { counts_each_stroke_once(self) }
+  prove if is_sound(old self) and is_id_reused { lists_each_rejection_once(self) }
+  prove if is_sound(old self) and not is_id_reused { lists_each_rejection_once(self) }
   verdict
 }
 
 // Returns the verdict, and the target of the bend that the part was expecting.
 fn Tally.count_if_next(edit self, report: Report) -> (Verdict, Target?) {
+  claim every serial: Serial {
+    @parts.get(serial)?.program == (old @parts).get(serial)?.program
+      and bends_counted(self, serial)
+        == bends_counted(old self, serial)
+          + if result.0 is :accepted and serial == report.serial { [report.bend] } else { [] }
+  }
+
   edit part = @parts.get(report.serial) else return (:rejected(:unknown_serial), none)
   target = part.program.target_at(part.completed)
   (part.count_stroke(report.bend), target)
@@ -151,6 +209,16 @@ fn Tally.record_fault(edit self, report: Report, kind: FaultKind, now: Moment) {
   claim if numbers_each_fault(old self) { numbers_each_fault(self) }
   claim if lists_each_hold_once(old self) and leaves_last_place_free(old self) {
     lists_each_hold_once(self)
+  }
+
+  claim every serial: Serial {
+    @parts.get(serial)?.program == (old @parts).get(serial)?.program
+      and bends_counted(self, serial) == bends_counted(old self, serial)
+      and faults_of(old self, serial).is_prefix_of(faults_of(self, serial))
+  }
+
+  claim if @parts.get(report.serial) is some(part) and not part.is_scrapped {
+    faults_of(self, report.serial).last()?.report == report
   }
 
   edit part = @parts.get(report.serial) else return

@@ -37,7 +37,7 @@ spec fn keeps_receipts(before: Tally, after: Tally) -> Bool {
 }
 
 // These listings only grow at the end, so a client that skips what it has seen misses nothing.
-spec fn only_extends_listings(before: Tally, after: Tally) -> Bool {
+pub spec fn only_extends_listings(before: Tally, after: Tally) -> Bool {
   before.rejections.is_prefix_of(after.rejections)
     and (every order, was in before.orders {
       after.orders.get(order) is some(now) and was.is_prefix_of(now)
@@ -58,7 +58,7 @@ spec fn has_new_stroke(before: Tally, after: Tally, serial: Serial, was: Part, n
 }
 
 // No fault is forgotten or reopened. A hold keeps its place while it lasts, and a new one is last.
-spec fn keeps_standing(was: Part, now: Part, reports_before: Int) -> Bool {
+pub spec fn keeps_standing(was: Part, now: Part, reports_before: Int) -> Bool {
   latest_fault_of(was) <= latest_fault_of(now)
     and released_of(was) <= released_of(now) <= latest_fault_of(was)
     and if is_held(now) {

@@ -42,7 +42,7 @@ spec fn is_listing(listing: List<Serial>?, serials: [Serial]) -> Bool {
 }
 
 // A part's count is the number of different stroke ids that were accepted for it.
-spec fn counts_each_stroke_once(tally: Tally) -> Bool {
+pub spec fn counts_each_stroke_once(tally: Tally) -> Bool {
   (every id, receipt in tally.receipts { receipt.report.id == id }) and every serial: Serial {
     (tally.parts.get(serial)?.completed else 0) == tally.receipts.values().count(receipt => {
       receipt.verdict is :accepted and receipt.report.serial == serial

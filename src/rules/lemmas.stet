@@ -67,3 +67,16 @@ pub proof fn flags_after_stroke(before: Tally, after: Tally, report: Report, ver
         + if verdict is :accepted and serial == report.serial { [report] } else { [] }
   }
 }
+
+// A reused id makes no stroke, and takes no fault off file.
+pub proof fn same_after_reuse(before: Tally, after: Tally) {
+  require identical(after.receipts, before.receipts)
+  require every serial: Serial {
+    after.parts.get(serial)?.program == before.parts.get(serial)?.program
+      and bends_counted(after, serial) == bends_counted(before, serial)
+      and faults_of(before, serial).is_prefix_of(faults_of(after, serial))
+  }
+
+  claim keeps_bad_angles_flagged(before, after)
+  claim if follows_each_program(before) { follows_each_program(after) }
+}

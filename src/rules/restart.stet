@@ -43,6 +43,7 @@ pub fn restarted(saved: Tally) -> Tally {
   prove loaded.reuses == saved.reuses
   proof same_faults(saved, loaded)
   proof same_holds(saved, loaded)
+  proof same_angles(saved, loaded)
   proof equal_is_sound(saved, loaded)
   loaded
 }
@@ -135,6 +136,17 @@ proof fn same_holds(saved: Tally, loaded: Tally) {
   saved.holds.is_ascending_when_valid()
   loaded.holds.is_ascending_when_valid()
   same_members_sorted(loaded.holds.entries(), saved.holds.entries(), (a, b) => a.key < b.key)
+}
+
+proof fn same_angles(saved: Tally, loaded: Tally) {
+  require knows_each_angle(saved), knows_each_angle(loaded)
+  require identical(loaded.parts, saved.parts), identical(loaded.receipts, saved.receipts)
+  claim loaded.angles == saved.angles
+
+  prove every at, entry in saved.parts.entry_list() {
+    angles_kept(loaded, entry.key) == angles_kept(saved, entry.key)
+      and loaded.angles[at] == saved.angles[at]
+  }
 }
 
 proof fn equal_is_sound(saved: Tally, loaded: Tally) {
