@@ -11,9 +11,8 @@ import ./rules/answers {
   is_faults_page, is_holds_page, is_order_page, is_progress_of, is_status, page_of,
 }
 import ./rules/changes {
-  adds_part, can_take_program, is_due, is_fair_change, keeps_programs, lists_if_rejected,
-  records_if_fault, records_no_report, records_stroke, releases_faults, releases_only_as_asked,
-  reprograms_part, scraps_part,
+  adds_part, can_take_program, is_fair_change, keeps_programs, records_no_report, releases_faults,
+  releases_only_as_asked, reprograms_part, scraps_part, takes_report,
 }
 import ./rules/invariants {
   flags_bad_angles, follows_each_program, is_sound, keeps_invariants, knows_each_angle,
@@ -80,12 +79,7 @@ pub fn execute(edit tally: Tally, command: Command) -> Answer fails Refusal {
     succeeds
       and result is :stroke(id, verdict, progress)
       and id == report.id
-      and is_due(verdict, old tally, report)
-      and records_stroke(old tally, tally, report, verdict)
-      and records_if_fault(old tally, tally, report, verdict, received_at)
-      and (if is_sound(old tally) {
-        lists_if_rejected(old tally, tally, report, verdict, received_at)
-      })
+      and takes_report(old tally, tally, report, verdict, received_at)
       and is_progress_of(progress, tally.parts.get(report.serial))
   }
 

@@ -9,22 +9,14 @@ import ./faults { Fault, FaultKind, fault_kind }
 import ./names { OrderId, PartNumber, Serial, StrokeId }
 import ./parts { Part, Progress }
 import ./programs { Bend, Program }
-import ./rules/changes {
-  is_due, is_fair_change, keeps_programs, keeps_standing, lists_if_rejected, only_extends_listings,
-  records_if_fault, records_stroke,
-}
+import ./rules/changes { is_fair_change, keeps_programs, takes_report }
 import ./rules/invariants {
-  counts_each_stroke_once, files_faults_by_serial, flags_bad_angles, follows_each_program, is_sound,
-  keeps_bad_angles_flagged, keeps_invariants, knows_each_angle, leaves_last_place_free,
-  lists_each_hold_once, lists_each_part_once, lists_each_rejection_once, numbers_each_fault,
+  files_faults_by_serial, flags_bad_angles, follows_each_program, is_sound, keeps_invariants,
+  knows_each_angle, leaves_last_place_free, lists_each_hold_once, lists_each_part_once,
+  lists_each_rejection_once, numbers_each_fault,
 }
-import ./rules/lemmas {
-  flags_after_stroke, follows_after_stroke, knows_after_stroke, same_after_reuse, same_listings,
-}
-import ./rules/terms {
-  angles_kept, bends_counted, clashes, faults_of, has_received, hold_place_of, is_held,
-  reports_received, strokes_made,
-}
+import ./rules/lemmas { keeps_rules_after_report, knows_after_stroke, same_listings }
+import ./rules/terms { angles_kept, bends_counted, clashes, faults_of, has_received }
 import ./strokes { Reason, Report, Verdict }
 
 // The first report that had a stroke id, and what became of it.
@@ -115,20 +107,11 @@ pub fn Tally.receive(edit self, report: Report, now: Moment) -> Verdict {
 // Judges and records a report that isn't a resend.
 fn Tally.receive_new(edit self, report: Report, now: Moment, is_id_reused: Bool) -> Verdict {
   proved require not has_received(self, report) and is_id_reused == @receipts.has(report.id)
-  claim if is_sound(old self) { is_sound(self) }
-  claim if is_sound(old self) { keeps_bad_angles_flagged(old self, self) }
-  claim if follows_each_program(old self) { follows_each_program(self) }
-  claim if knows_each_angle(old self) { knows_each_angle(self) }
-  claim is_fair_change(old self, self)
-  claim keeps_programs(old self, self)
-  claim is_due(result, old self, report)
-  claim records_stroke(old self, self, report, result)
-  claim records_if_fault(old self, self, report, result, now)
-  claim if is_sound(old self) { lists_if_rejected(old self, self, report, result, now) }
 
-  prove if is_sound(self) and @parts.get(report.serial) is some(part) {
-    strokes_made(self, report.serial).size == part.completed
-  }
+  // The proofs of `receive` and `execute` need these, since they're too slow from the code alone.
+  claim takes_report(old self, self, report, result, now)
+  claim is_fair_change(old self, self) and keeps_programs(old self, self)
+  claim keeps_invariants(old self, self)
 
   (verdict, target) = if is_id_reused {
     (:rejected(:id_reused), none)
@@ -139,66 +122,17 @@ fn Tally.receive_new(edit self, report: Report, now: Moment, is_id_reused: Bool)
   // The fault has to come before the next two steps. A new hold's place is the number of reports
   // that were stored before this one, and a rejection shows its part's progress with this hold.
   if fault_kind(verdict, report.angle, target) is some(kind) { @record_fault(report, kind, now) }
-  proof same_listings((old @parts).entry_list(), @parts.entry_list())
-  prove if leaves_last_place_free(old self) {
-    every _, part in @parts {
-      if is_held(part) { hold_place_of(part) <= reports_received(old self) }
-    }
-  }
-
-  prove keeps_programs(old self, self)
-  prove only_extends_listings(old self, self)
-  prove every serial, was in old @parts {
-    @parts.get(serial) is some(part)
-      and part.order == was.order
-      and (if was.is_scrapped { part == was })
-      and keeps_standing(was, part, reports_received(old self))
-  }
-
-  prove every serial, was in old @parts {
-    @parts.get(serial) is some(part)
-      and (part.completed == was.completed
-        or (part.completed == was.completed + 1
-          and verdict is :accepted
-          and serial == report.serial
-          and was.program.bends.get(was.completed) == report.bend))
-  }
-
-  prove if knows_each_angle(old self) { knows_each_angle(self) }
 
   // An id's receipt stays that of its first report, so a reuse is remembered by its rejection.
   if not is_id_reused { @store_receipt_and_angle(Receipt { report, verdict }) }
   if verdict is :rejected(reason) { @store_and_index_rejection(@rejection(report, reason, now)) }
 
-  proof if is_id_reused {
-    same_after_reuse(old self, self)
-  } else {
-    follows_after_stroke(old self, self, report, verdict)
-    if is_sound(old self) { flags_after_stroke(old self, self, report, verdict) }
-  }
-
-  prove only_extends_listings(old self, self)
-  prove if not is_id_reused { @receipts.get(report.id) == Receipt { report, verdict } }
-  prove reports_received(self) == reports_received(old self) + 1
-  prove if is_sound(old self) { lists_each_part_once(self) }
-  prove if is_sound(old self) { numbers_each_fault(self) }
-  prove if is_sound(old self) { lists_each_hold_once(self) }
-  prove if is_sound(old self) { leaves_last_place_free(self) }
-  prove if is_sound(old self) { counts_each_stroke_once(self) }
-  prove if is_sound(old self) and is_id_reused { lists_each_rejection_once(self) }
-  prove if is_sound(old self) and not is_id_reused { lists_each_rejection_once(self) }
+  proof keeps_rules_after_report(old self, self, report, verdict, now)
   verdict
 }
 
 // Returns the verdict, and the target of the bend that the part was expecting.
 fn Tally.count_if_next(edit self, report: Report) -> (Verdict, Target?) {
-  claim every serial: Serial {
-    @parts.get(serial)?.program == (old @parts).get(serial)?.program
-      and bends_counted(self, serial)
-        == bends_counted(old self, serial)
-          + if result.0 is :accepted and serial == report.serial { [report.bend] } else { [] }
-  }
-
   edit part = @parts.get(report.serial) else return (:rejected(:unknown_serial), none)
   target = part.program.target_at(part.completed)
   (part.count_stroke(report.bend), target)
@@ -206,19 +140,10 @@ fn Tally.count_if_next(edit self, report: Report) -> (Verdict, Target?) {
 
 // Holds the report's part, and puts the fault on file. A part that's unknown or scrapped gets none.
 fn Tally.record_fault(edit self, report: Report, kind: FaultKind, now: Moment) {
+  // These are steps toward `is_sound`.
   claim if numbers_each_fault(old self) { numbers_each_fault(self) }
   claim if lists_each_hold_once(old self) and leaves_last_place_free(old self) {
     lists_each_hold_once(self)
-  }
-
-  claim every serial: Serial {
-    @parts.get(serial)?.program == (old @parts).get(serial)?.program
-      and bends_counted(self, serial) == bends_counted(old self, serial)
-      and faults_of(old self, serial).is_prefix_of(faults_of(self, serial))
-  }
-
-  claim if @parts.get(report.serial) is some(part) and not part.is_scrapped {
-    faults_of(self, report.serial).last()?.report == report
   }
 
   edit part = @parts.get(report.serial) else return
@@ -264,6 +189,7 @@ pub fn Tally.reprogram(edit self, serial: Serial, part_number: PartNumber, progr
 
   list_if_held(edit @holds, serial, part)  // A hold has its own copy of the part number.
   proof same_listings((old @parts).entry_list(), @parts.entry_list())
+  prove every other: Serial { bends_counted(self, other) == bends_counted(old self, other) }
 }
 
 // ## Storing
@@ -320,6 +246,7 @@ pub Tally is state_machine.InRows {
   }
 
   fn restore(edit self, row: Row) {
+    // The proof in rules/restart.stet needs these.
     claim if lists_each_part_once(old self)
         and not (row is :part(serial, _) and (old @parts).has(serial)) {
       lists_each_part_once(self)

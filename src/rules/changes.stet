@@ -7,6 +7,7 @@ import ../programs { Program }
 import ../strokes { Report, Verdict }
 import ../tally { Receipt, Tally }
 import ./answers { is_progress_of }
+import ./invariants { is_sound }
 import ./terms {
   bends_made, faults_of, has_received, hold_place_of, is_held, is_within, latest_fault_of,
   released_of, reports_received, strokes_made, target_of,
@@ -120,6 +121,19 @@ pub spec fn adds_part(
 
 // ## STROKE
 
+pub spec fn takes_report(
+  before: Tally,
+  after: Tally,
+  report: Report,
+  verdict: Verdict,
+  at: Moment,
+) -> Bool {
+  is_due(verdict, before, report)
+    and records_stroke(before, after, report, verdict)
+    and records_if_fault(before, after, report, verdict, at)
+    and if is_sound(before) { lists_if_rejected(before, after, report, verdict, at) }
+}
+
 // A resend gets its first verdict. Any other report is accepted unless there's a reason not to, and
 // then it gets the first reason that applies.
 pub spec fn is_due(verdict: Verdict, tally: Tally, report: Report) -> Bool {
@@ -137,7 +151,7 @@ pub spec fn is_due(verdict: Verdict, tally: Tally, report: Report) -> Bool {
 
 // A new stroke's verdict is kept, and it adds one to its part's count if it was accepted. A report
 // that reuses an id changes no count and no receipt, and a resend changes nothing at all.
-pub spec fn records_stroke(before: Tally, after: Tally, report: Report, verdict: Verdict) -> Bool {
+spec fn records_stroke(before: Tally, after: Tally, report: Report, verdict: Verdict) -> Bool {
   if has_received(before, report) { return identical(after, before) }
 
   has_received(after, report)
@@ -200,7 +214,7 @@ pub spec fn records_if_fault(
 
 // A rejected report is listed the first time that it comes, with its part's order and the
 // progress that it's answered with.
-pub spec fn lists_if_rejected(
+spec fn lists_if_rejected(
   before: Tally,
   after: Tally,
   report: Report,
