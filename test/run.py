@@ -15,17 +15,45 @@ PORT = int(os.environ["PORT"])
 BRAKES = 100
 PARTS_PER_BRAKE = int(sys.argv[1]) if len(sys.argv) > 1 else 12
 BENDS = 5
+SMALL = 32  # A memory limit that fills quickly, in megabytes.
 LONGEST = "L" * 64
 WIDEST, WIDEST_BEND = "W" * 64, 2**32 - 1  # A program of one bend, which makes the longest lines.
 
-servers = []
+processes = []
 
 
-def start(port=PORT, arguments=(), **options):
-    command = [os.environ["PROGRAM"], "--listen", f"127.0.0.1:{port}", "--programs", "programs.csv"]
-    servers.append(subprocess.Popen([*command, *arguments], stdout=subprocess.PIPE, **options))
-    servers[-1].is_listening = bool(servers[-1].stdout.readline())  # That's all that it prints.
-    return servers[-1]
+class Server:
+    # Starts the server on this data folder, and waits until it listens or exits.
+    def __init__(self, folder, megabytes=None, port=PORT, **options):
+        self.folder, self.megabytes = folder, megabytes
+        command = [os.environ["PROGRAM"], "--listen", f"127.0.0.1:{port}", "--programs", "programs.csv",
+                   "--data", folder]
+        env = {**os.environ, "STET_MEMORY": f"{megabytes}M"} if megabytes else None
+        self.process = subprocess.Popen(command, stdout=subprocess.PIPE, env=env, **options)
+        processes.append(self.process)
+        self.is_listening = bool(self.process.stdout.readline())  # That's all that it prints.
+
+    def exit_code(self):
+        return self.process.wait(30)
+
+    def kill(self):
+        self.process.kill()
+        self.process.wait()
+
+    def stop(self):
+        self.process.terminate()
+        assert self.exit_code() == 0, "the server didn't stop cleanly"
+
+
+# Restarts the server under the same limit after a kill, and then after a stop. It calls `check`
+# after each start, and returns the last server, which is still running.
+def restart_both_ways(server, check, while_down=lambda: None):
+    for end in [Server.kill, Server.stop]:
+        end(server)
+        while_down()
+        server = Server(server.folder, server.megabytes)
+        check()
+    return server
 
 
 class Client:
@@ -61,6 +89,16 @@ class Client:
             for request, wanted in batch:
                 reply = self.read_line()
                 assert reply == wanted, f"{request} gave {reply}, and not {wanted}"
+
+    # Sends one request at a time until the memory is full, which closes the connection. Returns how
+    # many were answered before that.
+    def expect_until_full(self, exchanges):
+        for answered, (request, wanted) in enumerate(exchanges):
+            reply = self.ask(request)
+            if reply == "ERR try_again":
+                return answered
+            assert reply == wanted, f"{request} gave {reply}, and not {wanted}"
+        raise AssertionError("the memory didn't fill")
 
     def expect_listing(self, request, wanted):
         self.expect(request, wanted)
@@ -111,8 +149,8 @@ def run_brakes_through_a_kill(server):
         brakes = [pool.submit(run_brake, brake, answered) for brake in range(BRAKES)]
         while len(answered) < half and not all(brake.done() for brake in brakes):
             time.sleep(0.005)
-        kill(server)
-        server = start()
+        server.kill()
+        server = Server(server.folder)
         for brake in brakes:
             brake.result()
     return server
@@ -174,16 +212,6 @@ def post_a_scrap():
         pass
 
 
-def kill(server):
-    server.kill()
-    server.wait()
-
-
-def stop(server):
-    server.terminate()
-    assert server.wait(30) == 0, "the server didn't stop cleanly"
-
-
 def check_data_is_private():
     paths = ["data"] + [f"data/{name}" for name in os.listdir("data")]
     assert len(paths) > 1, "nothing was saved"
@@ -198,9 +226,9 @@ def refuse_a_cut_file():
 
     before, whole = saved(), Path("programs.csv").read_text()
     Path("programs.csv").write_text(whole[:whole.index(f"{LONGEST},1000,")])
-    server = start(stderr=subprocess.PIPE, text=True)
-    assert server.wait(30) == 2, "a program that lacks its last row should stop the start"
-    assert LONGEST in server.stderr.read(), "the message doesn't name the part number"
+    server = Server("data", stderr=subprocess.PIPE, text=True)
+    assert server.exit_code() == 2, "a program that lacks its last row should stop the start"
+    assert LONGEST in server.process.stderr.read(), "the message doesn't name the part number"
     assert saved() == before, "the data folder was changed"
     Path("programs.csv").write_text(whole)
 
@@ -232,7 +260,7 @@ def hold_many_parts():
         assert time.monotonic() - began < 10, "HOLDS is slow"
         return lines
 
-    server = start(arguments=["--data", "held"])
+    server = Server("held")
     shares = [[f"p{part}" for part in range(brake, parts - 2, BRAKES)] for brake in range(BRAKES)]
     hold(["first"])
     with ThreadPoolExecutor(BRAKES) as pool:
@@ -246,86 +274,62 @@ def hold_many_parts():
     holds[1:-1] = [hold.replace("PANEL", "PLATE") for hold in holds[1:-1]]
     assert all_holds() == holds, "REPROGRAM should change only the holds' part numbers"
 
-    for end in [kill, stop]:
-        end(server)
-        server = start(arguments=["--data", "held"])
+    def check_holds():
         assert all_holds() == holds, "a restart changed the holds"
 
+    server = restart_both_ways(server, check_holds)
     with ThreadPoolExecutor(BRAKES) as pool:
         list(pool.map(release, shares))
     assert Client().listing("HOLDS") == [holds[0], holds[-1]]
-    stop(server)
-
-
-def start_small(folder, megabytes=32, **options):
-    env = {**os.environ, "STET_MEMORY": f"{megabytes}M"}
-    return start(arguments=["--data", folder], env=env, **options)
+    server.stop()
 
 
 # Each part has its own copy of its program, so the longest one fills the memory quickly.
 def run_short_of_memory():
-    server, client = start_small("small"), Client()
-    for added in range(10_000):
-        reply = client.ask(f"ADD p{added} WO-1 {LONGEST}")
-        if reply != f"OK {progress(0, 1000)}":
-            break
-    assert reply == "ERR try_again" and added > 500, f"part {added} got {reply}"
+    server = Server("small", SMALL)
+    added = Client().expect_until_full(
+        (f"ADD p{part} WO-1 {LONGEST}", f"OK {progress(0, 1000)}") for part in range(10_000))
+    assert added > 500, f"only {added} parts fit"
 
     # Only what would add data is refused. The memory in use wavers by about one such part, so a
     # few strokes may still fit.
-    client = Client()
-    for stroke in range(1_000):
-        reply = client.ask(f"STROKE k{stroke} unknown 1 90 up/0")
-        if reply != f"REJECTED k{stroke} unknown_serial":
-            break
-    assert reply == "ERR try_again", f"stroke {stroke} got {reply}"
+    Client().expect_until_full(
+        (f"STROKE k{stroke} unknown 1 90 up/0", f"REJECTED k{stroke} unknown_serial")
+        for stroke in range(1_000))
 
     client = Client()
     client.expect("SCRAP p1", "OK 0/1000 scrapped")
     stages = f"OK 0 of {added} waiting={added - 1} started=0 finished=0 scrapped=1 held=0"
     client.expect(f"ORDER WO-1 {added}", stages)
-
-    # A full tally still loads under the same limit, after a kill and after a shutdown.
-    for end in [kill, stop]:
-        end(server)
-        server = start_small("small")
-        Client().expect(f"ORDER WO-1 {added}", stages)
-    stop(server)
+    restart_both_ways(server, lambda: Client().expect(f"ORDER WO-1 {added}", stages)).stop()
 
 
 # A longer program takes more memory, though no part is added.
 def reprogram_until_short_of_memory():
     parts = 2_000
-    server, client = start_small("reprogrammed"), Client()
+    server, client = Server("reprogrammed", SMALL), Client()
     client.expect_all([(f"ADD p{part} WO-1 PANEL", f"OK {progress(0, BENDS)}")
                        for part in range(parts)])
-    for changed in range(parts):
-        reply = client.ask(f"REPROGRAM p{changed} JUDGED")
-        if reply != f"OK {progress(0, 1000)}":
-            break
-    assert reply == "ERR try_again" and changed > 200, f"part {changed} got {reply}"
+    changed = client.expect_until_full(
+        (f"REPROGRAM p{part} JUDGED", f"OK {progress(0, 1000)}") for part in range(parts))
+    assert changed > 200, f"only {changed} parts took the longer program"
 
     statuses = [(f"STATUS p{part}", f"OK {progress(0, 1000 if part < changed else BENDS)}")
                 for part in range(parts)]
     Client().expect_all(statuses)
-    for end in [kill, stop]:
-        end(server)
-        server = start_small("reprogrammed")
-        Client().expect_all(statuses)
-    stop(server)
+    restart_both_ways(server, lambda: Client().expect_all(statuses)).stop()
 
 
 # Rejected strokes are small, so they leave the server with less memory to spare than parts do.
 def list_while_short_of_memory():
     def report_until_full(brake):
-        client = Client()
-        for stroke in range(10_000):
-            if client.ask(f"STROKE {brake}-{stroke:040} s{stroke} 1 90 up/0") == "ERR try_again":
-                return
-        raise AssertionError("the memory didn't fill")
+        ids = [f"{brake}-{stroke:040}" for stroke in range(10_000)]
+        Client().expect_until_full(
+            (f"STROKE {id} s{stroke} 1 90 up/0", f"REJECTED {id} unknown_serial")
+            for stroke, id in enumerate(ids))
 
     # The first page of each listing is as long as a page can be.
-    server, client = start_small("rejected"), Client()
+    server, client = Server("rejected", SMALL), Client()
     names = [f"{part:064}" for part in range(1000)]
     for name in names:
         client.expect(f"ADD {name} {LONGEST} {WIDEST}", f"OK 0/1 next {WIDEST_BEND} down/359")
@@ -354,64 +358,55 @@ def list_while_short_of_memory():
                     assert time.monotonic() < deadline, f"a full server doesn't answer {request}"
                     time.sleep(0.1)
 
-    check_listings()
-    Client().expect("RELEASE doubtful 1", f"OK {progress(1, BENDS)}")
-    for end in [kill, stop]:
-        end(server)
-        server = start_small("rejected")
+    def check_listings_and_release():
         check_listings()
         Client().expect("STATUS doubtful", f"OK {progress(1, BENDS)}")
-    stop(server)
+
+    check_listings()
+    Client().expect("RELEASE doubtful 1", f"OK {progress(1, BENDS)}")
+    restart_both_ways(server, check_listings_and_release).stop()
 
 
 # Returns the serials that were confirmed as finished.
 def finish_clips_until_full(brake):
-    client, finished = Client(), []
-    for part in range(10_000):
-        serial = f"c{brake}-{part}"
-        for request, wanted in [
-            (f"ADD {serial} WO-1 CLIP", f"OK {progress(0, 1)}"),
-            (f"STROKE {serial} {serial} 1 45 up/0", f"ACCEPTED {serial} {progress(1, 1)}"),
-        ]:
-            reply = client.ask(request)
-            if reply == "ERR try_again":
-                return finished
-            assert reply == wanted, f"{request} gave {reply}, and not {wanted}"
-        finished.append(serial)
-    raise AssertionError("the memory didn't fill")
+    serials = [f"c{brake}-{part}" for part in range(10_000)]
+    answered = Client().expect_until_full(exchange for serial in serials for exchange in [
+        (f"ADD {serial} WO-1 CLIP", f"OK {progress(0, 1)}"),
+        (f"STROKE {serial} {serial} 1 45 up/0", f"ACCEPTED {serial} {progress(1, 1)}"),
+    ])
+    return serials[:answered // 2]
 
 
 def answer_or_ask_for_memory(folder, megabytes, serial):
     with open("log", "w") as log:
-        server = start_small(folder, megabytes, stderr=log)
+        server = Server(folder, megabytes, stderr=log)
     if server.is_listening:
         Client(timeout=5).expect(f"STATUS {serial}", f"OK {progress(1, 1)}")
-        kill(server)
+        server.kill()
     else:
-        assert server.wait(30) != 0, f"it didn't start with {megabytes} MB, but exited with 0"
+        assert server.exit_code() != 0, f"it didn't start with {megabytes} MB, but exited with 0"
         assert "needs more memory" in Path("log").read_text(), Path("log").read_text()
 
 
 def restart_with_less_memory():
-    server = start_small("clips")
+    server = Server("clips", SMALL)
     with ThreadPoolExecutor(BRAKES) as pool:
         finished = sum(pool.map(finish_clips_until_full, range(BRAKES)), [])
 
-    for end in [kill, stop]:
-        end(server)
-        for megabytes in range(31, 15, -1):  # The runtime takes no limit under 16 MB.
+    def try_each_smaller_limit():
+        for megabytes in range(SMALL - 1, 15, -1):  # The runtime takes no limit under 16 MB.
             answer_or_ask_for_memory("clips", megabytes, finished[0])
 
-        server = start_small("clips")
-        Client().expect_all([(f"STATUS {serial}", f"OK {progress(1, 1)}") for serial in finished])
-    stop(server)
+    statuses = [(f"STATUS {serial}", f"OK {progress(1, 1)}") for serial in finished]
+    restart_both_ways(server, lambda: Client().expect_all(statuses), try_each_smaller_limit).stop()
 
 
 # Controllers that lose power leave their connections open. Here there are more of those than the
 # server has file descriptors, so the last ones get in only if it closes idle ones.
 def run_short_of_connections():
     files = 128
-    server = start(preexec_fn=lambda: resource.setrlimit(resource.RLIMIT_NOFILE, (files, files)))
+    server = Server(
+        "data", preexec_fn=lambda: resource.setrlimit(resource.RLIMIT_NOFILE, (files, files)))
     deadline = time.monotonic() + 45
     silent = []
     while len(silent) <= files:
@@ -422,7 +417,7 @@ def run_short_of_connections():
             silent.append(client)
         except ConnectionError:
             time.sleep(0.5)
-    stop(server)
+    server.stop()
 
 
 def main():
@@ -438,19 +433,19 @@ def main():
             file.write(f"LAST-MISSED,{step},1000,{step},up/0,{-360 if step < 1000 else 0},0\n")
         file.write(f"{WIDEST},1,1,{WIDEST_BEND},down/359,,\n")
 
-    server = run_brakes_through_a_kill(start())
+    server = run_brakes_through_a_kill(Server("data"))
     check_totals()
     bend_the_longest_program()
     miss_every_target()
     reprogram_the_longest_program()
     post_a_scrap()
-    assert start(PORT + 1).wait(30) == 3, "a second server on the same data should exit with 3"
-    stop(server)
+    assert Server("data", port=PORT + 1).exit_code() == 3, "a second server should exit with 3"
+    server.stop()
 
-    server = start()
+    server = Server("data")
     check_totals()
     Client().expect(f"STATUS {LONGEST}", "OK 1000/1000 finished")
-    stop(server)
+    server.stop()
 
     check_data_is_private()
     refuse_a_cut_file()
@@ -465,5 +460,5 @@ def main():
 try:
     main()
 finally:
-    for server in servers:
-        server.kill()
+    for process in processes:
+        process.kill()
