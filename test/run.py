@@ -1,6 +1,7 @@
 #!/usr/bin/env python3
 # Runs the built server, for what a simulation can't show: real sockets, a real kill, size, file
 # modes, and running short of memory or connections.
+# Each check that main calls has a data folder of its own, so none depends on another.
 # The test runner sets PROGRAM and PORT. For a longer run, pass a number of parts for each brake.
 import os
 import resource
@@ -19,14 +20,35 @@ SMALL = 32  # A memory limit that fills quickly, in megabytes.
 LONGEST = "L" * 64
 WIDEST, WIDEST_BEND = "W" * 64, 2**32 - 1  # A program of one bend, which makes the longest lines.
 
+# Each part number's rows, as bend, orientation, target_angle and tolerance.
+PROGRAMS = {
+    "PANEL": [f"{bend},up/0,90,0.5" for bend in range(1, BENDS + 1)],
+    "PLATE": [f"{bend},up/0,91,0.5" for bend in range(1, BENDS + 1)],
+    "CLIP": ["1,up/0,45,0.5"],
+    WIDEST: [f"{WIDEST_BEND},down/359,,"],
+    # These four have the same bends, and as many as a program can.
+    LONGEST: [f"{bend},up/0,," for bend in range(1, 1001)],
+    "JUDGED": [f"{bend},up/0,360,360" for bend in range(1, 1001)],
+    "ALL-MET": [f"{bend},up/0,-360,0" for bend in range(1, 1001)],
+    "LAST-MISSED": [f"{bend},up/0,-360,0" for bend in range(1, 1000)] + ["1000,up/0,0,0"],
+}
+
 processes = []
+
+
+def write_programs():
+    with open("programs.csv", "w") as file:
+        file.write("part_number,step,total_steps,bend,orientation,target_angle,tolerance\n")
+        for part_number, rows in PROGRAMS.items():
+            for step, row in enumerate(rows, 1):
+                file.write(f"{part_number},{step},{len(rows)},{row}\n")
 
 
 class Server:
     # Starts the server on this data folder, and waits until it listens or exits.
-    def __init__(self, folder, megabytes=None, port=PORT, **options):
+    def __init__(self, folder, megabytes=None, port=PORT, programs="programs.csv", **options):
         self.folder, self.megabytes = folder, megabytes
-        command = [os.environ["PROGRAM"], "--listen", f"127.0.0.1:{port}", "--programs", "programs.csv",
+        command = [os.environ["PROGRAM"], "--listen", f"127.0.0.1:{port}", "--programs", programs,
                    "--data", folder]
         env = {**os.environ, "STET_MEMORY": f"{megabytes}M"} if megabytes else None
         self.process = subprocess.Popen(command, stdout=subprocess.PIPE, env=env, **options)
@@ -142,20 +164,6 @@ def run_brake(brake, answered):
         answered.append(request)
 
 
-def run_brakes_through_a_kill(server):
-    answered = []
-    half = BRAKES * PARTS_PER_BRAKE * (BENDS + 3) // 2
-    with ThreadPoolExecutor(BRAKES) as pool:
-        brakes = [pool.submit(run_brake, brake, answered) for brake in range(BRAKES)]
-        while len(answered) < half and not all(brake.done() for brake in brakes):
-            time.sleep(0.005)
-        server.kill()
-        server = Server(server.folder)
-        for brake in brakes:
-            brake.result()
-    return server
-
-
 def check_totals():
     parts = BRAKES * PARTS_PER_BRAKE
     office = Client()
@@ -166,71 +174,116 @@ def check_totals():
         serials.update(office.expect_listing(f"ORDER WO-1 {skip}", f"{heading} {stages}"))
         rejects.update(office.expect_listing(f"REJECTS {skip}", heading))
     assert len(serials) == parts and len(rejects) == parts
+    office.expect("HOLDS", "OK 0 of 0")
+
+
+def check_data_is_private(folder):
+    paths = [Path(folder), *Path(folder).iterdir()]
+    assert len(paths) > 1, "nothing was saved"
+    for path in paths:
+        assert path.stat().st_mode & 0o077 == 0, f"other users have access to {path}"
+
+
+def run_brakes_through_a_kill():
+    server, answered = Server("brakes"), []
+    half = BRAKES * PARTS_PER_BRAKE * (BENDS + 3) // 2
+    with ThreadPoolExecutor(BRAKES) as pool:
+        brakes = [pool.submit(run_brake, brake, answered) for brake in range(BRAKES)]
+        while len(answered) < half and not all(brake.done() for brake in brakes):
+            time.sleep(0.005)
+        server.kill()
+        server = Server("brakes")
+        for brake in brakes:
+            brake.result()
+    check_totals()
+    server.stop()
+
+    server = Server("brakes")
+    check_totals()
+    server.stop()
+    check_data_is_private("brakes")
 
 
 # Each stroke's angle fills its line, and then it's resent with that angle rounded.
-def bend_the_longest_program():
-    client = Client()
+def bend_the_longest_program(client, serial):
     assert len(client.expect_listing(f"PROGRAM {LONGEST}", "OK 1000")) == 1000
-    client.expect(f"ADD {LONGEST} {LONGEST} {LONGEST}", f"OK {progress(0, 1000)}")
+    client.expect(f"ADD {serial} {LONGEST} {LONGEST}", f"OK {progress(0, 1000)}")
     for bend in range(1, 1001):
         stroke = f"{bend:064}"
         accepted = f"ACCEPTED {stroke} {progress(bend, 1000)}"
-        report = f"STROKE {stroke} {LONGEST} {bend}"
+        report = f"STROKE {stroke} {serial} {bend}"
         client.expect(f"{report} -360.004".ljust(1024 - len(" up/0"), "9") + " up/0", accepted)
         client.expect(f"{report} -360.00 up/0".ljust(1024), accepted)
 
 
-def miss_every_target():
-    client = Client()
+def miss_every_target(client, serial):
     assert client.expect_listing("PROGRAM JUDGED", "OK 1000")[-1] == "1000 up/0 360.00 360.00"
-    client.expect("ADD missed WO-2 JUDGED", f"OK {progress(0, 1000)}")
-    client.expect_all([(f"STROKE m{bend} missed {bend} -360 up/0",
+    client.expect(f"ADD {serial} WO-2 JUDGED", f"OK {progress(0, 1000)}")
+    client.expect_all([(f"STROKE m{bend} {serial} {bend} -360 up/0",
                         f"ACCEPTED m{bend} {held(bend, 1000, bend)}") for bend in range(1, 1001)])
-    client.expect("RELEASE missed 999", "OK 1000/1000 held 1000")
-    last = client.expect_listing("FAULTS missed", "OK 1000 of 1000")[-1]
+    client.expect(f"RELEASE {serial} 999", "OK 1000/1000 held 1000")
+    last = client.expect_listing(f"FAULTS {serial}", "OK 1000 of 1000")[-1]
     assert last.endswith(" 1000 m1000 1000 -360.00 up/0 out_of_tolerance open 360.00 360.00"), last
 
 
-# Every one of the part's bends and angles is compared with the new program's.
-def reprogram_the_longest_program():
-    client = Client()
-    client.expect("REPROGRAM missed PANEL", "ERR cannot_reprogram")
-    client.expect(f"REPROGRAM missed {LONGEST}", "OK 1000/1000 held 1000")
-    client.expect(f"REPROGRAM {LONGEST} JUDGED", "ERR cannot_reprogram")
-    client.expect(f"REPROGRAM {LONGEST} LAST-MISSED", "ERR cannot_reprogram")
-    client.expect(f"REPROGRAM {LONGEST} ALL-MET", "OK 1000/1000 finished")
-    assert client.listing("HOLDS") == [f"missed WO-2 {LONGEST} 1000/1000 held 1000"]
+# Both parts have every bend made to -360. REPROGRAM compares each with the new program's.
+def bend_and_reprogram_the_longest_programs():
+    server, client = Server("longest"), Client()
+    finished, missed = "F" * 64, "missed"
+    bend_the_longest_program(client, finished)
+    miss_every_target(client, missed)
+
+    client.expect(f"REPROGRAM {missed} PANEL", "ERR cannot_reprogram")
+    client.expect(f"REPROGRAM {missed} {LONGEST}", "OK 1000/1000 held 1000")
+    client.expect(f"REPROGRAM {finished} JUDGED", "ERR cannot_reprogram")
+    client.expect(f"REPROGRAM {finished} LAST-MISSED", "ERR cannot_reprogram")
+    client.expect(f"REPROGRAM {finished} ALL-MET", "OK 1000/1000 finished")
+    assert client.listing("HOLDS") == [f"{missed} WO-2 {LONGEST} 1000/1000 held 1000"]
+    server.stop()
+
+    server = Server("longest")
+    Client().expect(f"STATUS {finished}", "OK 1000/1000 finished")
+    server.stop()
 
 
 # A web page can make a browser post to a local port.
-def post_a_scrap():
-    browser = Client()
+def ignore_a_posted_scrap():
+    server = Server("posted")
+    Client().expect("ADD s1 WO-1 CLIP", f"OK {progress(0, 1)}")
     try:
-        browser.ask(f"POST / HTTP/1.1\r\nHost: a\r\n\r\nSCRAP {LONGEST}")
+        reply = Client().ask("POST / HTTP/1.1\r\nHost: a\r\n\r\nSCRAP s1")
     except ConnectionError:
-        pass
+        reply = None
+    assert reply is None, f"a browser got {reply}"
+    server.stop()
+
+    # By now, whatever the browser's lines did has been saved.
+    server = Server("posted")
+    Client().expect("STATUS s1", f"OK {progress(0, 1)}")
+    server.stop()
 
 
-def check_data_is_private():
-    paths = ["data"] + [f"data/{name}" for name in os.listdir("data")]
-    assert len(paths) > 1, "nothing was saved"
-    for path in paths:
-        assert os.stat(path).st_mode & 0o077 == 0, f"other users have access to {path}"
+def refuse_a_second_server():
+    server = Server("shared")
+    assert Server("shared", port=PORT + 1).exit_code() == 3, "a second server should exit with 3"
+    server.stop()
 
 
 def refuse_a_cut_file():
     def saved():
-        files = Path("data").iterdir()
+        files = Path("cut").iterdir()
         return {file: (file.stat().st_mtime_ns, file.read_bytes()) for file in files}
 
+    server = Server("cut")
+    Client().expect(f"ADD s1 WO-1 {LONGEST}", f"OK {progress(0, 1000)}")
+    server.stop()
+
     before, whole = saved(), Path("programs.csv").read_text()
-    Path("programs.csv").write_text(whole[:whole.index(f"{LONGEST},1000,")])
-    server = Server("data", stderr=subprocess.PIPE, text=True)
+    Path("cut.csv").write_text(whole[:whole.index(f"{LONGEST},1000,")])
+    server = Server("cut", programs="cut.csv", stderr=subprocess.PIPE, text=True)
     assert server.exit_code() == 2, "a program that lacks its last row should stop the start"
     assert LONGEST in server.process.stderr.read(), "the message doesn't name the part number"
     assert saved() == before, "the data folder was changed"
-    Path("programs.csv").write_text(whole)
 
 
 # The brakes' parts are held in no fixed order, between the first hold and the last.
@@ -406,14 +459,15 @@ def restart_with_less_memory():
 def run_short_of_connections():
     files = 128
     server = Server(
-        "data", preexec_fn=lambda: resource.setrlimit(resource.RLIMIT_NOFILE, (files, files)))
+        "crowded", preexec_fn=lambda: resource.setrlimit(resource.RLIMIT_NOFILE, (files, files)))
+    Client().expect("ADD s1 WO-1 CLIP", f"OK {progress(0, 1)}")
     deadline = time.monotonic() + 45
     silent = []
     while len(silent) <= files:
         assert time.monotonic() < deadline, f"{len(silent)} idle connections keep a brake out"
         try:
             client = Client()
-            client.expect(f"STATUS {LONGEST}", "OK 1000/1000 finished")
+            client.expect("STATUS s1", f"OK {progress(0, 1)}")
             silent.append(client)
         except ConnectionError:
             time.sleep(0.5)
@@ -422,32 +476,11 @@ def run_short_of_connections():
 
 def main():
     os.umask(0o022)  # A stricter one would keep the data private with no help from the server.
-    with open("programs.csv", "w") as file:
-        file.write("part_number,step,total_steps,bend,orientation,target_angle,tolerance\n")
-        for name, bends, target in [("PANEL", BENDS, "90,0.5"), (LONGEST, 1000, ","),
-                                    ("JUDGED", 1000, "360,360"), ("PLATE", BENDS, "91,0.5"),
-                                    ("ALL-MET", 1000, "-360,0"), ("CLIP", 1, "45,0.5")]:
-            for step in range(1, bends + 1):
-                file.write(f"{name},{step},{bends},{step},up/0,{target}\n")
-        for step in range(1, 1001):
-            file.write(f"LAST-MISSED,{step},1000,{step},up/0,{-360 if step < 1000 else 0},0\n")
-        file.write(f"{WIDEST},1,1,{WIDEST_BEND},down/359,,\n")
-
-    server = run_brakes_through_a_kill(Server("data"))
-    check_totals()
-    bend_the_longest_program()
-    miss_every_target()
-    reprogram_the_longest_program()
-    post_a_scrap()
-    assert Server("data", port=PORT + 1).exit_code() == 3, "a second server should exit with 3"
-    server.stop()
-
-    server = Server("data")
-    check_totals()
-    Client().expect(f"STATUS {LONGEST}", "OK 1000/1000 finished")
-    server.stop()
-
-    check_data_is_private()
+    write_programs()
+    run_brakes_through_a_kill()
+    bend_and_reprogram_the_longest_programs()
+    ignore_a_posted_scrap()
+    refuse_a_second_server()
     refuse_a_cut_file()
     hold_many_parts()
     run_short_of_memory()
