@@ -1,59 +1,90 @@
 # Bend stroke tally server
 
-A TCP server that follows each sheet part through its bend program. Press brake controllers report
-their strokes, and it counts one only if its bend and orientation are the next ones. A wrong stroke
-or a bad angle holds its part, until a supervisor releases or scraps it. Supervisors also ask for an
-order's progress and for rejected strokes, and can put a part on another program. The tally survives
-restarts.
+On a press brake, a sheet metal part goes through a programmed sequence of bends, and between some
+of them the operator flips or turns it. A stroke in the wrong order or orientation makes scrap that
+may not be noticed until assembly. This server catches it at the brake.
 
-## Running it
+The brakes' controllers report each stroke over TCP. The server counts a stroke only if it's the
+next one in its part's program, and says which bend comes next. A wrong stroke or a bad angle
+*holds* the part, so that it can't be called finished until a supervisor has released it.
+Supervisors can also scrap a part, put it on another program, and ask how an order is going. The
+tally survives restarts, and a report that's sent twice counts once.
+
+## Trying it
+
+Build the server, and start it on the example's bend programs. It makes the folder `data`, and keeps
+the tally there.
 
     stet build
     tmp/main --listen 127.0.0.1:7400 --programs programs.example.csv --data data
 
-Then connect, as with `nc 127.0.0.1 7400`, and type the lines that are marked `>`:
+In another terminal, connect with `nc 127.0.0.1 7400`, and type each line that's marked `>`, without
+the mark. First add a part, which has the serial `s1`, belongs to the order `WO-1` and is a
+`BRACKET`. The reply says that it has had 0 of its 3 bends, and that the next is bend 1, face up and
+not turned.
 
     > ADD s1 WO-1 BRACKET
     OK 0/3 next 1 up/0
+
+A report gives the stroke's id, the serial, the bend, the measured angle and the orientation.
+Sending it again changes nothing.
+
     > STROKE brake1-1 s1 1 89.8 up/0
     ACCEPTED brake1-1 1/3 next 3 up/180
     > STROKE brake1-1 s1 1 89.8 up/0
     ACCEPTED brake1-1 1/3 next 3 up/180
+
+Now the operator forgets to turn the sheet. That stroke doesn't count, and it's the part's first
+fault, so the part is held until a supervisor releases fault 1.
+
     > STROKE brake1-2 s1 3 90.1 up/0
     REJECTED brake1-2 wrong_orientation 1/3 next 3 up/180 held 1
     > HOLDS
     OK 1 of 1
     s1 WO-1 BRACKET 1/3 next 3 up/180 held 1
-    > FAULTS s1
-    OK 1 of 1
-    2027-01-07T09:30:00.123456Z 1 brake1-2 3 90.10 up/0 wrong_orientation open
     > RELEASE s1 1
     OK 1/3 next 3 up/180
-    > REJECTS
-    OK 1 of 1
-    2027-01-07T09:30:00.123456Z brake1-2 s1 3 90.10 up/0 wrong_orientation WO-1 1/3 next 3 up/180 held 1
-    > SCRAP s1
-    OK 1/3 scrapped
-    > ORDER WO-1
-    OK 1 of 1 waiting=0 started=0 finished=0 scrapped=1 held=0
-    s1 BRACKET 1/3 scrapped
 
-- `STET_MEMORY`, as in `STET_MEMORY=2G`, sets its memory limit, which is otherwise the container's
-  or the machine's. If the memory in use once the tally has loaded, plus half a megabyte, is over
-  93% of that, it doesn't listen. It exits with 102 and asks for more memory, and the data stays
-  whole. It stops taking strokes at about 70%, so a server that filled up starts again under the
-  same limit.
+The last two bends finish the part.
+
+    > STROKE brake1-3 s1 3 90.1 up/180
+    ACCEPTED brake1-3 2/3 next 2 down/90
+    > STROKE brake1-4 s1 2 135.2 down/90
+    ACCEPTED brake1-4 3/3 finished
+    > ORDER WO-1
+    OK 1 of 1 waiting=0 started=0 finished=1 scrapped=0 held=0
+    s1 BRACKET 3/3 finished
+
+To try it again from the beginning, stop the server and remove `data`.
+
+## Running it in a shop
+
+Read "Known limits" below first, since the server has no sign-in and its tally only grows.
+
 - Stop it with SIGTERM before you upgrade. After a crash, start the same build again first, and stop
   that with SIGTERM.
 - Once it has data, set `DATA_THERE=1`, and it will refuse to start on an empty folder.
+- `STET_MEMORY`, as in `STET_MEMORY=2G`, sets its memory limit, which is otherwise the container's
+  or the machine's. It stops taking strokes at about 70% of that, so a server that filled up starts
+  again under the same limit.
+
+When it can't start, its message says why, and it exits with one of these codes.
+
+| Code | Why |
+|-|-|
+| 1 | It can't listen, as when the port is in use. |
+| 2 | A setting or the programs file is bad or missing, or it refuses the data. |
+| 3 | Another server is using the data folder. |
+| 102 | It needs more memory. The memory in use once the tally has loaded, plus half a megabyte, is over 93% of the limit. The data stays whole. |
 
 ## Bend programs
 
-They're read at startup from a CSV file like [programs.example.csv](programs.example.csv), whose
-columns may be in any order. Each part number's `step` counts up from 1, to at most 1,000. `bend` is
-the number that the controller reports. An orientation is the sheet's face, `up` or `down`, and its
-turn, from 0 to 359 degrees. A part keeps the program and the targets that it was added with, even
-if the file changes, until it's reprogrammed.
+The bend programs are read at startup from a CSV file like
+[programs.example.csv](programs.example.csv), whose columns may be in any order. Each part number's
+`step` counts up from 1, to at most 1,000. `bend` is the number that the controller reports. An
+orientation is the sheet's face, `up` or `down`, and its turn, from 0 to 359 degrees. A part keeps
+the program and the targets that it was added with, even if the file changes, until it's
+reprogrammed.
 
 **Each column's name has to be exactly** `part_number`, `step`, `total_steps`, `bend`,
 `orientation`, `target_angle` or `tolerance`, or else begin with `note`. A note's column is ignored.
@@ -69,7 +100,7 @@ like a reported angle, and a tolerance can't be negative.
 
 **Give the file a `total_steps` column.** It's optional, and guards against a file that's cut short.
 Every row then has to give the number of rows that its part number has in the file, and the file has
-to end with a line ending.
+to end with a line ending. Each program that loads is then whole.
 
 A bad row, a file with no rows of bends, or one that breaks any of these rules stops the start,
 with exit code 2 and a message that says what's wrong. The data folder is left untouched.
@@ -217,72 +248,53 @@ and it's what tells a resend from `id_reused`.
   about 15% more memory than it did, or 25% if it's from before there were holds, so raise the limit
   of a server that's full. Once this build has saved the data, an earlier one may refuse it.
 
-## What's proved, and what's tested
+## What's proved, and what's only tested
 
-These are proved of `execute` and `look_up` in src/engine.stet, which run every command and every
-query on the tally. The claims' terms are in src/rules.stet, src/soundness.stet and src/tally.stet.
+`stet prove` checks the proofs, and `stet test --scripts` runs the tests. [NOTES.md](NOTES.md) has
+the rules that must always hold, and [AGENTS.md](AGENTS.md) says where each claim and test goes.
 
-- A stroke with a new id is accepted exactly when its part is known and isn't scrapped, and its bend
-  and orientation are the next ones in the part's program. Otherwise it gets the first reason that
-  applies.
-- Accepting a new stroke adds one to its part's count. A count changes in no other way, always
-  equals the number of different stroke ids that were accepted for the part, and never passes the
-  program's length.
-- No command forgets a stroke id or changes its verdict. A resent report gets that verdict, and
-  changes nothing.
-- Any known part can be scrapped, and no command changes a scrapped part.
-- A new serial is added as asked, and a known one is left as it is. No command removes a part or
-  changes its order, and only `REPROGRAM` changes its part number, program or targets. A refused
-  command changes nothing.
-- A known part takes a new program exactly when it isn't scrapped, the program begins with the bends
-  that the part has counted, and their angles meet any targets that would be changed or added. That
-  changes no count, fault or hold, no line of `REJECTS`, and no other part.
-- A part is finished only if its accepted strokes are all the bends of its present program, in
-  order, and each angle that the program doesn't allow was a fault and was released. A part that an
-  earlier version reprogrammed is exempt as to its angles.
-- A stroke is a fault in just the cases under "Faults and holds". A new fault is open, and gets its
-  part's next number. A report that has come before makes no fault. When a report is first rejected,
-  for any reason, its part is held afterward, unless it's unknown or scrapped.
-- A release is refused unless its number is one of the part's faults. It releases those up to that
-  number, unless the part is scrapped. Nothing else releases a fault, and none is ever reopened.
-- A part's progress gives its count, the bend that would be accepted next, and its latest fault if
-  it's held. While a part has an open fault, it's never shown or counted as finished, except in old
-  lines of `REJECTS`.
-- `ORDER` counts and lists exactly that order's parts, oldest first. `REJECTS` lists each rejected
-  report once, with its reason, its part's order, and the progress in its first reply. `FAULTS`
-  lists a part's faults, with their numbers and states. These listings grow only at the end.
-- `HOLDS` lists exactly the parts that are held, in the order that their holds began.
-- A page of a listing has the next 1,000 lines, or all that are left.
+### Proved
 
-src/restart.stet proves that restoring a snapshot's rows, in order, gives back the same tally.
-src/talk.stet proves that after `ERR try_again`, no later request on that connection is run. Later
-requests do still run after a rejected stroke, or an error such as `ERR bad_angle`. It's also proved
-that none of the server's own indexes or sums goes out of range, apart from a part's count of
-faults, which is checked as it rises.
+These hold for every command and query that reaches the tally. The exact claims are on `execute` and
+`look_up` in src/engine.stet, and their terms are in src/rules.
 
-**The proofs stop** short of the protocol and the disk. They cover what the tally does with a
-command, but not how a request becomes that command or how its reply is worded. They assume that
-memory doesn't run out, that a start loads the rows that were saved, and that any data from an
-earlier build is consistent. Each row's own limits are checked at run time as it's loaded, and so
-is that an accepted stroke's part is known. `ORDER` and `HOLDS` check that of each part they list.
+- **Only the right stroke counts.** A stroke with a new id counts exactly when it's the next bend,
+  in the right orientation, of a known part that isn't scrapped.
+- **No stroke counts twice.** A resent report gets its first verdict, and changes nothing.
+- **Each counted stroke adds one to its part's count.** The count changes in no other way, and never
+  passes the program's end. A scrapped part never changes at all.
+- **A part isn't finished too soon.** A finished part has had all the bends of its present program,
+  in order, and has no open fault.
+- **A bad angle doesn't get through.** On a finished part, each angle that its program doesn't allow
+  was a fault and was released. A part that an earlier version reprogrammed is exempt.
+- **No fault gets past a supervisor.** A stroke is a fault in just the cases under "Faults and
+  holds", and stays open until a release covers it.
+- **A command changes no part but its own,** and one that's refused changes nothing.
+- **The listings match the tally.** `ORDER`, `REJECTS`, `FAULTS` and `HOLDS` list each thing once,
+  oldest first.
 
-**The rest is only tested:**
+Three more things are proved. Restoring a snapshot's rows gives back the same tally. After
+`ERR try_again`, no later request on that connection is run. And no index or sum in the server's own
+code goes out of range, apart from counters, which are checked as they rise.
 
-- Reading the programs file, finding the right program and targets for `ADD` and `REPROGRAM`,
-  parsing requests, rounding angles, noting when a stroke arrived and wording replies. The tests
-  compare the whole server with a plain model, through restarts and edits to the programs file.
-- That data from earlier builds gives the same answers. The tests open the folders in
-  test/before_holds, test/before_reprogram and test/before_angle_checks, which those builds wrote.
-- That `HOLDS` stays quick, which test/run.py tries with 100,000 held parts.
-- That a file with `total_steps` loads only whole programs. The tests cut generated files at every
-  byte.
-- That an unknown column or a line break in a cell stops the start, which is tried on generated
-  files too.
-- That a server with too little memory answers `STATUS` or doesn't start, and that a full one starts
-  under the same limit. test/run.py fills one at 32 MB, and restarts it at each limit down to 16 MB.
-- That what was confirmed reaches the disk and comes back, and that a request fails if it can't be
-  saved. The tests simulate crashes, power cuts, bad disks, and controllers that disconnect and
-  resend, while they watch the server's own tally. test/run.py kills the built server while 100
-  brakes are reporting.
-- The timeouts, making room for a new connection, running short of memory, keeping the data private,
-  and refusing to start on missing data or after another build's crash.
+The proofs stop short of the protocol and the disk. They assume that memory doesn't run out, that a
+start loads the rows that were saved, and that any data from an earlier build is consistent. Each
+row's own limits are checked as it's loaded, and so is that a counted stroke's part is known.
+`ORDER` and `HOLDS` check that of each part that they list.
+
+### Only tested
+
+- **Requests and replies.** Parsing a request, rounding its angle, noting its time, finding its
+  program and wording its reply are tested against a plain model of the whole server, through
+  restarts and edits to the programs file.
+- **Reading the programs file.** Generated files are cut at every byte, and are given misspelled
+  columns and line breaks in cells.
+- **That what was confirmed is kept.** Simulations add crashes, power cuts, bad disks, and
+  controllers that disconnect and resend. test/run.py kills the built server while 100 brakes are
+  reporting.
+- **That data from earlier builds gives the same answers.** The tests open folders that those builds
+  wrote.
+- **Size and memory.** test/run.py lists 100,000 held parts. It also fills a server at 32 MB, and
+  restarts it at each limit down to 16 MB, where it has to answer or ask for more.
+- **Connections and starts.** These are the timeouts, making room for a new connection, keeping the
+  data private, and refusing to start on missing data or after another build's crash.
